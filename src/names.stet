@@ -1,0 +1,21 @@
+// The names and numbers that clients use. Each is checked once, where it's read.
+
+pub const max_name_size = 64
+pub const max_editions = 32
+
+// Names are compared byte for byte.
+pub type Name = Text where is_name(it)
+
+pub type Patron = Name
+pub type Title = Name
+pub type Edition = Name
+
+// The editions that a patron accepts. If it's empty, they accept any.
+pub type Editions = List<Edition> where it.size <= max_editions
+
+// Holds are numbered from 1 in the order that they're placed, so a lower number is an older hold.
+pub type HoldId = Int
+
+fn is_name(text: Str) -> Bool {
+  1 <= text.size <= max_name_size and text.bytes.all(byte => byte is '!'..='~')
+}

@@ -1,0 +1,27 @@
+test "a malformed request is refused" {
+  for line in ["", "  ", "hold ann dune", "GET / HTTP/1.1"] { expect parse(line) fails :command }
+
+  for line in [
+    "PLACE",
+    "PLACE 1 2",
+    "PLACE -1",
+    "PLACE one",
+    "PLACE 9223372036854775808",
+    "HOLD ann",
+    "HOLD ann café",
+    "HOLD ann dune large\u{1b}",
+  ] {
+    expect parse(line) fails :args
+  }
+}
+
+test "a name has at most 64 bytes, and a hold at most 32 editions" {
+  expect parse("HOLD ann {"t".repeat(64)}") is :command(_)
+  expect parse("HOLD ann {"t".repeat(65)}") fails :args
+  expect parse("HOLD ann dune{" e".repeat(32)}") is :command(_)
+  expect parse("HOLD ann dune{" e".repeat(33)}") fails :args
+}
+
+test "no line makes the parser panic" (line: List<u8>) {
+  _ = parse(line) catch _ { return }
+}

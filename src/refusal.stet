@@ -1,0 +1,7 @@
+// Why a request was refused. The client gets "ERR" and the case's name.
+pub type Refusal =
+  | command  // There's no such command.
+  | args     // An argument is malformed, or there are too many or too few.
+  | unknown  // There's no such hold.
+  | exists   // The patron already has a different hold on that title.
+  | full     // There's no room for another hold.
