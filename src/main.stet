@@ -3,12 +3,15 @@ import cli
 import net
 import system
 import tasks
+import server/config
 import server/listener
 import server/saved_state
+import ./names { Branch }
 import ./state { database }
 import ./talk
 
-// Keeps a library's patrons in line for its books.
+// Keeps a library's patrons in line for its books. Set BRANCHES to each branch's name and token,
+// as in north:TOKEN,south:TOKEN.
 data Options is cli.Cli {
   listen: net.Address,  // where clients connect
   data: cli.File,       // the folder that holds the saved data
@@ -17,18 +20,28 @@ data Options is cli.Cli {
 fn main() {
   system.private_file_modes()  // What patrons read is nobody else's business.
   options = cli.read<Options>("holds")
+  tokens = read_tokens()
   with saved_state.Store = database.open_in(options.data.path(), saved_state.Options {}) {
-    database.upkeep().run(() => serve(options.listen))
+    database.upkeep().run(() => serve(options.listen, tokens))
   }
 }
 
-fn serve(address: net.Address) {
+fn read_tokens() -> config.Tokens {
+  tokens = config.tokens_from_env("BRANCHES")
+  if tokens.names().any(name => Branch.of(name) is none) {
+    fail config.exit_error(2, "a name in BRANCHES must be 1 to 64 ASCII characters, with no spaces")
+  }
+
+  tokens
+}
+
+fn serve(address: net.Address, tokens: config.Tokens) {
   has_listened = listener.serve(
     address.host,
     address.port,
     talk.options,
     port => Console.line("listening on {address.line_with_port(port)}"),
-    connection => talk.handle_connection(edit connection),
+    connection => talk.handle_connection(edit connection, tokens),
     talk.send_goodbye,
   )
   if not has_listened { tasks.quit(1) }

@@ -2,16 +2,17 @@
 import ./names { Editions, HoldId, Name, Patron, Title }
 import ./refusal { Refusal }
 
-pub type Request = place(HoldId) | command(Command)
+pub type Request = auth(token: Text) | place(HoldId) | command(Command)
 
 // The requests that change something.
 pub type Command = | hold(patron: Patron, title: Title, editions: Editions)
 
-const verbs: List<Text> = ["PLACE", "HOLD"]
+const verbs: List<Text> = ["AUTH", "PLACE", "HOLD"]
 
 pub fn parse(line: [u8]) -> Request {
   words = line.utf8_lossy().words().list()
   match words[..] {
+    ["AUTH", token] => :auth(token)
     ["PLACE", id] => :place(parse_number(id))
     ["HOLD", patron, title, ..] =>
       :command(:hold(parse_name(patron), parse_name(title), parse_editions(words[3..])))

@@ -2,6 +2,9 @@
 pub type Refusal =
   | command  // There's no such command.
   | args     // An argument is malformed, or there are too many or too few.
+  | token    // No branch has that token.
+  | busy     // There have been too many wrong tokens, so try again later.
+  | auth     // Only a branch that has signed in may do that.
   | unknown  // There's no such hold.
   | exists   // The patron already has a different hold on that title.
   | full     // There's no room for another hold.

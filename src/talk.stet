@@ -2,9 +2,12 @@
 // on disk.
 import error
 import net
+import server/auth_throttle
+import server/config
 import server/listener
 import server/rules
 import ./commands
+import ./names { Branch }
 import ./protocol
 import ./queries
 import ./refusal { Refusal }
@@ -18,14 +21,16 @@ pub const options: listener.Options = listener.Options {
   shutdown_timeout: 4s,
 }
 
-pub fn handle_connection(edit connection: listener.Connection) {
+pub fn handle_connection(edit connection: listener.Connection, tokens: config.Tokens) {
+  var branch: Branch? = none
   loop {
     connection.mark_idle()
     line = connection.read_line(max_line_size)
-    reply = respond(line) catch e {
+    reply = respond(line, edit branch, connection.socket, tokens) catch e {
       match e {
-        // The client may be speaking another protocol, so its later lines mustn't run as commands.
-        Refusal(:command) => return connection.send("ERR command\n")
+        // A client that's guessing tokens or speaking another protocol gets no more tries.
+        Refusal(reason) if reason is :command | :token | :busy =>
+          return connection.send("ERR {reason.name}\n")
         Refusal(reason) => "ERR {reason.name}"
         error.Error(failure) => {
           Log.line("can't save a change: {failure}")
@@ -38,11 +43,26 @@ pub fn handle_connection(edit connection: listener.Connection) {
   }
 }
 
-fn respond(line: [u8]) -> Text {
-  match protocol.parse(line) {
-    :place(id) => queries.place(database.state(), id)
-    :command(command) =>
+// `branch` is who the connection has signed in as.
+fn respond(line: [u8], edit branch: Branch?, socket: net.Conn, tokens: config.Tokens) -> Text {
+  match (protocol.parse(line), branch) {
+    (:auth(token), _) => {
+      name = sign_in(socket, token, tokens)
+      branch = name
+      "OK {name}"
+    }
+    (:place(id), _) => queries.place(database.state(), id)
+    (_, none) => fail Refusal.auth
+    (:command(command), some(_)) =>
       database.change(rules.no_caller(), (state, _) => commands.run(edit state, command))
+  }
+}
+
+fn sign_in(socket: net.Conn, token: Str, tokens: config.Tokens) -> Branch {
+  match auth_throttle.verify_token_text(socket, token, tokens) {
+    :valid(name) => Branch.of(name) else panic("main checked the branches' names")
+    :invalid => fail Refusal.token
+    :try_later => fail Refusal.busy
   }
 }
 
