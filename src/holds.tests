@@ -1,7 +1,54 @@
+import ./helpers { play }
+
 test "a patron has one hold on a title, and placing it again is harmless" {
   var state = State {}
   expect place(edit state, "ann", "dune", ["large", "paper"]) == 1
   expect place(edit state, "ann", "dune", ["paper", "large"]) == 1
   expect place(edit state, "ann", "dune", []) fails :exists
   expect place(edit state, "bob", "dune", []) == 2
+}
+
+test "a patron has at most 1,000 holds" {
+  var state = State {}
+  for number in 0..1_000 { _ = place(edit state, "ann", "title-{number}", []) }
+  expect place(edit state, "ann", "dune", []) fails :many
+  expect place(edit state, "anna", "dune", []) == 1_001
+}
+
+test "suspending and resuming moves nobody" {
+  play("""
+    north: HOLD ann dune -> OK 1
+    north: HOLD bob dune -> OK 2
+    north: SUSPEND 1 -> OK suspended 1
+    north: SUSPEND 1 -> OK suspended 1
+    north: PLACE 2 -> OK waiting 2
+    south: RESUME 1 -> OK waiting 1
+    south: RESUME 1 -> OK waiting 1
+    """)
+}
+
+test "canceling moves the others up, and a new hold starts at the back" {
+  play("""
+    north: HOLD ann dune -> OK 1
+    north: HOLD bob dune -> OK 2
+    north: CANCEL 1 -> OK
+    north: PLACE 2 -> OK waiting 1
+    north: PLACE 1 -> ERR ended
+    north: RESUME 1 -> ERR ended
+    north: SUSPEND 0 -> ERR unknown
+    north: CANCEL 3 -> ERR unknown
+    north: HOLD ann dune -> OK 3
+    north: PLACE 3 -> OK waiting 2
+    """)
+}
+
+test "a branch can list a patron's holds" {
+  play("""
+    north: HOLD anna dune -> OK 1
+    north: HOLD ann emma -> OK 2
+    north: HOLD ann dune -> OK 3
+    north: SUSPEND 2 -> OK suspended 1
+    south: HOLDS ann -> OK 2, 3 dune waiting 2, 2 emma suspended 1
+    south: HOLDS bob -> OK 0
+    """)
 }

@@ -56,7 +56,10 @@ test "a line that's too long closes the connection" {
 test "a client that hasn't signed in can only ask for a place" {
   with_server(() => {
     expect send("north", "HOLD ann dune") == "OK 1"
-    for request in ["HOLD bob dune"] { expect send("stranger", request) == "ERR auth" }
+    for request in ["HOLD bob dune", "HOLDS ann", "SUSPEND 1", "CANCEL 1"] {
+      expect send("stranger", request) == "ERR auth"
+    }
+
     expect send("stranger", "PLACE 1") == "OK waiting 1"
   })
 }

@@ -2,20 +2,31 @@
 import ./names { Editions, HoldId, Name, Patron, Title }
 import ./refusal { Refusal }
 
-pub type Request = auth(token: Text) | place(HoldId) | command(Command)
+pub type Request = auth(token: Text) | place(HoldId) | query(Query) | command(Command)
 
-// The requests that change something.
-pub type Command = | hold(patron: Patron, title: Title, editions: Editions)
+// What a branch may look up.
+pub type Query = | holds(Patron)
 
-const verbs: List<Text> = ["AUTH", "PLACE", "HOLD"]
+// What a branch may change.
+pub type Command =
+  | hold(patron: Patron, title: Title, editions: Editions)
+  | suspend(HoldId)
+  | resume(HoldId)
+  | cancel(HoldId)
+
+const verbs: List<Text> = ["AUTH", "PLACE", "HOLDS", "HOLD", "SUSPEND", "RESUME", "CANCEL"]
 
 pub fn parse(line: [u8]) -> Request {
   words = line.utf8_lossy().words().list()
   match words[..] {
     ["AUTH", token] => :auth(token)
     ["PLACE", id] => :place(parse_number(id))
+    ["HOLDS", patron] => :query(:holds(parse_name(patron)))
     ["HOLD", patron, title, ..] =>
       :command(:hold(parse_name(patron), parse_name(title), parse_editions(words[3..])))
+    ["SUSPEND", id] => :command(:suspend(parse_number(id)))
+    ["RESUME", id] => :command(:resume(parse_number(id)))
+    ["CANCEL", id] => :command(:cancel(parse_number(id)))
     [verb, ..] if verbs.any(known => known == verb) => fail Refusal.args
     else => fail Refusal.command
   }

@@ -5,9 +5,14 @@ import ./names { Editions, HoldId, Patron, Title }
 import ./refusal { Refusal }
 
 pub const max_holds = 500_000
+pub const max_holds_per_patron = 1_000
+
+pub type HoldStatus =
+  | waiting
+  | suspended  // Books pass it by, but it keeps its place.
 
 // A patron's request for a title. Its place in line comes from its id, which never changes.
-pub data Hold { patron: Patron, title: Title, editions: Editions }
+pub data Hold { patron: Patron, title: Title, editions: Editions, status: HoldStatus = :waiting }
 
 pub data HoldIndexes { patron: store.Index<(Patron, Title)>, line: store.Index<(Title, HoldId)> }
 
@@ -32,4 +37,11 @@ pub State is saved_state.Stored {
 }
 
 // Looks up a hold that a client named.
-pub fn State.hold(self, id: HoldId) -> Hold { @holds.get(id) else fail Refusal.unknown }
+pub fn State.hold(self, id: HoldId) -> Hold {
+  @holds.get(id) else fail if 1 <= id <= @last_hold { Refusal.ended } else { Refusal.unknown }
+}
+
+pub fn State.set_hold_status(edit self, id: HoldId, take status: HoldStatus) {
+  hold = @holds.get(id) else panic("the caller has found the hold")
+  @holds.put(id, Hold { ..hold, status })
+}

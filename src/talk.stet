@@ -53,6 +53,7 @@ fn respond(line: [u8], edit branch: Branch?, socket: net.Conn, tokens: config.To
     }
     (:place(id), _) => queries.place(database.state(), id)
     (_, none) => fail Refusal.auth
+    (:query(query), some(_)) => queries.run(database.state(), query)
     (:command(command), some(_)) =>
       database.change(rules.no_caller(), (state, _) => commands.run(edit state, command))
   }

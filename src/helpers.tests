@@ -1,0 +1,41 @@
+// Runs requests against a State, with no server.
+import ./commands
+import ./names { Branch }
+import ./protocol
+import ./queries
+import ./state { State }
+
+pub data Library { state: State = State {} }
+
+// Returns the reply to a branch. As in the server, a refused request's edits are discarded.
+pub fn Library.send(edit self, branch: Branch, line: Str) -> Text {
+  var draft = copy self
+  reply = draft.respond(branch, line) catch reason { return "ERR {reason.name}" }
+  self = draft
+  reply
+}
+
+fn Library.respond(edit self, _branch: Branch, line: Str) -> Text {
+  match protocol.parse(line) {
+    :auth(_) => panic("signing in needs a server")
+    :place(id) => queries.place(@state, id)
+    :query(query) => queries.run(@state, query)
+    :command(command) => commands.run(edit @state, command)
+  }
+}
+
+// Checks a transcript, whose lines look like `north: PLACE 1 -> OK waiting 1`. The lines of a
+// listing are joined by commas.
+pub fn Library.play(edit self, transcript: Str) {
+  for line in transcript.lines() {
+    if line.is_blank() { continue }
+    (exchange, _) = line.cut_text(" -> ")
+    (branch, some(request)) = exchange.cut_text(": ") else panic("the line names no branch")
+    expect "{exchange} -> {@send(branch, request).replace("\n", ", ")}" == line
+  }
+}
+
+pub fn play(transcript: Str) {
+  var library = Library {}
+  library.play(transcript)
+}
