@@ -5,7 +5,9 @@ import ./protocol
 import ./queries
 import ./state { State }
 
-pub data Library { state: State = State {} }
+pub const periods = commands.Periods { pickup: 168h }
+
+pub data Library { state: State = State {}, now: Moment = Moment.epoch() }
 
 // Returns the reply to a branch. As in the server, a refused request's edits are discarded.
 pub fn Library.send(edit self, branch: Branch, line: Str) -> Text {
@@ -15,12 +17,12 @@ pub fn Library.send(edit self, branch: Branch, line: Str) -> Text {
   reply
 }
 
-fn Library.respond(edit self, _branch: Branch, line: Str) -> Text {
+fn Library.respond(edit self, branch: Branch, line: Str) -> Text {
   match protocol.parse(line) {
     :auth(_) => panic("signing in needs a server")
     :place(id) => queries.place(@state, id)
     :query(query) => queries.run(@state, query)
-    :command(command) => commands.run(edit @state, command)
+    :command(command) => commands.run(edit @state, branch, command, @now, periods)
   }
 }
 

@@ -1,5 +1,6 @@
 // What patrons do with their holds.
-import ./names { Editions, HoldId, Patron, Title }
+import ./matching
+import ./names { Edition, Editions, HoldId, Patron, Title }
 import ./refusal { Refusal }
 import ./state { Hold, State, max_holds, max_holds_per_patron }
 
@@ -20,9 +21,14 @@ pub fn place(edit state: State, patron: Patron, title: Title, editions: Editions
   state.last_hold
 }
 
-pub fn suspend(edit state: State, id: HoldId) {
-  _ = state.hold(id)
-  state.set_hold_status(id, :suspended)
+// Returns the patron's hold that a book of this title and edition would fill.
+pub fn find_accepting(state: State, patron: Patron, title: Title, edition: Edition) -> HoldId? {
+  (id, hold) = try state.holds.find(it => it.patron, (patron, title))
+  if hold.accepts(edition) { id } else { none }
+}
+
+pub fn suspend(edit state: State, id: HoldId, pickup_by: Moment) {
+  matching.step_aside(edit state, id, :suspended, pickup_by)
 }
 
 pub fn resume(edit state: State, id: HoldId) {
@@ -30,8 +36,8 @@ pub fn resume(edit state: State, id: HoldId) {
 }
 
 // Nothing is kept of a hold that has ended, so there's no record of who read what.
-pub fn end(edit state: State, id: HoldId) {
-  _ = state.hold(id)
+pub fn end(edit state: State, id: HoldId, pickup_by: Moment) {
+  suspend(edit state, id, pickup_by)
   state.holds.remove(id)
 }
 

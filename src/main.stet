@@ -6,23 +6,28 @@ import tasks
 import server/config
 import server/listener
 import server/saved_state
+import ./commands { Periods }
 import ./names { Branch }
 import ./state { database }
 import ./talk
 
+type Period = Duration where 1s <= it <= 24h * 365, "must be from a second to a year"
+
 // Keeps a library's patrons in line for its books. Set BRANCHES to each branch's name and token,
 // as in north:TOKEN,south:TOKEN.
 data Options is cli.Cli {
-  listen: net.Address,  // where clients connect
-  data: cli.File,       // the folder that holds the saved data
+  listen: net.Address,         // where clients connect
+  data: cli.File,              // the folder that holds the saved data
+  pickup_time: Period = 168h,  // how long a patron has to collect a book
 }
 
 fn main() {
   system.private_file_modes()  // What patrons read is nobody else's business.
   options = cli.read<Options>("holds")
-  tokens = read_tokens()
+  periods = Periods { pickup: options.pickup_time }
+  settings = talk.Settings { tokens: read_tokens(), periods }
   with saved_state.Store = database.open_in(options.data.path(), saved_state.Options {}) {
-    database.upkeep().run(() => serve(options.listen, tokens))
+    database.upkeep().run(() => serve(options.listen, settings))
   }
 }
 
@@ -35,13 +40,13 @@ fn read_tokens() -> config.Tokens {
   tokens
 }
 
-fn serve(address: net.Address, tokens: config.Tokens) {
+fn serve(address: net.Address, settings: talk.Settings) {
   has_listened = listener.serve(
     address.host,
     address.port,
     talk.options,
     port => Console.line("listening on {address.line_with_port(port)}"),
-    connection => talk.handle_connection(edit connection, tokens),
+    connection => talk.handle_connection(edit connection, settings),
     talk.send_goodbye,
   )
   if not has_listened { tasks.quit(1) }

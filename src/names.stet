@@ -6,6 +6,7 @@ pub const max_editions = 32
 // Names are compared byte for byte.
 pub type Name = Text where is_name(it)
 
+pub type Barcode = Name
 pub type Branch = Name
 pub type Patron = Name
 pub type Title = Name

@@ -1,11 +1,11 @@
 // Parses a line into a request. README.md describes the commands.
-import ./names { Editions, HoldId, Name, Patron, Title }
+import ./names { Barcode, Edition, Editions, HoldId, Name, Patron, Title }
 import ./refusal { Refusal }
 
 pub type Request = auth(token: Text) | place(HoldId) | query(Query) | command(Command)
 
 // What a branch may look up.
-pub type Query = | holds(Patron)
+pub type Query = holds(Patron) | book(Barcode)
 
 // What a branch may change.
 pub type Command =
@@ -13,8 +13,13 @@ pub type Command =
   | suspend(HoldId)
   | resume(HoldId)
   | cancel(HoldId)
+  | add(barcode: Barcode, title: Title, edition: Edition)
+  | take_back(Barcode)
+  | lend(barcode: Barcode, patron: Patron)
 
-const verbs: List<Text> = ["AUTH", "PLACE", "HOLDS", "HOLD", "SUSPEND", "RESUME", "CANCEL"]
+const verbs: List<Text> = [
+  "AUTH", "PLACE", "HOLDS", "HOLD", "SUSPEND", "RESUME", "CANCEL", "BOOK", "ADD", "RETURN", "LEND",
+]
 
 pub fn parse(line: [u8]) -> Request {
   words = line.utf8_lossy().words().list()
@@ -27,6 +32,11 @@ pub fn parse(line: [u8]) -> Request {
     ["SUSPEND", id] => :command(:suspend(parse_number(id)))
     ["RESUME", id] => :command(:resume(parse_number(id)))
     ["CANCEL", id] => :command(:cancel(parse_number(id)))
+    ["BOOK", barcode] => :query(:book(parse_name(barcode)))
+    ["ADD", barcode, title, edition] =>
+      :command(:add(parse_name(barcode), parse_name(title), parse_name(edition)))
+    ["RETURN", barcode] => :command(:take_back(parse_name(barcode)))
+    ["LEND", barcode, patron] => :command(:lend(parse_name(barcode), parse_name(patron)))
     [verb, ..] if verbs.any(known => known == verb) => fail Refusal.args
     else => fail Refusal.command
   }

@@ -1,12 +1,16 @@
 // Answers the requests that change nothing.
 import ./holds
-import ./names { HoldId, Patron }
+import ./names { Barcode, HoldId, Patron }
 import ./protocol { Query }
-import ./state { Hold, State }
+import ./state { BookStatus, Hold, State }
 
 pub fn run(state: State, query: Query) -> Text {
   match query {
     :holds(patron) => listing(patron_holds(state, patron))
+    :book(barcode) => {
+      book = state.book(barcode)
+      "OK {book.title} {book.edition} {book.branch} {describe(state, book.status)}"
+    }
   }
 }
 
@@ -18,6 +22,26 @@ fn standing(state: State, id: HoldId, hold: Hold) -> Text {
   match hold.status {
     :waiting => "waiting {number}"
     :suspended => "suspended {number}"
+    :ready(barcode, until) => {
+      book = state.books.get(barcode) else panic("a ready hold has a book")
+      "ready {number} {book.branch} {until}"
+    }
+  }
+}
+
+// Tells staff where to put the book that they've just scanned.
+pub fn destination(state: State, barcode: Barcode) -> Text {
+  "OK {describe(state, state.book(barcode).status)}"
+}
+
+fn describe(state: State, status: BookStatus) -> Text {
+  match status {
+    :shelved => "shelved"
+    :reserved(id) => {
+      hold = state.holds.get(id) else panic("a reserved book has a hold")
+      "reserved {id} {hold.patron}"
+    }
+    :lent => "lent"
   }
 }
 

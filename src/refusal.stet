@@ -1,12 +1,16 @@
 // Why a request was refused. The client gets "ERR" and the case's name.
 pub type Refusal =
-  | command  // There's no such command.
-  | args     // An argument is malformed, or there are too many or too few.
-  | token    // No branch has that token.
-  | busy     // There have been too many wrong tokens, so try again later.
-  | auth     // Only a branch that has signed in may do that.
-  | unknown  // There's no such hold.
-  | ended    // The hold is over.
-  | exists   // The patron already has a different hold on that title.
-  | many     // The patron has too many holds.
-  | full     // There's no room for another hold.
+  | command    // There's no such command.
+  | args       // An argument is malformed, or there are too many or too few.
+  | token      // No branch has that token.
+  | busy       // There have been too many wrong tokens, so try again later.
+  | auth       // Only a branch that has signed in may do that.
+  | unknown    // There's no such hold or book.
+  | ended      // The hold is over.
+  | exists     // The patron has a different hold on that title, or another book has that barcode.
+  | elsewhere  // The book is at another branch.
+  | lent       // The book is on loan.
+  | promised   // The book is set aside for another patron.
+  | wanted     // Another patron is first in line for the book.
+  | many       // The patron has too many holds.
+  | full       // There's no room for another hold or book.

@@ -1,30 +1,50 @@
 // The stored data.
 import server/saved_state
 import server/store
-import ./names { Editions, HoldId, Patron, Title }
+import ./names { Barcode, Branch, Edition, Editions, HoldId, Patron, Title }
 import ./refusal { Refusal }
 
+pub const max_books = 2_000_000
 pub const max_holds = 500_000
 pub const max_holds_per_patron = 1_000
 
 pub type HoldStatus =
   | waiting
   | suspended  // Books pass it by, but it keeps its place.
+  | ready(book: Barcode, until: Moment)
 
 // A patron's request for a title. Its place in line comes from its id, which never changes.
 pub data Hold { patron: Patron, title: Title, editions: Editions, status: HoldStatus = :waiting }
 
-pub data HoldIndexes { patron: store.Index<(Patron, Title)>, line: store.Index<(Title, HoldId)> }
+pub fn Hold.accepts(self, edition: Edition) -> Bool {
+  @editions.is_empty() or @editions.has(edition)
+}
+
+pub data HoldIndexes {
+  patron: store.Index<(Patron, Title)>,
+  line: store.Index<(Title, HoldId)>,
+  waiting: store.Index<Title>,
+}
 
 pub HoldIndexes is store.Indexes<HoldId, Hold> {
   fn add_keys(edit self, id: HoldId, hold: Hold) {
     @patron.add_unique((hold.patron, hold.title))
     @line.add((hold.title, id))
+    if hold.status is :waiting { @waiting.add(hold.title) }
   }
 }
 
+pub type BookStatus =
+  | shelved
+  | reserved(HoldId)  // It's on the pickup shelf.
+  | lent
+
+// One physical copy. It belongs to the branch that last had it.
+pub data Book { title: Title, edition: Edition, branch: Branch, status: BookStatus = :shelved }
+
 pub data State {
   holds: store.Table<HoldId, Hold, store.InMemory, HoldIndexes> = store.Table(),
+  books: store.Table<Barcode, Book> = store.Table(),
   last_hold: HoldId = 0,
 }
 
@@ -44,4 +64,19 @@ pub fn State.hold(self, id: HoldId) -> Hold {
 pub fn State.set_hold_status(edit self, id: HoldId, take status: HoldStatus) {
   hold = @holds.get(id) else panic("the caller has found the hold")
   @holds.put(id, Hold { ..hold, status })
+}
+
+// Looks up a book that a client named.
+pub fn State.book(self, barcode: Barcode) -> Book { @books.get(barcode) else fail Refusal.unknown }
+
+// A branch has no say over another branch's books.
+pub fn State.book_at(self, branch: Branch, barcode: Barcode) -> Book {
+  book = @book(barcode)
+  if book.branch != branch { fail Refusal.elsewhere }
+  book
+}
+
+pub fn State.set_book_status(edit self, barcode: Barcode, take status: BookStatus) {
+  book = @books.get(barcode) else panic("the caller has found the book")
+  @books.put(barcode, Book { ..book, status })
 }

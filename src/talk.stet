@@ -6,7 +6,7 @@ import server/auth_throttle
 import server/config
 import server/listener
 import server/rules
-import ./commands
+import ./commands { Periods }
 import ./names { Branch }
 import ./protocol
 import ./queries
@@ -21,12 +21,14 @@ pub const options: listener.Options = listener.Options {
   shutdown_timeout: 4s,
 }
 
-pub fn handle_connection(edit connection: listener.Connection, tokens: config.Tokens) {
+pub data Settings { tokens: config.Tokens, periods: Periods }
+
+pub fn handle_connection(edit connection: listener.Connection, settings: Settings) {
   var branch: Branch? = none
   loop {
     connection.mark_idle()
     line = connection.read_line(max_line_size)
-    reply = respond(line, edit branch, connection.socket, tokens) catch e {
+    reply = respond(line, edit branch, connection.socket, settings) catch e {
       match e {
         // A client that's guessing tokens or speaking another protocol gets no more tries.
         Refusal(reason) if reason is :command | :token | :busy =>
@@ -44,18 +46,19 @@ pub fn handle_connection(edit connection: listener.Connection, tokens: config.To
 }
 
 // `branch` is who the connection has signed in as.
-fn respond(line: [u8], edit branch: Branch?, socket: net.Conn, tokens: config.Tokens) -> Text {
+fn respond(line: [u8], edit branch: Branch?, socket: net.Conn, settings: Settings) -> Text {
   match (protocol.parse(line), branch) {
     (:auth(token), _) => {
-      name = sign_in(socket, token, tokens)
+      name = sign_in(socket, token, settings.tokens)
       branch = name
       "OK {name}"
     }
     (:place(id), _) => queries.place(database.state(), id)
     (_, none) => fail Refusal.auth
     (:query(query), some(_)) => queries.run(database.state(), query)
-    (:command(command), some(_)) =>
-      database.change(rules.no_caller(), (state, _) => commands.run(edit state, command))
+    (:command(command), some(name)) => database.change(rules.no_caller(), (state, tx) => {
+      commands.run(edit state, name, command, tx.now, settings.periods)
+    })
   }
 }
 

@@ -1,0 +1,54 @@
+// What a branch does with a book at its desk.
+import ./holds
+import ./matching
+import ./names { Barcode, Branch, Edition, Patron, Title }
+import ./refusal { Refusal }
+import ./state { Book, State, max_books }
+
+// Records a book on this branch's shelves. Adding the same book again changes nothing.
+pub fn add(edit state: State, branch: Branch, barcode: Barcode, title: Title, edition: Edition) {
+  if state.books.get(barcode) is some(book) {
+    if book.title != title or book.edition != edition { fail Refusal.exists }
+    return
+  }
+
+  if state.books.size() >= max_books { fail Refusal.full }
+  state.books.insert(barcode, Book { title, edition, branch })
+}
+
+// Takes in a book that this branch's staff have in their hands, wherever it was thought to be.
+pub fn receive(edit state: State, branch: Branch, barcode: Barcode, pickup_by: Moment) {
+  book = state.book(barcode)
+  state.books.put(barcode, Book { ..book, branch })
+  :reserved(id) = book.status else return matching.pass_on(edit state, barcode, pickup_by)
+
+  // The promise stands. If the book has moved, its patron needs time to get to the new branch.
+  if book.branch != branch { state.set_hold_status(id, :ready(barcode, pickup_by)) }
+}
+
+// Lends a book to the patron that it's set aside for, or to one who took it off the shelf and
+// wouldn't be jumping the line. That ends their hold, if it accepts this edition.
+pub fn lend(
+  edit state: State,
+  branch: Branch,
+  barcode: Barcode,
+  patron: Patron,
+  pickup_by: Moment,
+) {
+  book = state.book_at(branch, barcode)
+  own_hold = holds.find_accepting(state, patron, book.title, book.edition)
+  match book.status {
+    :lent => fail Refusal.lent
+    :reserved(id) => {
+      if own_hold != some(id) { fail Refusal.promised }
+      state.set_hold_status(id, :waiting)  // so that ending the hold doesn't pass this book on
+    }
+    :shelved => {
+      first = matching.first_in_line(state, book.title, book.edition)
+      if first is not none and first != own_hold { fail Refusal.wanted }
+    }
+  }
+
+  state.set_book_status(barcode, :lent)
+  if own_hold is some(id) { holds.end(edit state, id, pickup_by) }
+}

@@ -1,0 +1,86 @@
+import ./helpers { play }
+
+test "a barcode names one book" {
+  play("""
+    north: ADD b1 dune paper -> OK
+    south: ADD b1 dune paper -> OK
+    north: ADD b1 dune large -> ERR exists
+    north: ADD b1 emma paper -> ERR exists
+    south: BOOK b1 -> OK dune paper north shelved
+    north: RETURN b2 -> ERR unknown
+    """)
+}
+
+test "a returned book goes to the oldest waiting hold that accepts its edition" {
+  play("""
+    north: ADD b1 dune paper -> OK
+    north: LEND b1 zed -> OK
+    north: HOLD ann emma -> OK 1
+    north: HOLD bob dune large audio -> OK 2
+    north: HOLD cat dune -> OK 3
+    north: HOLD dan dune large paper -> OK 4
+    north: HOLD eve dune -> OK 5
+    north: SUSPEND 3 -> OK suspended 2
+    south: RETURN b1 -> OK reserved 4 dan
+    south: PLACE 4 -> OK ready 3 south 1970-01-08T00:00:00.000Z
+    """)
+}
+
+test "a promise stands when an older hold resumes, or the book is scanned again" {
+  play("""
+    north: ADD b1 dune paper -> OK
+    north: HOLD ann dune -> OK 1
+    north: HOLD bob dune -> OK 2
+    north: SUSPEND 1 -> OK suspended 1
+    north: RETURN b1 -> OK reserved 2 bob
+    north: RESUME 1 -> OK waiting 1
+    north: RETURN b1 -> OK reserved 2 bob
+    south: RETURN b1 -> OK reserved 2 bob
+    south: LEND b1 ann -> ERR promised
+    north: LEND b1 bob -> ERR elsewhere
+    south: LEND b1 bob -> OK
+    south: LEND b1 bob -> ERR lent
+    south: PLACE 2 -> ERR ended
+    south: PLACE 1 -> OK waiting 1
+    """)
+}
+
+test "a patron who suspends or cancels passes their book on" {
+  play("""
+    north: ADD b1 dune paper -> OK
+    north: HOLD ann dune -> OK 1
+    north: HOLD bob dune -> OK 2
+    north: RETURN b1 -> OK reserved 1 ann
+    north: SUSPEND 1 -> OK suspended 1
+    north: BOOK b1 -> OK dune paper north reserved 2 bob
+    north: CANCEL 2 -> OK
+    north: BOOK b1 -> OK dune paper north shelved
+    """)
+}
+
+test "taking a book off the shelf doesn't jump the line" {
+  play("""
+    north: ADD b1 dune paper -> OK
+    north: HOLD ann dune -> OK 1
+    north: HOLD bob dune -> OK 2
+    north: LEND b1 zed -> ERR wanted
+    north: LEND b1 bob -> ERR wanted
+    north: LEND b1 ann -> OK
+    north: PLACE 1 -> ERR ended
+    """)
+}
+
+test "borrowing another copy ends a hold only if it accepts that edition" {
+  play("""
+    north: ADD b1 dune large -> OK
+    south: ADD b2 dune paper -> OK
+    south: ADD b3 dune large -> OK
+    north: HOLD ann dune large -> OK 1
+    north: RETURN b1 -> OK reserved 1 ann
+    south: LEND b2 ann -> OK
+    north: BOOK b1 -> OK dune large north reserved 1 ann
+    south: LEND b3 ann -> OK
+    north: PLACE 1 -> ERR ended
+    north: BOOK b1 -> OK dune large north shelved
+    """)
+}
