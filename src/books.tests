@@ -84,3 +84,18 @@ test "borrowing another copy ends a hold only if it accepts that edition" {
     north: BOOK b1 -> OK dune large north shelved
     """)
 }
+
+test "a branch can list its own pickup shelf, a page at a time" {
+  play("""
+    north: ADD b1 dune paper -> OK
+    north: ADD b2 dune paper -> OK
+    north: ADD b3 dune paper -> OK
+    north: HOLD ann dune -> OK 1
+    north: HOLD bob dune -> OK 2
+    north: RETURN b2 -> OK reserved 1 ann
+    north: RETURN b1 -> OK reserved 2 bob
+    north: PICKUPS -> OK 2, b1 reserved 2 bob, b2 reserved 1 ann
+    north: PICKUPS b1 -> OK 1, b2 reserved 1 ann
+    south: PICKUPS -> OK 0
+    """)
+}

@@ -21,7 +21,7 @@ fn Library.respond(edit self, branch: Branch, line: Str) -> Text {
   match protocol.parse(line) {
     :auth(_) => panic("signing in needs a server")
     :place(id) => queries.place(@state, id)
-    :query(query) => queries.run(@state, query)
+    :query(query) => queries.run(@state, branch, query)
     :command(command) => commands.run(edit @state, branch, command, @now, periods)
   }
 }

@@ -28,11 +28,17 @@ pub fn find_accepting(state: State, patron: Patron, title: Title, edition: Editi
 }
 
 pub fn suspend(edit state: State, id: HoldId, pickup_by: Moment) {
+  _ = state.hold(id)
   matching.step_aside(edit state, id, :suspended, pickup_by)
 }
 
 pub fn resume(edit state: State, id: HoldId) {
-  if state.hold(id).status is :suspended { state.set_hold_status(id, :waiting) }
+  if state.hold(id).status is :suspended | :uncollected { state.set_hold_status(id, :waiting) }
+}
+
+// Ends a pickup that's overdue. The hold stops waiting, or the book would come straight back to it.
+pub fn expire_pickup(edit state: State, id: HoldId, pickup_by: Moment) {
+  matching.step_aside(edit state, id, :uncollected, pickup_by)
 }
 
 // Nothing is kept of a hold that has ended, so there's no record of who read what.

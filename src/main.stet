@@ -4,9 +4,11 @@ import net
 import system
 import tasks
 import server/config
+import server/jobs
 import server/listener
 import server/saved_state
 import ./commands { Periods }
+import ./holds
 import ./names { Branch }
 import ./state { database }
 import ./talk
@@ -48,6 +50,16 @@ fn serve(address: net.Address, settings: talk.Settings) {
     port => Console.line("listening on {address.line_with_port(port)}"),
     connection => talk.handle_connection(edit connection, settings),
     talk.send_goodbye,
+    background: () => expire_pickups(settings.periods),
   )
   if not has_listened { tasks.quit(1) }
+}
+
+// The next patron's time counts from now, so they lose none of it if the server has been down.
+fn expire_pickups(periods: Periods) {
+  jobs.when_due(
+    database,
+    state => state.holds.times(it => it.pickup_ends),
+    (state, tx, id) => { holds.expire_pickup(edit state, id, tx.now + periods.pickup) },
+  )
 }

@@ -1,5 +1,7 @@
 // These tests run the real main on a simulated network, disk and clock.
-import server/scenarios { checkpoint, kill, power_loss, start, write_bytes }
+import server/scenarios {
+  checkpoint, close, kill, move_clock, power_loss, start, wait, write_bytes,
+}
 
 with scenarios
 
@@ -82,5 +84,63 @@ test "the server doesn't start if a branch's name wouldn't fit in a reply" {
     since = checkpoint()
     start(["BRANCHES=far north:token-of-the-north"])
     expect since.exit_codes() == [2]
+  })
+}
+
+// Ann and then Bob wait for a title, of which each branch has a copy.
+fn line_up_for_dune() {
+  expect send("north", "ADD n1 dune paper") == "OK"
+  expect send("south", "ADD s1 dune paper") == "OK"
+  expect send("north", "HOLD ann dune") == "OK 1"
+  expect send("south", "HOLD bob dune") == "OK 2"
+}
+
+// Asks on a new connection, as a patron would. The reply ends after the place's number.
+fn place_of(id: Int) -> Text {
+  reply = send("patron", "PLACE {id}")
+  close("patron")
+  reply.words().list().first_items(3).join(" ")
+}
+
+// Moves the date on, and gives the server time to notice.
+fn skip(span: Duration) {
+  move_clock(span)
+  wait(5s)
+}
+
+test "an uncollected book passes to the next patron, and the first keeps their place" {
+  with_server(() => {
+    line_up_for_dune()
+    expect send("north", "RETURN n1") == "OK reserved 1 ann"
+    skip(168h - 1m)
+    expect place_of(1) == "OK ready 1"
+
+    skip(1m)
+    expect place_of(1) == "OK uncollected 1"
+    expect send("north", "PICKUPS") == "OK 1\nn1 reserved 2 bob"
+    expect send("north", "LEND n1 ann") == "ERR promised"
+    expect send("north", "RESUME 1") == "OK waiting 1"
+
+    skip(168h)
+    expect place_of(2) == "OK uncollected 2"
+    expect place_of(1) == "OK ready 1"
+
+    skip(168h)
+    expect send("north", "BOOK n1") == "OK dune paper north shelved"
+  })
+}
+
+test "after a long outage, the next patron still gets the whole time to collect" {
+  with_server(() => {
+    line_up_for_dune()
+    expect send("north", "RETURN n1") == "OK reserved 1 ann"
+    kill()
+    move_clock(168h * 10)
+    start([])
+
+    skip(1s)
+    expect place_of(1) == "OK uncollected 1"
+    skip(168h - 1m)
+    expect place_of(2) == "OK ready 2"
   })
 }

@@ -13,7 +13,7 @@ pub fn first_in_line(state: State, title: Title, edition: Edition) -> HoldId? {
 
 // Sets a book aside for the first patron in line, or shelves it if nobody is waiting for it.
 pub fn pass_on(edit state: State, barcode: Barcode, pickup_by: Moment) {
-  book = state.books.get(barcode) else panic("the caller has found the book")
+  book = state.known_book(barcode)
   id = first_in_line(state, book.title, book.edition)
     else return state.set_book_status(barcode, :shelved)
   state.set_book_status(barcode, :reserved(id))
@@ -22,9 +22,9 @@ pub fn pass_on(edit state: State, barcode: Barcode, pickup_by: Moment) {
 
 // Stops a hold from waiting. If it had a book, the next patron has until `pickup_by` to collect it.
 pub fn step_aside(edit state: State, id: HoldId, status: HoldStatus, pickup_by: Moment) {
-  require status is :suspended
+  require status is :suspended | :uncollected
 
-  hold = state.hold(id)
+  hold = state.known_hold(id)
   state.set_hold_status(id, status)
   if hold.status is :ready(barcode, _) { pass_on(edit state, barcode, pickup_by) }
 }

@@ -5,7 +5,7 @@ import ./refusal { Refusal }
 pub type Request = auth(token: Text) | place(HoldId) | query(Query) | command(Command)
 
 // What a branch may look up.
-pub type Query = holds(Patron) | book(Barcode)
+pub type Query = holds(Patron) | book(Barcode) | pickups(after: Barcode?)
 
 // What a branch may change.
 pub type Command =
@@ -19,6 +19,7 @@ pub type Command =
 
 const verbs: List<Text> = [
   "AUTH", "PLACE", "HOLDS", "HOLD", "SUSPEND", "RESUME", "CANCEL", "BOOK", "ADD", "RETURN", "LEND",
+  "PICKUPS",
 ]
 
 pub fn parse(line: [u8]) -> Request {
@@ -37,6 +38,8 @@ pub fn parse(line: [u8]) -> Request {
       :command(:add(parse_name(barcode), parse_name(title), parse_name(edition)))
     ["RETURN", barcode] => :command(:take_back(parse_name(barcode)))
     ["LEND", barcode, patron] => :command(:lend(parse_name(barcode), parse_name(patron)))
+    ["PICKUPS"] => :query(:pickups(none))
+    ["PICKUPS", after] => :query(:pickups(parse_name(after)))
     [verb, ..] if verbs.any(known => known == verb) => fail Refusal.args
     else => fail Refusal.command
   }

@@ -1,12 +1,15 @@
 // Answers the requests that change nothing.
 import ./holds
-import ./names { Barcode, HoldId, Patron }
+import ./names { Barcode, Branch, HoldId, Patron }
 import ./protocol { Query }
 import ./state { BookStatus, Hold, State }
 
-pub fn run(state: State, query: Query) -> Text {
+const max_page_size = 1_000
+
+pub fn run(state: State, branch: Branch, query: Query) -> Text {
   match query {
     :holds(patron) => listing(patron_holds(state, patron))
+    :pickups(after) => listing(pickups(state, branch, after))
     :book(barcode) => {
       book = state.book(barcode)
       "OK {book.title} {book.edition} {book.branch} {describe(state, book.status)}"
@@ -22,10 +25,8 @@ fn standing(state: State, id: HoldId, hold: Hold) -> Text {
   match hold.status {
     :waiting => "waiting {number}"
     :suspended => "suspended {number}"
-    :ready(barcode, until) => {
-      book = state.books.get(barcode) else panic("a ready hold has a book")
-      "ready {number} {book.branch} {until}"
-    }
+    :uncollected => "uncollected {number}"
+    :ready(barcode, until) => "ready {number} {state.known_book(barcode).branch} {until}"
   }
 }
 
@@ -37,10 +38,7 @@ pub fn destination(state: State, barcode: Barcode) -> Text {
 fn describe(state: State, status: BookStatus) -> Text {
   match status {
     :shelved => "shelved"
-    :reserved(id) => {
-      hold = state.holds.get(id) else panic("a reserved book has a hold")
-      "reserved {id} {hold.patron}"
-    }
+    :reserved(id) => "reserved {id} {state.known_hold(id).patron}"
     :lent => "lent"
   }
 }
@@ -48,6 +46,12 @@ fn describe(state: State, status: BookStatus) -> Text {
 fn patron_holds(state: State, patron: Patron) -> List<Text> {
   rows = state.holds.all_by(it => it.patron).under(patron).to_list()
   rows.map(((id, hold)) => "{id} {hold.title} {standing(state, id, hold)}")
+}
+
+// Lists what belongs on a branch's pickup shelf, in order of barcode.
+fn pickups(state: State, branch: Branch, after: Barcode?) -> List<Text> {
+  rows = state.books.all_with_key(it => it.reserved, branch).after(after).limit(max_page_size)
+  rows.to_list().map(((barcode, book)) => "{barcode} {describe(state, book.status)}")
 }
 
 fn listing(lines: [Text]) -> Text {

@@ -10,7 +10,8 @@ pub const max_holds_per_patron = 1_000
 
 pub type HoldStatus =
   | waiting
-  | suspended  // Books pass it by, but it keeps its place.
+  | suspended    // Books pass it by, but it keeps its place.
+  | uncollected  // The same, because the patron missed a pickup.
   | ready(book: Barcode, until: Moment)
 
 // A patron's request for a title. Its place in line comes from its id, which never changes.
@@ -24,6 +25,7 @@ pub data HoldIndexes {
   patron: store.Index<(Patron, Title)>,
   line: store.Index<(Title, HoldId)>,
   waiting: store.Index<Title>,
+  pickup_ends: store.Due,
 }
 
 pub HoldIndexes is store.Indexes<HoldId, Hold> {
@@ -31,6 +33,7 @@ pub HoldIndexes is store.Indexes<HoldId, Hold> {
     @patron.add_unique((hold.patron, hold.title))
     @line.add((hold.title, id))
     if hold.status is :waiting { @waiting.add(hold.title) }
+    if hold.status is :ready(_, until) { @pickup_ends.add(until) }
   }
 }
 
@@ -42,9 +45,17 @@ pub type BookStatus =
 // One physical copy. It belongs to the branch that last had it.
 pub data Book { title: Title, edition: Edition, branch: Branch, status: BookStatus = :shelved }
 
+pub data BookIndexes { reserved: store.Index<Branch> }
+
+pub BookIndexes is store.Indexes<Barcode, Book> {
+  fn add_keys(edit self, _barcode: Barcode, book: Book) {
+    if book.status is :reserved(_) { @reserved.add(book.branch) }
+  }
+}
+
 pub data State {
   holds: store.Table<HoldId, Hold, store.InMemory, HoldIndexes> = store.Table(),
-  books: store.Table<Barcode, Book> = store.Table(),
+  books: store.Table<Barcode, Book, store.InMemory, BookIndexes> = store.Table(),
   last_hold: HoldId = 0,
 }
 
@@ -61,9 +72,13 @@ pub fn State.hold(self, id: HoldId) -> Hold {
   @holds.get(id) else fail if 1 <= id <= @last_hold { Refusal.ended } else { Refusal.unknown }
 }
 
+// Looks up a hold whose id came from the State.
+pub fn State.known_hold(self, id: HoldId) -> Hold {
+  @holds.get(id) else panic("a hold has vanished")
+}
+
 pub fn State.set_hold_status(edit self, id: HoldId, take status: HoldStatus) {
-  hold = @holds.get(id) else panic("the caller has found the hold")
-  @holds.put(id, Hold { ..hold, status })
+  @holds.put(id, Hold { ..@known_hold(id), status })
 }
 
 // Looks up a book that a client named.
@@ -76,7 +91,11 @@ pub fn State.book_at(self, branch: Branch, barcode: Barcode) -> Book {
   book
 }
 
+// Looks up a book whose barcode came from the State.
+pub fn State.known_book(self, barcode: Barcode) -> Book {
+  @books.get(barcode) else panic("a book has vanished")
+}
+
 pub fn State.set_book_status(edit self, barcode: Barcode, take status: BookStatus) {
-  book = @books.get(barcode) else panic("the caller has found the book")
-  @books.put(barcode, Book { ..book, status })
+  @books.put(barcode, Book { ..@known_book(barcode), status })
 }

@@ -55,7 +55,7 @@ fn respond(line: [u8], edit branch: Branch?, socket: net.Conn, settings: Setting
     }
     (:place(id), _) => queries.place(database.state(), id)
     (_, none) => fail Refusal.auth
-    (:query(query), some(_)) => queries.run(database.state(), query)
+    (:query(query), some(name)) => queries.run(database.state(), name, query)
     (:command(command), some(name)) => database.change(rules.no_caller(), (state, tx) => {
       commands.run(edit state, name, command, tx.now, settings.periods)
     })
