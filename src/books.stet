@@ -13,13 +13,15 @@ pub fn add(edit state: State, branch: Branch, barcode: Barcode, title: Title, ed
   }
 
   if state.books.size() >= max_books { fail Refusal.full }
-  state.books.insert(barcode, Book { title, edition, branch })
+  slip = state.new_slip()
+  state.books.insert(barcode, Book { title, edition, branch, slip })
 }
 
 // Takes in a book that this branch's staff have in their hands, wherever it was thought to be.
 pub fn receive(edit state: State, branch: Branch, barcode: Barcode, pickup_by: Moment) {
   book = state.book(barcode)
-  state.books.put(barcode, Book { ..book, branch })
+  slip = state.new_slip()
+  state.books.put(barcode, Book { ..book, branch, slip })
   :reserved(id) = book.status else return matching.pass_on(edit state, barcode, pickup_by)
 
   // The promise stands. If the book has moved, its patron needs time to get to the new branch.
@@ -43,12 +45,13 @@ pub fn lend(
       if own_hold != some(id) { fail Refusal.promised }
       state.set_hold_status(id, :waiting)  // so that ending the hold doesn't pass this book on
     }
-    :shelved => {
+    :shelved | :sought(_, _) | :missing => {
       first = matching.first_in_line(state, book.title, book.edition)
       if first is not none and first != own_hold { fail Refusal.wanted }
     }
   }
 
-  state.set_book_status(barcode, :lent)
+  slip = state.new_slip()
+  state.books.put(barcode, Book { ..book, slip, status: :lent })
   if own_hold is some(id) { holds.end(edit state, id, pickup_by) }
 }

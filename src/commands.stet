@@ -5,10 +5,13 @@ import ./holds
 import ./names { Branch }
 import ./protocol { Command }
 import ./queries
+import ./searches
 import ./state { State }
 
-// How long a patron has to collect a book.
-pub data Periods { pickup: Duration }
+pub data Periods {
+  pickup: Duration,  // How long a patron has to collect a book.
+  search: Duration,  // How long a branch has to find one before another is asked.
+}
 
 pub fn run(
   edit state: State,
@@ -42,6 +45,18 @@ pub fn run(
     }
     :lend(barcode, patron) => {
       books.lend(edit state, branch, barcode, patron, pickup_by)
+      "OK"
+    }
+    :pull => {
+      searches.assign(edit state, branch, now, now + periods.search)
+      queries.pull_list(state, branch)
+    }
+    :found(barcode, slip) => {
+      searches.report_found(edit state, branch, barcode, slip, pickup_by)
+      queries.destination(state, barcode)
+    }
+    :missing(barcode, slip) => {
+      searches.report_missing(edit state, branch, barcode, slip)
       "OK"
     }
   }

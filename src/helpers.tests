@@ -5,7 +5,7 @@ import ./protocol
 import ./queries
 import ./state { State }
 
-pub const periods = commands.Periods { pickup: 168h }
+pub const periods = commands.Periods { pickup: 168h, search: 24h }
 
 pub data Library { state: State = State {}, now: Moment = Moment.epoch() }
 

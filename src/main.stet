@@ -21,12 +21,13 @@ data Options is cli.Cli {
   listen: net.Address,         // where clients connect
   data: cli.File,              // the folder that holds the saved data
   pickup_time: Period = 168h,  // how long a patron has to collect a book
+  search_time: Period = 24h,   // how long a branch has to find a book before another is asked
 }
 
 fn main() {
   system.private_file_modes()  // What patrons read is nobody else's business.
   options = cli.read<Options>("holds")
-  periods = Periods { pickup: options.pickup_time }
+  periods = Periods { pickup: options.pickup_time, search: options.search_time }
   settings = talk.Settings { tokens: read_tokens(), periods }
   with saved_state.Store = database.open_in(options.data.path(), saved_state.Options {}) {
     database.upkeep().run(() => serve(options.listen, settings))

@@ -58,7 +58,9 @@ test "a line that's too long closes the connection" {
 test "a client that hasn't signed in can only ask for a place" {
   with_server(() => {
     expect send("north", "HOLD ann dune") == "OK 1"
-    for request in ["HOLD bob dune", "HOLDS ann", "SUSPEND 1", "CANCEL 1", "BOOK b1", "RETURN b1"] {
+    for request in [
+      "HOLD bob dune", "HOLDS ann", "SUSPEND 1", "CANCEL 1", "BOOK b1", "RETURN b1", "PULL",
+    ] {
       expect send("stranger", request) == "ERR auth"
     }
 

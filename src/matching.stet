@@ -16,6 +16,7 @@ pub fn pass_on(edit state: State, barcode: Barcode, pickup_by: Moment) {
   book = state.known_book(barcode)
   id = first_in_line(state, book.title, book.edition)
     else return state.set_book_status(barcode, :shelved)
+  call_off_searches(edit state, id)
   state.set_book_status(barcode, :reserved(id))
   state.set_hold_status(id, :ready(barcode, pickup_by))
 }
@@ -25,6 +26,13 @@ pub fn step_aside(edit state: State, id: HoldId, status: HoldStatus, pickup_by: 
   require status is :suspended | :uncollected
 
   hold = state.known_hold(id)
+  call_off_searches(edit state, id)
   state.set_hold_status(id, status)
   if hold.status is :ready(barcode, _) { pass_on(edit state, barcode, pickup_by) }
+}
+
+fn call_off_searches(edit state: State, id: HoldId) {
+  for barcode in state.books.all_with_key(it => it.sought_for, id).keys() {
+    state.set_book_status(barcode, :shelved)
+  }
 }

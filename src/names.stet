@@ -18,6 +18,10 @@ pub type Editions = List<Edition> where it.size <= max_editions
 // Holds are numbered from 1 in the order that they're placed, so a lower number is an older hold.
 pub type HoldId = Int
 
+// The number beside a book on a pull list, which a report has to repeat. A book gets a new one each
+// time that it's scanned, so a report from before then can be told apart.
+pub type Slip = Int
+
 fn is_name(text: Str) -> Bool {
   1 <= text.size <= max_name_size and text.bytes.all(byte => byte is '!'..='~')
 }

@@ -1,5 +1,5 @@
 // Parses a line into a request. README.md describes the commands.
-import ./names { Barcode, Edition, Editions, HoldId, Name, Patron, Title }
+import ./names { Barcode, Edition, Editions, HoldId, Name, Patron, Slip, Title }
 import ./refusal { Refusal }
 
 pub type Request = auth(token: Text) | place(HoldId) | query(Query) | command(Command)
@@ -16,10 +16,13 @@ pub type Command =
   | add(barcode: Barcode, title: Title, edition: Edition)
   | take_back(Barcode)
   | lend(barcode: Barcode, patron: Patron)
+  | pull
+  | found(Barcode, Slip)
+  | missing(Barcode, Slip)
 
 const verbs: List<Text> = [
   "AUTH", "PLACE", "HOLDS", "HOLD", "SUSPEND", "RESUME", "CANCEL", "BOOK", "ADD", "RETURN", "LEND",
-  "PICKUPS",
+  "PICKUPS", "PULL", "FOUND", "MISSING",
 ]
 
 pub fn parse(line: [u8]) -> Request {
@@ -40,6 +43,9 @@ pub fn parse(line: [u8]) -> Request {
     ["LEND", barcode, patron] => :command(:lend(parse_name(barcode), parse_name(patron)))
     ["PICKUPS"] => :query(:pickups(none))
     ["PICKUPS", after] => :query(:pickups(parse_name(after)))
+    ["PULL"] => :command(:pull)
+    ["FOUND", barcode, slip] => :command(:found(parse_name(barcode), parse_number(slip)))
+    ["MISSING", barcode, slip] => :command(:missing(parse_name(barcode), parse_number(slip)))
     [verb, ..] if verbs.any(known => known == verb) => fail Refusal.args
     else => fail Refusal.command
   }

@@ -38,14 +38,22 @@ pub fn destination(state: State, barcode: Barcode) -> Text {
 fn describe(state: State, status: BookStatus) -> Text {
   match status {
     :shelved => "shelved"
+    :sought(_, _) => "sought"
     :reserved(id) => "reserved {id} {state.known_hold(id).patron}"
     :lent => "lent"
+    :missing => "missing"
   }
 }
 
 fn patron_holds(state: State, patron: Patron) -> List<Text> {
   rows = state.holds.all_by(it => it.patron).under(patron).to_list()
   rows.map(((id, hold)) => "{id} {hold.title} {standing(state, id, hold)}")
+}
+
+// Lists the books that a branch has been asked for and hasn't reported on, in order of barcode.
+pub fn pull_list(state: State, branch: Branch) -> Text {
+  rows = state.books.all_with_key(it => it.pull_list, branch).to_list()
+  listing(rows.map(((barcode, book)) => "{barcode} {book.slip} {book.title} {book.edition}"))
 }
 
 // Lists what belongs on a branch's pickup shelf, in order of barcode.

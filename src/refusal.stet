@@ -12,5 +12,6 @@ pub type Refusal =
   | lent       // The book is on loan.
   | promised   // The book is set aside for another patron.
   | wanted     // Another patron is first in line for the book.
+  | stale      // The book has been scanned since that slip was printed.
   | many       // The patron has too many holds.
   | full       // There's no room for another hold or book.

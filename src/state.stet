@@ -1,7 +1,7 @@
 // The stored data.
 import server/saved_state
 import server/store
-import ./names { Barcode, Branch, Edition, Editions, HoldId, Patron, Title }
+import ./names { Barcode, Branch, Edition, Editions, HoldId, Patron, Slip, Title }
 import ./refusal { Refusal }
 
 pub const max_books = 2_000_000
@@ -39,17 +39,39 @@ pub HoldIndexes is store.Indexes<HoldId, Hold> {
 
 pub type BookStatus =
   | shelved
+  // It's on a pull list. After `until`, other branches are asked too.
+  | sought(hold: HoldId, until: Moment)
   | reserved(HoldId)  // It's on the pickup shelf.
   | lent
+  | missing
 
 // One physical copy. It belongs to the branch that last had it.
-pub data Book { title: Title, edition: Edition, branch: Branch, status: BookStatus = :shelved }
+pub data Book {
+  title: Title,
+  edition: Edition,
+  branch: Branch,
+  slip: Slip,
+  status: BookStatus = :shelved,
+}
 
-pub data BookIndexes { reserved: store.Index<Branch> }
+pub data BookIndexes {
+  shelf: store.Index<(Branch, Title)>,
+  pull_list: store.Index<Branch>,
+  sought_for: store.Index<HoldId>,
+  reserved: store.Index<Branch>,
+}
 
 pub BookIndexes is store.Indexes<Barcode, Book> {
   fn add_keys(edit self, _barcode: Barcode, book: Book) {
-    if book.status is :reserved(_) { @reserved.add(book.branch) }
+    match book.status {
+      :shelved => @shelf.add((book.branch, book.title))
+      :sought(id, _) => {
+        @pull_list.add(book.branch)
+        @sought_for.add(id)
+      }
+      :reserved(_) => @reserved.add(book.branch)
+      :lent | :missing => {}
+    }
   }
 }
 
@@ -57,6 +79,7 @@ pub data State {
   holds: store.Table<HoldId, Hold, store.InMemory, HoldIndexes> = store.Table(),
   books: store.Table<Barcode, Book, store.InMemory, BookIndexes> = store.Table(),
   last_hold: HoldId = 0,
+  last_slip: Slip = 0,
 }
 
 pub State is store.Tables
@@ -98,4 +121,9 @@ pub fn State.known_book(self, barcode: Barcode) -> Book {
 
 pub fn State.set_book_status(edit self, barcode: Barcode, take status: BookStatus) {
   @books.put(barcode, Book { ..@known_book(barcode), status })
+}
+
+pub fn State.new_slip(edit self) -> Slip {
+  @last_slip += 1
+  @last_slip
 }

@@ -1,0 +1,111 @@
+import ./helpers { Library }
+import ./holds
+
+// Three branches have a copy each. Ann is waiting, and the north branch has been asked.
+fn searching_for_ann() -> Library {
+  var library = Library {}
+  library.play("""
+    north: ADD n1 dune paper -> OK
+    south: ADD s1 dune paper -> OK
+    east: ADD e1 dune paper -> OK
+    north: HOLD ann dune -> OK 1
+    north: PULL -> OK 1, n1 1 dune paper
+    """)
+  library
+}
+
+test "one branch is asked at a time, and is reminded until it answers" {
+  var library = searching_for_ann()
+  library.play("""
+    south: PULL -> OK 0
+    north: PULL -> OK 1, n1 1 dune paper
+    south: FOUND n1 1 -> ERR elsewhere
+    north: FOUND n1 1 -> OK reserved 1 ann
+    north: PULL -> OK 0
+    south: PULL -> OK 0
+    """)
+}
+
+test "silent branches can't keep a request from the others" {
+  var library = searching_for_ann()
+  library.now += 24h - 1ms
+  library.play("south: PULL -> OK 0")
+  library.now += 1ms
+  library.play("""
+    north: PULL -> OK 1, n1 1 dune paper
+    south: PULL -> OK 1, s1 2 dune paper
+    east: PULL -> OK 0
+    """)
+  library.now += 24h
+  library.play("""
+    north: PULL -> OK 1, n1 1 dune paper
+    east: PULL -> OK 1, e1 3 dune paper
+    east: FOUND e1 3 -> OK reserved 1 ann
+    north: PULL -> OK 0
+    south: PULL -> OK 0
+    """)
+}
+
+test "when a book is missing, its patron gets the copy that was pulled for the next one" {
+  var library = searching_for_ann()
+  library.play("""
+    north: HOLD bob dune -> OK 2
+    south: PULL -> OK 1, s1 2 dune paper
+    north: MISSING n1 1 -> OK
+    north: PULL -> OK 0
+    north: PLACE 1 -> OK waiting 1
+    south: FOUND s1 2 -> OK reserved 1 ann
+    east: PULL -> OK 1, e1 3 dune paper
+    north: FOUND n1 1 -> OK reserved 2 bob
+    """)
+}
+
+test "a returned book replaces a search, whose late report doesn't fill the hold again" {
+  var library = searching_for_ann()
+  library.play("""
+    south: RETURN s1 -> OK reserved 1 ann
+    north: PULL -> OK 0
+    north: FOUND n1 1 -> OK shelved
+    north: BOOK s1 -> OK dune paper south reserved 1 ann
+    """)
+}
+
+test "a book that's found late goes to the next patron" {
+  var library = searching_for_ann()
+  library.play("""
+    north: HOLD bob dune -> OK 2
+    south: RETURN s1 -> OK reserved 1 ann
+    south: LEND s1 ann -> OK
+    north: FOUND n1 1 -> OK reserved 2 bob
+    """)
+}
+
+test "a report is stale once the book has been scanned" {
+  var library = searching_for_ann()
+  library.play("""
+    north: FOUND n1 1 -> OK reserved 1 ann
+    north: HOLD bob dune -> OK 2
+    north: FOUND n1 1 -> ERR stale
+    north: MISSING n1 1 -> ERR stale
+    north: LEND n1 ann -> OK
+    north: FOUND n1 1 -> ERR stale
+    north: SUSPEND 2 -> OK suspended 1
+    north: RETURN n1 -> OK shelved
+    north: RESUME 2 -> OK waiting 1
+    north: PULL -> OK 1, n1 6 dune paper
+    north: MISSING n1 1 -> ERR stale
+    """)
+}
+
+test "a full pull list has the oldest holds, whatever their titles" {
+  var state = State {}
+  for number in reverse 1_000..=2_000 {
+    books.add(edit state, "north", "b{number}", "t{number}", "paper")
+    _ = holds.place(edit state, "p{number}", "t{number}", [])
+  }
+
+  var library = Library { state }
+  expect library.send("north", "PULL").starts_with("OK 1000\nb1001 ")
+  library.play("north: MISSING b2000 1 -> OK")
+  expect library.send("north", "PULL").starts_with("OK 1000\nb1000 ")
+}
