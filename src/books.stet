@@ -55,3 +55,15 @@ pub fn lend(
   state.books.put(barcode, Book { ..book, slip, status: :lent })
   if own_hold is some(id) { holds.end(edit state, id, pickup_by) }
 }
+
+// Records that a book isn't where it should be. If it was on the pickup shelf, its patron waits
+// again at the same place.
+pub fn lose(edit state: State, branch: Branch, barcode: Barcode) {
+  if state.book_at(branch, barcode).status is :reserved(id) { state.set_hold_status(id, :waiting) }
+  state.set_book_status(barcode, :missing)
+}
+
+pub fn remove(edit state: State, branch: Branch, barcode: Barcode) {
+  lose(edit state, branch, barcode)
+  state.books.remove(barcode)
+}

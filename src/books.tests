@@ -99,3 +99,20 @@ test "a branch can list its own pickup shelf, a page at a time" {
     south: PICKUPS -> OK 0
     """)
 }
+
+test "a patron whose book vanishes from the pickup shelf gets the next one" {
+  play("""
+    north: ADD b1 dune paper -> OK
+    north: ADD b2 dune paper -> OK
+    north: HOLD ann dune -> OK 1
+    north: HOLD bob dune -> OK 2
+    north: RETURN b1 -> OK reserved 1 ann
+    south: LOST b1 -> ERR elsewhere
+    north: LOST b1 -> OK
+    north: PLACE 1 -> OK waiting 1
+    north: RETURN b2 -> OK reserved 1 ann
+    north: REMOVE b2 -> OK
+    north: BOOK b2 -> ERR unknown
+    south: RETURN b1 -> OK reserved 1 ann
+    """)
+}

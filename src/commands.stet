@@ -47,6 +47,14 @@ pub fn run(
       books.lend(edit state, branch, barcode, patron, pickup_by)
       "OK"
     }
+    :lost(barcode) => {
+      books.lose(edit state, branch, barcode)
+      "OK"
+    }
+    :remove(barcode) => {
+      books.remove(edit state, branch, barcode)
+      "OK"
+    }
     :pull => {
       searches.assign(edit state, branch, now, now + periods.search)
       queries.pull_list(state, branch)

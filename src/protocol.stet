@@ -16,13 +16,15 @@ pub type Command =
   | add(barcode: Barcode, title: Title, edition: Edition)
   | take_back(Barcode)
   | lend(barcode: Barcode, patron: Patron)
+  | lost(Barcode)
+  | remove(Barcode)
   | pull
   | found(Barcode, Slip)
   | missing(Barcode, Slip)
 
 const verbs: List<Text> = [
   "AUTH", "PLACE", "HOLDS", "HOLD", "SUSPEND", "RESUME", "CANCEL", "BOOK", "ADD", "RETURN", "LEND",
-  "PICKUPS", "PULL", "FOUND", "MISSING",
+  "LOST", "REMOVE", "PICKUPS", "PULL", "FOUND", "MISSING",
 ]
 
 pub fn parse(line: [u8]) -> Request {
@@ -41,6 +43,8 @@ pub fn parse(line: [u8]) -> Request {
       :command(:add(parse_name(barcode), parse_name(title), parse_name(edition)))
     ["RETURN", barcode] => :command(:take_back(parse_name(barcode)))
     ["LEND", barcode, patron] => :command(:lend(parse_name(barcode), parse_name(patron)))
+    ["LOST", barcode] => :command(:lost(parse_name(barcode)))
+    ["REMOVE", barcode] => :command(:remove(parse_name(barcode)))
     ["PICKUPS"] => :query(:pickups(none))
     ["PICKUPS", after] => :query(:pickups(parse_name(after)))
     ["PULL"] => :command(:pull)

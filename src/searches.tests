@@ -109,3 +109,15 @@ test "a full pull list has the oldest holds, whatever their titles" {
   library.play("north: MISSING b2000 1 -> OK")
   expect library.send("north", "PULL").starts_with("OK 1000\nb1000 ")
 }
+
+test "an old slip doesn't bring back a book that was lost on loan, or apply to a reused barcode" {
+  var library = searching_for_ann()
+  library.play("""
+    north: LEND n1 ann -> OK
+    north: LOST n1 -> OK
+    north: FOUND n1 1 -> ERR stale
+    north: REMOVE n1 -> OK
+    north: ADD n1 emma paper -> OK
+    north: MISSING n1 1 -> ERR stale
+    """)
+}
