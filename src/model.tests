@@ -1,0 +1,275 @@
+// Compares the queue with a slow, plain model, which is written from SPEC.md and README.md and
+// shares no code with it. The model keeps lists, and works out each status when it's asked.
+import random
+import ./helpers { Library, periods }
+import ./holds
+
+data Request { id: Int, patron: Text, title: Text, editions: List<Text>, pause: Text? = none }
+data Item { code: Text, title: Text, edition: Text, branch: Text, slip: Int, absence: Text? = none }
+
+// A search or a promise, which ties a copy to a request.
+data Tie { id: Int, code: Text, until: Moment }
+
+data Model {
+  requests: List<Request> = [],
+  items: List<Item> = [],
+  searches: List<Tie> = [],
+  promises: List<Tie> = [],
+  ids: Int = 0,
+  scans: Int = 0,
+  now: Moment = Moment.epoch(),
+}
+
+data Refused { why: Text }
+
+fn refuse_if(condition: Bool, why: Str) {
+  if condition { fail Refused { why } }
+}
+
+fn Request.wants(self, item: Item) -> Bool {
+  @title == item.title and (@editions == [] or @editions.has(item.edition))
+}
+
+fn Model.request(self, id: Int) -> Request {
+  @requests.first_where(request => request.id == id)
+    else fail Refused { why: if id <= @ids { "ended" } else { "unknown" } }
+}
+
+fn Model.item(self, code: Str) -> Item {
+  @items.first_where(item => item.code == code) else fail Refused { why: "unknown" }
+}
+
+fn Model.waiting(self) -> List<Request> {
+  @requests.filter(request => request.pause is none and @promises.all(tie => tie.id != request.id))
+}
+
+fn Model.promised_to(self, code: Str) -> Int? { @promises.first_where(tie => tie.code == code)?.id }
+
+fn Model.whereabouts(self, code: Str) -> Text {
+  if @promised_to(code) is some(id) { return "reserved {id} {@request(id).patron}" }
+  if @searches.any(tie => tie.code == code) { "sought" } else { @item(code).absence else "shelved" }
+}
+
+fn Model.standing(self, id: Int) -> Text {
+  request = @request(id)
+  place = @requests.count(other => other.title == request.title and other.id <= id)
+  promise =
+    @promises.first_where(tie => tie.id == id) else return "{request.pause else "waiting"} {place}"
+  "ready {place} {@item(promise.code).branch} {promise.until}"
+}
+
+fn Model.save(edit self, take item: Item) {
+  @items.retain(other => other.code != item.code)
+  @searches.retain(tie => tie.code != item.code)
+  @items.push(item)
+  @items.sort_by(each => copy each.code)
+}
+
+fn Model.scan(edit self, item: Item, branch: Str, absence: Text?) {
+  @scans += 1
+  @save(Item { ..item, branch, absence, slip: @scans })
+}
+
+fn Model.offer(edit self, code: Str) {
+  item = @item(code)
+  id = @waiting().first_where(request => request.wants(item))?.id else return
+  @searches.retain(tie => tie.id != id)
+  @promises.push(Tie { id, code, until: @now + periods.pickup })
+}
+
+fn Model.pause(edit self, id: Int, pause: Text?) {
+  _ = @request(id)
+  for edit request in @requests {
+    if request.id == id { request.pause = pause }
+  }
+
+  if pause is none { return }
+  @searches.retain(tie => tie.id != id)
+  at = @promises.find_where(tie => tie.id == id) else return
+  promise = @promises.remove(at)
+  @offer(promise.code)
+}
+
+fn Model.finish(edit self, id: Int) {
+  @pause(id, "suspended")
+  @requests.retain(request => request.id != id)
+}
+
+fn Model.take_in(edit self, branch: Str, code: Str) -> Text {
+  item = @item(code)
+  @scan(item, branch, none)
+  until = @now + periods.pickup
+  for edit tie in @promises {
+    if tie.code == code and item.branch != branch { tie.until = until }
+  }
+
+  if @promised_to(code) is none { @offer(code) }
+  "OK {@whereabouts(code)}"
+}
+
+fn Model.pull(edit self, branch: Str) -> Text {
+  for request in @waiting() {
+    var is_covered = false
+    for tie in @searches.filter(tie => tie.id == request.id) {
+      if tie.until > @now or @item(tie.code).branch == branch { is_covered = true }
+    }
+
+    for item in copy @items {
+      if is_covered or item.branch != branch or not request.wants(item) { continue }
+      if @whereabouts(item.code) != "shelved" { continue }
+      @searches.push(Tie { id: request.id, code: item.code, until: @now + periods.search })
+      break
+    }
+  }
+
+  list = @items.filter(item => item.branch == branch and @searches.any(it => it.code == item.code))
+  lines = list.map(item => "\n{item.code} {item.slip} {item.title} {item.edition}")
+  "OK {list.size}{lines.join("")}"
+}
+
+fn Model.lend(edit self, branch: Str, code: Str, patron: Str) {
+  item = @item(code)
+  refuse_if(item.branch != branch, "elsewhere")
+  refuse_if(item.absence == "lent", "lent")
+  if @promised_to(code) is some(id) {
+    refuse_if(@request(id).patron != patron, "promised")
+  } else if @waiting().first_where(request => request.wants(item)) is some(first) {
+    refuse_if(first.patron != patron, "wanted")
+  }
+
+  @promises.retain(tie => tie.code != code)
+  @scan(item, branch, "lent")
+  for request in copy @requests {
+    if request.patron == patron and request.wants(item) { @finish(request.id) }
+  }
+}
+
+fn number(word: Str) -> Int { word.to_int() else panic("the test wrote a bad number") }
+
+fn Model.respond(edit self, branch: Str, line: Str) -> Text {
+  words = line.words().list()
+  match words[..] {
+    ["HOLD", patron, title, ..] => {
+      editions = words[3..].map(word => "{word}")
+      if @requests.first_where(it => it.patron == patron and it.title == title) is some(same) {
+        refuse_if(same.editions != editions, "exists")
+        return "OK {same.id}"
+      }
+
+      @ids += 1
+      @requests.push(Request { id: @ids, patron, title, editions })
+      return "OK {@ids}"
+    }
+    ["PLACE", id] => return "OK {@standing(number(id))}"
+    [verb, id] if verb == "SUSPEND" or verb == "RESUME" => {
+      @pause(number(id), if verb == "SUSPEND" { "suspended" } else { none })
+      return "OK {@standing(number(id))}"
+    }
+    ["CANCEL", id] => @finish(number(id))
+    ["BOOK", code] => {
+      item = @item(code)
+      return "OK {item.title} {item.edition} {item.branch} {@whereabouts(code)}"
+    }
+    ["ADD", code, title, edition] => {
+      if @items.any(item => item.code == code) { return "OK" }
+      @scan(Item { code, title, edition, branch, slip: 0 }, branch, none)
+    }
+    ["RETURN", code] => return @take_in(branch, code)
+    ["LEND", code, patron] => @lend(branch, code, patron)
+    ["PULL"] => return @pull(branch)
+    [verb, code, slip] => {
+      item = @item(code)
+      is_taken = item.absence == "lent" or @promised_to(code) is not none
+      refuse_if(is_taken or item.slip != number(slip), "stale")
+      refuse_if(item.branch != branch, "elsewhere")
+      if verb == "FOUND" { return @take_in(branch, code) }
+      @save(Item { ..item, absence: "missing" })
+    }
+    [verb, code] => {
+      item = @item(code)
+      refuse_if(item.branch != branch, "elsewhere")
+      @promises.retain(tie => tie.code != code)
+      @save(Item { ..item, absence: "missing" })
+      if verb == "REMOVE" { @items.retain(other => other.code != code) }
+    }
+    else => panic("the test wrote a bad request")
+  }
+
+  "OK"
+}
+
+// ## The comparison
+
+const catalog: List<Text> = [
+  "b1 dune paper",
+  "b2 dune paper",
+  "b3 dune large",
+  "b4 dune audio",
+  "b5 emma paper",
+]
+
+const branches: List<Text> = ["north", "south", "east"]
+
+fn compare(edit library: Library, edit model: Model, branch: Str, line: Str) -> Text {
+  expected = model.respond(branch, line) catch e { "ERR {e.why}" }
+  expect "{branch}: {line} -> {library.send(branch, line)}" == "{branch}: {line} -> {expected}"
+  expected
+}
+
+fn pass_time(edit library: Library, edit model: Model, span: Duration) {
+  library.now += span
+  model.now += span
+  for promise in model.promises.filter(tie => tie.until <= model.now) {
+    model.pause(promise.id, "uncollected") catch _ { panic("a promise has a request") }
+    holds.expire_pickup(edit library.state, promise.id, library.now + periods.pickup)
+  }
+}
+
+// Reports use any slip that was ever printed, so many of them are late or repeated.
+test "the queue agrees with a plain model" (seed: u64) {
+  var library = Library {}, model = Model {}, rng = random.new(seed)
+  var slips: List<(Text, Text)> = [("north", "b1 0")]
+  for _ in 0..150 {
+    entry = catalog[rng.below(catalog.size)]
+    (code, _) = entry.cut(' ')
+    home = model.items.first_where(item => item.code == code)?.branch
+    var branch = branches[rng.below(3)]
+    patron = ["ann", "bob", "cat", "dan"][rng.below(4)]
+    id = max(model.ids + 1 - rng.below(6), 1)
+    line = match rng.below(24) {
+      0..=2 => "ADD {entry}"
+      3..=5 => "HOLD {patron} {["dune", "dune large", "dune paper large", "emma"][rng.below(4)]}"
+      6 => "SUSPEND {id}"
+      7 | 8 => "RESUME {id}"
+      9 => "CANCEL {id}"
+      10 => "RETURN {code}"
+      11..=14 => "PULL"
+      15..=17 => {
+        (printer, slip) = slips[slips.size - 1 - rng.below(min(slips.size, [2, 99][rng.below(2)]))]
+        branch = printer
+        "{["FOUND", "MISSING"][rng.below(2)]} {slip}"
+      }
+      18..=21 => {
+        if rng.below(4) > 0 { branch = home else branch }
+        ["LEND {code} {patron}", "LEND {code} {patron}", "LOST {code}", "REMOVE {code}"][rng.below(
+          4
+        )]
+      }
+      else => {
+        pass_time(edit library, edit model, [12h, 24h, 168h][rng.below(3)])
+        "PULL"
+      }
+    }
+
+    reply = compare(edit library, edit model, branch, line)
+    for listed in reply.lines()[1..] { slips.push((branch, listed.words().list()[..2].join(" "))) }
+
+    for request in copy model.requests {
+      _ = compare(edit library, edit model, branch, "PLACE {request.id}")
+    }
+
+    for item in copy model.items {
+      _ = compare(edit library, edit model, branch, "BOOK {item.code}")
+    }
+  }
+}
