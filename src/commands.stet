@@ -55,10 +55,6 @@ pub fn run(
       books.remove(edit state, branch, barcode)
       "OK"
     }
-    :pull => {
-      searches.assign(edit state, branch, now, now + periods.search)
-      queries.pull_list(state, branch)
-    }
     :found(barcode, slip) => {
       searches.report_found(edit state, branch, barcode, slip, pickup_by)
       queries.destination(state, barcode)

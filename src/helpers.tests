@@ -3,6 +3,7 @@ import ./commands
 import ./names { Branch }
 import ./protocol
 import ./queries
+import ./searches
 import ./state { State }
 
 pub const periods = commands.Periods { pickup: 168h, search: 24h }
@@ -23,6 +24,11 @@ fn Library.respond(edit self, branch: Branch, line: Str) -> Text {
     :place(id) => queries.place(@state, id)
     :query(query) => queries.run(@state, branch, query)
     :command(command) => commands.run(edit @state, branch, command, @now, periods)
+    :pull => {
+      plan = searches.plan(@state, branch, @now)
+      expect searches.start(edit @state, branch, plan, @now, @now + periods.search)
+      queries.pull_list(@state, branch)
+    }
   }
 }
 

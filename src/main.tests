@@ -1,4 +1,5 @@
 // These tests run the real main on a simulated network, disk and clock.
+import tasks
 import server/scenarios {
   checkpoint, close, kill, move_clock, power_loss, start, wait, write_bytes,
 }
@@ -144,5 +145,18 @@ test "after a long outage, the next patron still gets the whole time to collect"
     expect place_of(1) == "OK uncollected 1"
     skip(168h - 1m)
     expect place_of(2) == "OK ready 2"
+  })
+}
+
+test "branches that call in at once are each asked for a different hold" {
+  with_server(() => {
+    line_up_for_dune()
+    lists = simulate(only: [], () => tasks.map(["north", "south"], name => send(name, "PULL")))
+    expect lists == ["OK 1\nn1 1 dune paper", "OK 1\ns1 2 dune paper"]
+
+    // Each was for a different patron, so just one of them is called off.
+    expect send("north", "CANCEL 1") == "OK"
+    books = [send("north", "BOOK n1"), send("north", "BOOK s1")]
+    expect books.count(book => book.ends_with("sought")) == 1
   })
 }

@@ -2,7 +2,7 @@
 import ./names { Barcode, Edition, Editions, HoldId, Name, Patron, Slip, Title }
 import ./refusal { Refusal }
 
-pub type Request = auth(token: Text) | place(HoldId) | query(Query) | command(Command)
+pub type Request = auth(token: Text) | place(HoldId) | query(Query) | command(Command) | pull
 
 // What a branch may look up.
 pub type Query = holds(Patron) | book(Barcode) | pickups(after: Barcode?)
@@ -18,7 +18,6 @@ pub type Command =
   | lend(barcode: Barcode, patron: Patron)
   | lost(Barcode)
   | remove(Barcode)
-  | pull
   | found(Barcode, Slip)
   | missing(Barcode, Slip)
 
@@ -47,7 +46,7 @@ pub fn parse(line: [u8]) -> Request {
     ["REMOVE", barcode] => :command(:remove(parse_name(barcode)))
     ["PICKUPS"] => :query(:pickups(none))
     ["PICKUPS", after] => :query(:pickups(parse_name(after)))
-    ["PULL"] => :command(:pull)
+    ["PULL"] => :pull
     ["FOUND", barcode, slip] => :command(:found(parse_name(barcode), parse_number(slip)))
     ["MISSING", barcode, slip] => :command(:missing(parse_name(barcode), parse_number(slip)))
     [verb, ..] if verbs.any(known => known == verb) => fail Refusal.args

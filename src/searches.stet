@@ -3,26 +3,64 @@
 // A search promises nothing. A book that's found is treated like one that was returned, so it goes
 // to whoever is first in line by then.
 import ./books
-import ./names { Barcode, Branch, HoldId, Slip, Title }
+import ./names { Barcode, Branch, Edition, Editions, HoldId, Slip, Title }
 import ./refusal { Refusal }
 import ./state { State }
 
 const max_pull_list_size = 1_000
 
-// Adds to a branch's pull list, oldest hold first. It has the new searches to itself until `until`.
-pub fn assign(edit state: State, branch: Branch, now: Moment, until: Moment) {
-  room = max_pull_list_size - state.books.count_by(it => it.pull_list, branch)
-  var matches = List<(HoldId, Barcode)>()
+// A proposal to look for this book for this hold.
+pub data Search { hold: HoldId, book: Barcode }
+
+// ## Pull lists
+
+// Proposes what to add to a branch's pull list, oldest hold first. It looks at every title that
+// someone is waiting for, so the server runs it outside a change.
+pub fn plan(state: State, branch: Branch, now: Moment) -> List<Search> {
+  var searches = List<Search>()
   var previous: Title? = none
   while next_wanted_title(state, previous) is some(title) {
-    matches.append(match_title(state, branch, title, now))
+    searches.append(plan_title(state, branch, title, now))
     previous = title
   }
 
-  matches.sort()
-  for (id, barcode) in matches.first_items(room) {
-    state.set_book_status(barcode, :sought(id, until))
+  searches.sort_by_int(search => search.hold)
+  searches.truncate(room_on_list(state, branch))
+  searches
+}
+
+// Starts each search that still makes sense, and returns whether they all did. No other branch is
+// asked for those holds before `until`.
+pub fn start(
+  edit state: State,
+  branch: Branch,
+  searches: [Search],
+  now: Moment,
+  until: Moment,
+) -> Bool {
+  var has_started_all = true
+  for search in searches {
+    if can_start(state, branch, search, now) {
+      state.set_book_status(search.book, :sought(search.hold, until))
+    } else {
+      has_started_all = false
+    }
   }
+
+  has_started_all
+}
+
+fn can_start(state: State, branch: Branch, search: Search, now: Moment) -> Bool {
+  hold = state.holds.get(search.hold) else return false
+  book = state.books.get(search.book) else return false
+  is_match = hold.title == book.title and hold.accepts(book.edition)
+  is_on_shelf = book.status is :shelved and book.branch == branch
+  is_wanted = hold.status is :waiting and needs_search(state, search.hold, branch, now)
+  is_match and is_on_shelf and is_wanted and room_on_list(state, branch) > 0
+}
+
+fn room_on_list(state: State, branch: Branch) -> Int {
+  max_pull_list_size - state.books.count_by(it => it.pull_list, branch)
 }
 
 fn next_wanted_title(state: State, previous: Title?) -> Title? {
@@ -31,17 +69,38 @@ fn next_wanted_title(state: State, previous: Title?) -> Title? {
 }
 
 // Pairs the holds on a title, oldest first, with the copies on this branch's shelves.
-fn match_title(state: State, branch: Branch, title: Title, now: Moment) -> List<(HoldId, Barcode)> {
-  var shelf = state.books.all_with_key(it => it.shelf, (branch, title)).to_list()
-  var matches = List<(HoldId, Barcode)>()
-  for row in state.holds.all_with_key(it => it.waiting, title) {
-    if shelf.is_empty() { break }
-    hold = row.value()
-    at = shelf.find_where(((_, book)) => hold.accepts(book.edition)) else continue
-    if needs_search(state, row.key(), branch, now) { matches.push((row.key(), shelf.remove(at).0)) }
+fn plan_title(state: State, branch: Branch, title: Title, now: Moment) -> List<Search> {
+  var shelf = Shelf()
+  for row in state.books.all_with_key(it => it.shelf, (branch, title)) {
+    shelf.get_or_insert(row.value().edition, Deque()).push_back(row.key())
   }
 
-  matches
+  var searches = List<Search>()
+  if shelf.is_empty() { return searches }
+  for row in state.holds.all_with_key(it => it.waiting, title) {
+    edition = choose_edition(shelf, row.value().editions) else continue
+    if not needs_search(state, row.key(), branch, now) { continue }
+    searches.push(Search { hold: row.key(), book: take_copy(edit shelf, edition) })
+    if shelf.is_empty() or searches.size == max_pull_list_size { break }
+  }
+
+  searches
+}
+
+// A title's free copies, in order of barcode. Grouping them by edition saves each hold from going
+// through the ones that it doesn't accept.
+type Shelf = Map<Edition, Deque<Barcode>>
+
+// Of the editions that a patron accepts, returns the one with the lowest barcode.
+fn choose_edition(shelf: Shelf, accepted: Editions) -> Edition? {
+  choices = if accepted.is_empty() { shelf.keys() } else { accepted.filter(it => shelf.has(it)) }
+  choices.min_by(edition => shelf[edition][0][..])
+}
+
+fn take_copy(edit shelf: Shelf, edition: Edition) -> Barcode {
+  barcode = shelf[edition].pop_front() else panic("an edition goes with its last copy")
+  if shelf[edition].is_empty() { shelf.swap_remove(edition) }
+  barcode
 }
 
 // A branch that doesn't answer in time keeps its search, and another branch is asked as well. If

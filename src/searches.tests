@@ -121,3 +121,36 @@ test "an old slip doesn't bring back a book that was lost on loan, or apply to a
     north: MISSING n1 1 -> ERR stale
     """)
 }
+
+test "a silent branch isn't asked for a second copy" {
+  var library = searching_for_ann()
+  library.now += 24h
+  library.play("""
+    north: ADD n2 dune paper -> OK
+    north: PULL -> OK 1, n1 1 dune paper
+    south: PULL -> OK 1, s1 2 dune paper
+    """)
+}
+
+test "a plan that has been overtaken starts no search" {
+  var library = searching_for_ann()
+  library.play("north: HOLD bob dune -> OK 2")
+  proposed = plan(library.state, "south", library.now)
+  expect proposed == [Search { hold: 2, book: "s1" }]
+
+  for (branch, request) in each<List<(Text, Text)>>(
+    [("east", "PULL")],
+    [("east", "SUSPEND 2")],
+    [("east", "CANCEL 2")],
+    [("east", "RETURN s1")],
+    [("south", "LOST s1")],
+    [("south", "REMOVE s1")],
+    [("south", "REMOVE s1"), ("south", "ADD s1 emma paper")],
+    [("south", "REMOVE s1"), ("east", "ADD s1 dune paper")],
+  ) {
+    expect library.send(branch, request).starts_with("OK")
+  }
+
+  expect not start(edit library.state, "south", proposed, library.now, library.now + 24h)
+  expect not library.send("south", "BOOK s1").ends_with("sought")
+}

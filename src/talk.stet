@@ -1,5 +1,6 @@
 // Handles one connection. A command gets its reply once it's on disk, and a query sees only what's
 // on disk.
+import cores
 import error
 import net
 import server/auth_throttle
@@ -11,9 +12,11 @@ import ./names { Branch }
 import ./protocol
 import ./queries
 import ./refusal { Refusal }
+import ./searches
 import ./state { database }
 
 const max_line_size = 4_096  // This fits a HOLD with the most editions and the longest names.
+const max_pull_plans = 10    // After that many, what's left over waits for the branch's next PULL.
 
 pub const options: listener.Options = listener.Options {
   idle_timeout: 5m,
@@ -59,7 +62,25 @@ fn respond(line: [u8], edit branch: Branch?, socket: net.Conn, settings: Setting
     (:command(command), some(name)) => database.change(rules.no_caller(), (state, tx) => {
       commands.run(edit state, name, command, tx.now, settings.periods)
     })
+    (:pull, some(name)) => pull(name, settings.periods)
   }
+}
+
+// Plans on a snapshot, so that other clients don't wait meanwhile. If they overtake the plan, as
+// when several branches call in at once, it's made again.
+fn pull(branch: Branch, periods: Periods) -> Text {
+  for _ in 0..max_pull_plans {
+    snapshot = database.state()
+    now = Clock.now()
+    plan = cores.compute(() => searches.plan(snapshot, branch, now)) else fail Refusal.busy
+    is_done = plan.is_empty() or database.change(rules.no_caller(), (state, _) => {
+      searches.start(edit state, branch, plan, now, now + periods.search)
+    })
+
+    if is_done { break }
+  }
+
+  queries.pull_list(database.state(), branch)
 }
 
 fn sign_in(socket: net.Conn, token: Str, tokens: config.Tokens) -> Branch {
