@@ -1,7 +1,7 @@
 // These tests run the real main on a simulated network, disk and clock.
 import tasks
 import server/scenarios {
-  checkpoint, close, kill, move_clock, power_loss, start, wait, write_bytes,
+  checkpoint, close, kill, move_clock, power_loss, set_disk_fault, start, wait, write_bytes,
 }
 
 with scenarios
@@ -158,5 +158,86 @@ test "branches that call in at once are each asked for a different hold" {
     expect send("north", "CANCEL 1") == "OK"
     books = [send("north", "BOOK n1"), send("north", "BOOK s1")]
     expect books.count(book => book.ends_with("sought")) == 1
+  })
+}
+
+test "when a return races a report, each patron gets a different book" {
+  with_server(() => {
+    line_up_for_dune()
+    expect send("north", "PULL") == "OK 1\nn1 1 dune paper"
+    replies = simulate(
+      only: [],
+      () => tasks.map(
+        [("north", "FOUND n1 1"), ("south", "RETURN s1")],
+        ((branch, request)) => send(branch, request),
+      ),
+    )
+    expect replies.sorted() == ["OK reserved 1 ann", "OK reserved 2 bob"]
+  })
+}
+
+test "when a patron collects just as their time ends, the book goes to one patron" {
+  with_server(() => {
+    line_up_for_dune()
+    expect send("north", "RETURN n1") == "OK reserved 1 ann"
+    move_clock(168h - 5s)
+    wait(each(4s, 4.8s, 4.9s, 5s, 6s))
+    reply = simulate(only: [], () => send("north", "LEND n1 ann"))
+
+    skip(1s)
+    outcome = [reply, place_of(1), place_of(2)]
+    was_in_time = outcome == ["OK", "ERR ended", "OK waiting 1"]
+    was_late = outcome == ["ERR promised", "OK uncollected 1", "OK ready 2"]
+    expect was_in_time or was_late
+  })
+}
+
+test "a change that can't be saved is refused, and places can still be asked for" {
+  with_server(() => {
+    line_up_for_dune()
+    set_disk_fault(:full)
+    expect send("north", "RETURN n1") == "ERR unsaved"
+    expect place_of(1) == "OK waiting 1"
+
+    set_disk_fault(:ok)
+    expect send("north", "RETURN n1") == "OK reserved 1 ann"
+  })
+}
+
+// This runs many times, with a crash, a power loss or a disk fault at each write in turn.
+test "whatever fails, a confirmed report is kept, and a repeated one fills one hold" {
+  set_time_limit(120s)
+  with_server(() => {
+    line_up_for_dune()
+    expect send("north", "PULL") == "OK 1\nn1 1 dune paper"
+    first = simulate(() => send("north", "FOUND n1 1"))
+
+    expect send("again", "AUTH token-of-the-north") == "OK north"
+    second = send("again", "FOUND n1 1")
+    match first {
+      "OK reserved 1 ann" => expect second == "ERR stale"
+      "ERR unsaved" => expect second == "OK reserved 1 ann"
+      else => {
+        expect first is "" | "ERR unsure"
+        expect second is "ERR stale" | "OK reserved 1 ann"
+      }
+    }
+
+    expect send("again", "BOOK n1") == "OK dune paper north reserved 1 ann"
+    expect place_of(2) == "OK waiting 2"
+  })
+}
+
+test "whatever fails, an expired pickup passes on once" {
+  set_time_limit(120s)
+  with_server(() => {
+    line_up_for_dune()
+    expect send("north", "HOLD cat dune") == "OK 3"
+    expect send("north", "RETURN n1") == "OK reserved 1 ann"
+    simulate(() => skip(168h))
+
+    wait(2m)  // A step that failed is tried again within a minute.
+    expect [place_of(1), place_of(2), place_of(3)]
+      == ["OK uncollected 1", "OK ready 2", "OK waiting 3"]
   })
 }
