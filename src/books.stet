@@ -1,4 +1,5 @@
 // What a branch does with a book at its desk.
+import ./guarantees { is_lawful }
 import ./holds
 import ./matching
 import ./names { Barcode, Branch, Edition, Patron, Title }
@@ -7,6 +8,8 @@ import ./state { Book, State, max_books }
 
 // Records a book on this branch's shelves. Adding the same book again changes nothing.
 pub fn add(edit state: State, branch: Branch, barcode: Barcode, title: Title, edition: Edition) {
+  claim if succeeds { is_lawful(old state, state) }
+
   if state.books.get(barcode) is some(book) {
     if book.title != title or book.edition != edition { fail Refusal.exists }
     return
@@ -19,6 +22,8 @@ pub fn add(edit state: State, branch: Branch, barcode: Barcode, title: Title, ed
 
 // Takes in a book that this branch's staff have in their hands, wherever it was thought to be.
 pub fn receive(edit state: State, branch: Branch, barcode: Barcode, pickup_by: Moment) {
+  claim if succeeds { is_lawful(old state, state) }
+
   book = state.book(barcode)
   slip = state.new_slip()
   state.books.put(barcode, Book { ..book, branch, slip })
@@ -37,6 +42,8 @@ pub fn lend(
   patron: Patron,
   pickup_by: Moment,
 ) {
+  claim if succeeds { is_lawful(old state, state) }
+
   book = state.book_at(branch, barcode)
   own_hold = holds.find_accepting(state, patron, book.title, book.edition)
   match book.status {
@@ -59,11 +66,15 @@ pub fn lend(
 // Records that a book isn't where it should be. If it was on the pickup shelf, its patron waits
 // again at the same place.
 pub fn lose(edit state: State, branch: Branch, barcode: Barcode) {
+  claim if succeeds { is_lawful(old state, state) }
+
   if state.book_at(branch, barcode).status is :reserved(id) { state.set_hold_status(id, :waiting) }
   state.set_book_status(barcode, :missing)
 }
 
 pub fn remove(edit state: State, branch: Branch, barcode: Barcode) {
+  claim if succeeds { is_lawful(old state, state) }
+
   lose(edit state, branch, barcode)
   state.books.remove(barcode)
 }

@@ -1,4 +1,5 @@
 // What patrons do with their holds.
+import ./guarantees { is_lawful }
 import ./matching
 import ./names { Edition, Editions, HoldId, Patron, Title }
 import ./refusal { Refusal }
@@ -7,6 +8,8 @@ import ./state { Hold, State, max_holds, max_holds_per_patron }
 // Adds a hold to the end of the title's line. If the patron has the same hold already, as after a
 // lost reply, this returns that one.
 pub fn place(edit state: State, patron: Patron, title: Title, editions: Editions) -> HoldId {
+  claim if succeeds { is_lawful(old state, state) }
+
   if state.holds.find(it => it.patron, (patron, title)) is some((id, hold)) {
     if Set.of(hold.editions) != Set.of(editions) { fail Refusal.exists }
     return id
@@ -28,21 +31,29 @@ pub fn find_accepting(state: State, patron: Patron, title: Title, edition: Editi
 }
 
 pub fn suspend(edit state: State, id: HoldId, pickup_by: Moment) {
+  claim if succeeds { is_lawful(old state, state) }
+
   _ = state.hold(id)
   matching.step_aside(edit state, id, :suspended, pickup_by)
 }
 
 pub fn resume(edit state: State, id: HoldId) {
+  claim if succeeds { is_lawful(old state, state) }
+
   if state.hold(id).status is :suspended | :uncollected { state.set_hold_status(id, :waiting) }
 }
 
 // Ends a pickup that's overdue. The hold stops waiting, or the book would come straight back to it.
 pub fn expire_pickup(edit state: State, id: HoldId, pickup_by: Moment) {
+  claim if succeeds { is_lawful(old state, state) }
+
   matching.step_aside(edit state, id, :uncollected, pickup_by)
 }
 
 // Nothing is kept of a hold that has ended, so there's no record of who read what.
 pub fn end(edit state: State, id: HoldId, pickup_by: Moment) {
+  claim if succeeds { is_lawful(old state, state) }
+
   suspend(edit state, id, pickup_by)
   state.holds.remove(id)
 }

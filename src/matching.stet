@@ -1,9 +1,15 @@
 // Decides who gets a book. Every book that's set aside for a patron goes through `pass_on`.
+import ./guarantees { is_lawful, is_waiting_for }
 import ./names { Barcode, Edition, HoldId, Title }
-import ./state { HoldStatus, State }
+import ./state { Book, HoldStatus, State }
 
 // Returns the oldest waiting hold that accepts this edition.
 pub fn first_in_line(state: State, title: Title, edition: Edition) -> HoldId? {
+  claim if result is some(id) { is_waiting_for(state, id, title, edition) }
+  claim every other: HoldId {
+    if is_waiting_for(state, other, title, edition) { result is some(id) and id <= other }
+  }
+
   for row in state.holds.all_with_key(it => it.waiting, title) {
     if row.value().accepts(edition) { return row.key() }
   }
@@ -24,6 +30,7 @@ pub fn pass_on(edit state: State, barcode: Barcode, pickup_by: Moment) {
 // Stops a hold from waiting. If it had a book, the next patron has until `pickup_by` to collect it.
 pub fn step_aside(edit state: State, id: HoldId, status: HoldStatus, pickup_by: Moment) {
   require status is :suspended | :uncollected
+  claim is_lawful(old state, state)
 
   hold = state.known_hold(id)
   call_off_searches(edit state, id)
@@ -32,7 +39,21 @@ pub fn step_aside(edit state: State, id: HoldId, status: HoldStatus, pickup_by: 
 }
 
 fn call_off_searches(edit state: State, id: HoldId) {
-  for barcode in state.books.all_with_key(it => it.sought_for, id).keys() {
+  claim has_only_shelved_searches(old state, state)
+
+  barcodes = state.books.all_with_key(it => it.sought_for, id).keys()
+  for barcode in barcodes {
+    invariant has_only_shelved_searches(old state, state)
+
     state.set_book_status(barcode, :shelved)
+  }
+}
+
+spec fn has_only_shelved_searches(before: State, after: State) -> Bool {
+  identical(after, State { ..before, books: after.books }) and every barcode: Barcode {
+    after.books.row(barcode) == before.books.row(barcode)
+      or (before.books.row(barcode) is some(book)
+        and book.status is :sought(_, _)
+        and after.books.row(barcode) == some(Book { ..book, status: :shelved }))
   }
 }

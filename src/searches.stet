@@ -3,6 +3,7 @@
 // A search promises nothing. A book that's found is treated like one that was returned, so it goes
 // to whoever is first in line by then.
 import ./books
+import ./guarantees { is_lawful }
 import ./names { Barcode, Branch, Edition, Editions, HoldId, Slip, Title }
 import ./refusal { Refusal }
 import ./state { State }
@@ -38,8 +39,13 @@ pub fn start(
   now: Moment,
   until: Moment,
 ) -> Bool {
+  claim if succeeds { is_lawful(old state, state) }
+
   var has_started_all = true
   for search in searches {
+    invariant is_lawful(old state, state)
+      and identical(state, State { ..old state, books: state.books })
+
     if can_start(state, branch, search, now) {
       state.set_book_status(search.book, :sought(search.hold, until))
     } else {
@@ -120,12 +126,16 @@ pub fn report_found(
   slip: Slip,
   pickup_by: Moment,
 ) {
+  claim if succeeds { is_lawful(old state, state) }
+
   check_slip(state, branch, barcode, slip)
   books.receive(edit state, branch, barcode, pickup_by)
 }
 
 // The hold isn't touched, so it keeps its place, and the next branch with a copy is asked for it.
 pub fn report_missing(edit state: State, branch: Branch, barcode: Barcode, slip: Slip) {
+  claim if succeeds { is_lawful(old state, state) }
+
   check_slip(state, branch, barcode, slip)
   state.set_book_status(barcode, :missing)
 }

@@ -1,6 +1,7 @@
 // The stored data.
 import server/saved_state
 import server/store
+import ./guarantees { is_lawful }
 import ./names { Barcode, Branch, Edition, Editions, HoldId, Patron, Slip, Title }
 import ./refusal { Refusal }
 
@@ -87,7 +88,10 @@ pub State is store.Tables
 pub const database = saved_state.Database<State>.new()
 
 pub State is saved_state.Stored {
-  fn rules(_before: State, _after: State, edit _tx: saved_state.Tx) {}
+  // Every change to the State is proved to meet these.
+  fn rules(before: State, after: State, edit _tx: saved_state.Tx) {
+    proved require is_lawful(before, after)
+  }
 }
 
 // Looks up a hold that a client named.

@@ -1,0 +1,103 @@
+// The rules in NOTES.md, as terms for claims. Nothing here runs, or calls the code that it judges.
+import ./names { Barcode, Edition, HoldId, Title }
+import ./state { Hold, State }
+
+// ## One state
+
+// This is what the hold's patron is told.
+pub spec fn is_promised(state: State, id: HoldId, barcode: Barcode) -> Bool {
+  state.holds.row(id) is some(hold) and hold.status is :ready(book, _) and book == barcode
+}
+
+// This is what the book's branch is told.
+pub spec fn is_reserved(state: State, id: HoldId, barcode: Barcode) -> Bool {
+  state.books.row(barcode) is some(book) and book.status is :reserved(hold) and hold == id
+}
+
+pub spec fn asks_for(hold: Hold, title: Title, edition: Edition) -> Bool {
+  hold.title == title and (hold.editions.size == 0 or hold.editions.has(edition))
+}
+
+pub spec fn is_waiting_for(state: State, id: HoldId, title: Title, edition: Edition) -> Bool {
+  state.holds.row(id) is some(hold) and hold.status is :waiting and asks_for(hold, title, edition)
+}
+
+// A hold and its book name each other, and the book is one that was asked for.
+pub spec fn is_valid(state: State) -> Bool {
+  every id: HoldId, barcode: Barcode {
+    is_promised(state, id, barcode) == is_reserved(state, id, barcode)
+      and if is_promised(state, id, barcode) {
+        state.holds.row(id) is some(hold)
+          and state.books.row(barcode) is some(book)
+          and asks_for(hold, book.title, book.edition)
+      }
+  }
+}
+
+pub proof fn a_new_library_is_valid() { claim is_valid(State {}) }
+
+pub proof fn a_copy_is_promised_to_one_patron(
+  state: State,
+  barcode: Barcode,
+  first: HoldId,
+  second: HoldId,
+) {
+  require is_valid(state), is_promised(state, first, barcode), is_promised(state, second, barcode)
+  claim first == second
+}
+
+pub proof fn a_hold_is_filled_by_one_copy(
+  state: State,
+  id: HoldId,
+  first: Barcode,
+  second: Barcode,
+) {
+  require is_valid(state), is_reserved(state, id, first), is_reserved(state, id, second)
+  claim first == second
+}
+
+// ## One change
+
+// What every change to the State has to meet.
+pub spec fn is_lawful(before: State, after: State) -> Bool {
+  if is_valid(before) {
+    is_valid(after)
+      and fills_no_hold_twice(before, after)
+      and keeps_order(before, after)
+      and passes_nobody_over(before, after)
+  }
+}
+
+// A hold that has a book isn't given another.
+pub spec fn fills_no_hold_twice(before: State, after: State) -> Bool {
+  every id: HoldId, first: Barcode, second: Barcode {
+    if is_promised(before, id, first) and is_promised(after, id, second) { first == second }
+  }
+}
+
+// A hold keeps its number and what it asks for. A new one gets a number above all those ever used,
+// so it can't cut in, and one that has ended never comes back.
+pub spec fn keeps_order(before: State, after: State) -> Bool {
+  before.last_hold <= after.last_hold and every id: HoldId {
+    if after.holds.row(id) is some(hold) {
+      match before.holds.row(id) {
+        some(was) =>
+          hold.patron == was.patron and hold.title == was.title and hold.editions == was.editions
+        none => before.last_hold < id <= after.last_hold
+      }
+    }
+  }
+}
+
+// A book is only promised to a hold that was waiting, and no older one is left waiting for it.
+pub spec fn passes_nobody_over(before: State, after: State) -> Bool {
+  every id: HoldId, barcode: Barcode {
+    if is_promised(after, id, barcode) and not is_promised(before, id, barcode) {
+      after.books.row(barcode) is some(book)
+        and is_waiting_for(before, id, book.title, book.edition)
+        and every older: HoldId {
+          if older < id { not is_waiting_for(after, older, book.title, book.edition) }
+        }
+    }
+  }
+}
