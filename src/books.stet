@@ -1,8 +1,8 @@
 // What a branch does with a book at its desk.
-import ./guarantees { is_lawful }
+import ./guarantees { is_lawful, is_not_wasted, is_promised, is_valid }
 import ./holds
 import ./matching
-import ./names { Barcode, Branch, Edition, Patron, Title }
+import ./names { Barcode, Branch, Edition, HoldId, Patron, Title }
 import ./refusal { Refusal }
 import ./state { Book, State, max_books }
 
@@ -23,6 +23,8 @@ pub fn add(edit state: State, branch: Branch, barcode: Barcode, title: Title, ed
 // Takes in a book that this branch's staff have in their hands, wherever it was thought to be.
 pub fn receive(edit state: State, branch: Branch, barcode: Barcode, pickup_by: Moment) {
   claim if succeeds { is_lawful(old state, state) }
+  claim succeeds == (old state).books.has(barcode)
+  claim if succeeds { is_not_wasted(old state, state, barcode) }
 
   book = state.book(barcode)
   slip = state.new_slip()
@@ -43,6 +45,15 @@ pub fn lend(
   pickup_by: Moment,
 ) {
   claim if succeeds { is_lawful(old state, state) }
+
+  // Only its own patron can borrow a promised book, and they always can, at its branch.
+  claim every id: HoldId {
+    if is_valid(old state) and is_promised(old state, id, barcode) {
+      succeeds
+        == ((old state).holds.row(id)?.patron == patron
+          and (old state).books.row(barcode)?.branch == branch)
+    }
+  }
 
   book = state.book_at(branch, barcode)
   own_hold = holds.find_accepting(state, patron, book.title, book.edition)

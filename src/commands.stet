@@ -1,8 +1,9 @@
 // Carries out a command, and words its reply. A command edits a draft of the State, which is
 // discarded if it's refused.
 import ./books
+import ./guarantees { asks_for, is_promised, is_valid }
 import ./holds
-import ./names { Branch }
+import ./names { Barcode, Branch, HoldId }
 import ./protocol { Command }
 import ./queries
 import ./searches
@@ -20,6 +21,33 @@ pub fn run(
   now: Moment,
   periods: Periods,
 ) -> Text {
+  // A patron only leaves the line by canceling, or by borrowing a book that they asked for.
+  claim every id: HoldId {
+    if succeeds and (old state).holds.row(id) is some(hold) and not state.holds.has(id) {
+      command == :cancel(id)
+        or (command is :lend(barcode, patron)
+          and patron == hold.patron
+          and (old state).books.row(barcode) is some(book)
+          and asks_for(hold, book.title, book.edition))
+    }
+  }
+
+  // No return or report takes a promised book away, and nor does anything that another patron does.
+  claim every id: HoldId, barcode: Barcode {
+    if succeeds
+        and is_valid(old state)
+        and is_promised(old state, id, barcode)
+        and not is_promised(state, id, barcode) {
+      match command {
+        :suspend(named) | :cancel(named) => named == id
+        :lend(_, patron) => (old state).holds.row(id)?.patron == patron
+        :lost(named) | :remove(named) =>
+          named == barcode and state.holds.row(id)?.status == some(:waiting)
+        else => false
+      }
+    }
+  }
+
   pickup_by = now + periods.pickup
   match command {
     :hold(patron, title, editions) => "OK {holds.place(edit state, patron, title, editions)}"

@@ -101,3 +101,10 @@ pub spec fn passes_nobody_over(before: State, after: State) -> Bool {
     }
   }
 }
+
+// If anyone was waiting for this book, it's now promised, and isn't left on the shelf.
+pub spec fn is_not_wasted(before: State, after: State, barcode: Barcode) -> Bool {
+  after.books.row(barcode) is some(book) and every id: HoldId {
+    if is_waiting_for(before, id, book.title, book.edition) { book.status is :reserved(_) }
+  }
+}

@@ -1,7 +1,7 @@
 // What patrons do with their holds.
-import ./guarantees { is_lawful }
+import ./guarantees { is_lawful, is_not_wasted, is_promised }
 import ./matching
-import ./names { Edition, Editions, HoldId, Patron, Title }
+import ./names { Barcode, Edition, Editions, HoldId, Patron, Title }
 import ./refusal { Refusal }
 import ./state { Hold, State, max_holds, max_holds_per_patron }
 
@@ -46,6 +46,12 @@ pub fn resume(edit state: State, id: HoldId) {
 // Ends a pickup that's overdue. The hold stops waiting, or the book would come straight back to it.
 pub fn expire_pickup(edit state: State, id: HoldId, pickup_by: Moment) {
   claim if succeeds { is_lawful(old state, state) }
+  claim every other: HoldId { state.holds.has(other) == (old state).holds.has(other) }
+  claim every barcode: Barcode {
+    if is_promised(old state, id, barcode) {
+      not is_promised(state, id, barcode) and is_not_wasted(old state, state, barcode)
+    }
+  }
 
   matching.step_aside(edit state, id, :uncollected, pickup_by)
 }

@@ -3,7 +3,7 @@
 // A search promises nothing. A book that's found is treated like one that was returned, so it goes
 // to whoever is first in line by then.
 import ./books
-import ./guarantees { is_lawful }
+import ./guarantees { is_lawful, is_not_wasted }
 import ./names { Barcode, Branch, Edition, Editions, HoldId, Slip, Title }
 import ./refusal { Refusal }
 import ./state { State }
@@ -40,6 +40,7 @@ pub fn start(
   until: Moment,
 ) -> Bool {
   claim if succeeds { is_lawful(old state, state) }
+  claim identical(state.holds, (old state).holds)
 
   var has_started_all = true
   for search in searches {
@@ -127,6 +128,7 @@ pub fn report_found(
   pickup_by: Moment,
 ) {
   claim if succeeds { is_lawful(old state, state) }
+  claim if succeeds { is_not_wasted(old state, state, barcode) }
 
   check_slip(state, branch, barcode, slip)
   books.receive(edit state, branch, barcode, pickup_by)
@@ -135,6 +137,7 @@ pub fn report_found(
 // The hold isn't touched, so it keeps its place, and the next branch with a copy is asked for it.
 pub fn report_missing(edit state: State, branch: Branch, barcode: Barcode, slip: Slip) {
   claim if succeeds { is_lawful(old state, state) }
+  claim identical(state.holds, (old state).holds)
 
   check_slip(state, branch, barcode, slip)
   state.set_book_status(barcode, :missing)
