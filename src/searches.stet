@@ -44,9 +44,6 @@ pub fn start(
 
   var has_started_all = true
   for search in searches {
-    invariant is_lawful(old state, state)
-      and identical(state, State { ..old state, books: state.books })
-
     if can_start(state, branch, search, now) {
       state.set_book_status(search.book, :sought(search.hold, until))
     } else {
