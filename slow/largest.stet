@@ -1,0 +1,47 @@
+// Fills the built server to its limits, restarts it, and times the commands that have the most to
+// look through. It takes a few minutes. Run it in an empty folder, with PROGRAM and PORT set.
+import exec
+import ../test/support/server { Terminal }
+
+const max_books = 2_000_000
+const max_holds = 500_000
+
+// Uses a new connection, so the rest of a listing needn't be read.
+fn time_request(branch: Str, request: Str, expected: Str) {
+  var terminal = Terminal(branch)
+  began = Clock.monotonic()
+  terminal.check(request, expected)
+  Console.print("{branch}: {request} took {Clock.monotonic() - began}")
+}
+
+// Half of the holds have a title each. The others all want an edition of "dune" that nobody has.
+fn title(number: Int) -> Text {
+  if number % 2 == 0 { "t{number}" } else { "dune" }
+}
+
+fn main() {
+  first_run = server.start(pickup_time: "1h")
+  server.send_all(max_books, number => "ADD b{number} {title(number)} paper")
+  server.send_all(
+    max_holds,
+    number => "HOLD p{number} {title(number)} {["paper", "large"][number % 2]}",
+  )
+  _ = exec.stop(first_run, :kill, 10s)
+
+  began = Clock.monotonic()
+  second_run = server.start(pickup_time: "1h")
+  Console.print("the restart took {Clock.monotonic() - began}")
+
+  time_request("north", "ADD b emma paper", "ERR full")
+  time_request("north", "HOLD ann emma", "ERR full")
+  time_request("north", "PULL", "OK 1000")
+  time_request("south", "PULL", "OK 0")
+  time_request("north", "RETURN b0", "OK reserved")
+  time_request("north", "RETURN b1", "OK shelved")
+  time_request("north", "LEND b3 ann", "OK")
+  time_request("north", "PLACE {max_holds}", "OK waiting")
+  time_request("north", "CANCEL 1", "OK")
+  time_request("north", "HOLD ann emma", "OK {max_holds + 1}")
+
+  if exec.stop(second_run, :term, 60s) is not :exited(0) { panic("the server didn't stop cleanly") }
+}

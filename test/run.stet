@@ -1,0 +1,38 @@
+// Checks the built server for what a simulation can't show: real sockets, many clients, the longest
+// request and replies, a real kill and a real clock.
+import exec
+import tasks
+import ./support/server { Terminal }
+
+const count = 20_000
+
+// Returns a name of the greatest length.
+fn long(name: Str) -> Text { name.pad_end(64, '.') }
+
+fn main() {
+  first_run = server.start(pickup_time: "1h")
+  server.send_all(count, number => "ADD {long("b{number}")} {long("dune")} {long("e31")}")
+  editions = List.filled_by(32, number => long("e{number}")).join(" ")
+  server.send_all(count, number => "HOLD {long("p{number}")} {long("dune")} {editions}")
+
+  var before = Terminal("north")
+  before.check("PULL", "OK 1000")
+  list = List.filled_by(1_000, _ => before.read_line())
+  server.send_all(list.size, number => "FOUND {list[number].words().list()[..2].join(" ")}")
+  _ = exec.stop(first_run, :kill, 10s)
+
+  // The thousand books went to the thousand oldest holds, and the kill undid none of that.
+  second_run = server.start(pickup_time: "1s")
+  var after = Terminal("north")
+  for id in 1..=1_000 { after.check("PLACE {id}", "OK ready {id} north") }
+  after.check("PLACE 1001", "OK waiting 1001")
+  after.check("PLACE {count}", "OK waiting {count}")
+
+  after.check("ADD b emma paper", "OK")
+  after.check("HOLD ann emma", "OK {count + 1}")
+  after.check("RETURN b", "OK reserved {count + 1} ann")
+  _ = tasks.sleep(5s)
+  after.check("PLACE {count + 1}", "OK uncollected 1")
+
+  if exec.stop(second_run, :term, 10s) is not :exited(0) { panic("the server didn't stop cleanly") }
+}

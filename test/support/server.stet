@@ -1,0 +1,69 @@
+// Starts the built server, whose path is in PROGRAM, on PORT, and talks to it as a branch.
+import exec
+import net
+import settings
+import tasks
+import server/listener
+
+const branches = "north:token-of-the-north,south:token-of-the-south"
+const client_count = 100
+const batch_size = 200
+
+fn port() -> net.Port { settings.port("PORT") else panic("PORT isn't set") }
+
+// The server saves its data in ./data.
+pub fn start(pickup_time: Str) -> exec.Child {
+  program = Env.get("PROGRAM") else panic("PROGRAM isn't set")
+  command = exec.any_program(program, [
+    "--listen",
+    "127.0.0.1:{port()}",
+    "--data",
+    "data",
+    "--pickup-time",
+    pickup_time,
+  ])
+  options = exec.Start {
+    output: :pipe,
+    error: :inherit,
+    settings: [exec.EnvVar { name: "BRANCHES", value: branches }],
+  }
+
+  :started(server) = exec.start(command, options) else panic("the server didn't start")
+  if Exec.stream(server, :output)?.next() is none { panic("the server didn't start") }
+  server
+}
+
+pub type Terminal { socket: net.Conn, connection: listener.Connection }
+
+pub fn Terminal.new(branch: Str) -> Terminal {
+  socket = net.connect("127.0.0.1", port())
+  connection = listener.wrap_outgoing(socket.id(), 60s)
+  var terminal = Terminal { socket, connection }
+  terminal.check("AUTH token-of-the-{branch}", "OK {branch}")
+  terminal
+}
+
+pub fn Terminal.read_line(edit self) -> Text { @connection.read_line(1_000).utf8_lossy() }
+
+// Sends a request, and checks that the first line of its reply begins with these words.
+pub fn Terminal.check(edit self, request: Str, expected: Str) {
+  @connection.send("{request}\n")
+  reply = @read_line()
+  if not "{reply} ".starts_with("{expected} ") { panic("{request} gave {reply}") }
+}
+
+// Sends the requests from many of the north branch's terminals at once, and checks that each is
+// accepted.
+pub fn send_all(count: Size, request: concurrent fn(Int) -> Text) {
+  tasks.each_index(client_count, client => {
+    var terminal = Terminal("north")
+    for first in client * batch_size..count by client_count * batch_size {
+      end = min(first + batch_size, count)
+      for number in first..end { terminal.connection.send("{request(number)}\n") }
+      for number in first..end {
+        reply = terminal.read_line()
+        if not reply.starts_with("OK") { panic("{request(number)} gave {reply}") }
+      }
+    }
+  })
+}
