@@ -1,5 +1,5 @@
 // What a branch does with a book at its desk.
-import ./guarantees { is_lawful, is_not_wasted, is_promised, is_valid }
+import ./guarantees { is_lawful, is_not_wasted, is_promised, is_valid, is_waiting_for }
 import ./holds
 import ./matching
 import ./names { Barcode, Branch, Edition, HoldId, Patron, Title }
@@ -52,6 +52,20 @@ pub fn lend(
       succeeds
         == ((old state).holds.row(id)?.patron == patron
           and (old state).books.row(barcode)?.branch == branch)
+    }
+  }
+
+  // Whoever borrows any other book is first among those who are waiting for it.
+  claim every other: HoldId {
+    if succeeds
+        and (old state).books.row(barcode) is some(lent)
+        and lent.status is not :reserved(_)
+        and is_waiting_for(old state, other, lent.title, lent.edition) {
+      any own: HoldId {
+        own <= other
+          and is_waiting_for(old state, own, lent.title, lent.edition)
+          and (old state).holds.row(own)?.patron == patron
+      }
     }
   }
 

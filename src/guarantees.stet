@@ -89,14 +89,17 @@ pub spec fn keeps_order(before: State, after: State) -> Bool {
   }
 }
 
-// A book is only promised to a hold that was waiting, and no older one is left waiting for it.
+// A book is only promised to a hold that was waiting, and no older one was or is waiting for it.
 pub spec fn passes_nobody_over(before: State, after: State) -> Bool {
   every id: HoldId, barcode: Barcode {
     if is_promised(after, id, barcode) and not is_promised(before, id, barcode) {
       after.books.row(barcode) is some(book)
         and is_waiting_for(before, id, book.title, book.edition)
         and every older: HoldId {
-          if older < id { not is_waiting_for(after, older, book.title, book.edition) }
+          if older < id {
+            not is_waiting_for(before, older, book.title, book.edition)
+              and not is_waiting_for(after, older, book.title, book.edition)
+          }
         }
     }
   }

@@ -88,7 +88,7 @@ pub State is store.Tables
 pub const database = saved_state.Database<State>.new()
 
 pub State is saved_state.Stored {
-  // Every change to the State is proved to meet these.
+  // Every change to the State is proved to meet this, so it needs no test at run time.
   fn rules(before: State, after: State, edit _tx: saved_state.Tx) {
     proved require is_lawful(before, after)
   }
