@@ -18,3 +18,29 @@
 6. My request doesn't get stuck. If a branch doesn't answer, another is asked, and a book that
    isn't collected passes to the next patron.
 7. Once the server has said OK, a crash doesn't undo it.
+
+## Other rules that a user would notice
+- A place counts every older hold on the title, even one that's suspended, ready or for another
+  edition. So it never gets worse, and a patron may be served sooner than it suggests.
+- A patron has one hold on a title. Placing the same one again returns its number and doesn't resume
+  it. Its editions can't be changed.
+- A hold may name a title or an edition that the library doesn't have yet.
+- Copies are matched strictly oldest hold first, so a patron who accepts any edition may get the only
+  one that a later patron accepts.
+- Any branch may see or change any patron's holds. PLACE shows a stranger neither patron nor title.
+- Suspending a ready hold gives its book to the next patron. Resuming doesn't take a book back.
+- A pickup's time counts from when the book is set aside. It starts again if the book is returned at
+  another branch, where it stays promised. The patron can collect it until the server has passed it
+  on, which is normally within two seconds of the deadline.
+- A branch that doesn't answer keeps the book on its list, and isn't asked for a second copy for
+  that hold.
+- A full pull list has the oldest holds that could be matched as it filled. If many branches call
+  in at once, some books may only be listed at the next PULL.
+- A missing book is on no pull list until it's found or returned. If it was on the pickup shelf, its
+  patron waits again at the same place.
+- A copy belongs to the branch that added it or last took it in. Only that branch may lend it, report
+  on it, mark it lost or remove it.
+- ADD only shelves a book. To set a new one aside at once, RETURN it too.
+- A patron who borrows a copy from the shelf ends their hold if it accepts that edition, even if it's
+  suspended or has another copy ready.
+- Nothing is kept of a hold that has ended, or of who borrowed a book. Patrons aren't sent notices.
