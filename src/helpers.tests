@@ -26,7 +26,7 @@ fn Library.respond(edit self, branch: Branch, line: Str) -> Text {
     :command(command) => commands.run(edit @state, branch, command, @now, periods)
     :pull => {
       plan = searches.plan(@state, branch, @now)
-      expect searches.start(edit @state, branch, plan, @now, @now + periods.search)
+      expect searches.start(edit @state, branch, plan, @now, periods.search)
       queries.pull_list(@state, branch)
     }
   }

@@ -9,8 +9,11 @@ with scenarios
 const branches = "BRANCHES=north:token-of-the-north,south:token-of-the-south"
 
 // Starts the server, with a connection for each branch.
-fn with_server(scene: fn()) {
-  scenarios.run(main, settings: [branches, "--listen", "127.0.0.1:8090", "--data", "data"], () => {
+fn with_server(scene: fn()) { with_flags([], scene) }
+
+fn with_flags(flags: List<Text>, scene: fn()) {
+  settings: List<Text> = [branches, "--listen", "127.0.0.1:8090", "--data", "data"]
+  scenarios.run(main, settings: settings + flags, () => {
     sign_in_branches()
     scene()
   })
@@ -18,6 +21,13 @@ fn with_server(scene: fn()) {
 
 fn sign_in_branches() {
   for name in ["north", "south"] { expect send(name, "AUTH token-of-the-{name}") == "OK {name}" }
+}
+
+fn restart_after_power_loss() {
+  power_loss()
+  start([])
+  for name in ["north", "south"] { close(name) }
+  sign_in_branches()
 }
 
 // Sends a request on the named connection, which stays open. The reply is empty if none comes.
@@ -145,6 +155,40 @@ test "after a long outage, the next patron still gets the whole time to collect"
     expect place_of(1) == "OK uncollected 1"
     skip(168h - 1m)
     expect place_of(2) == "OK ready 2"
+  })
+}
+
+test "another branch is asked once the search time is up, even across a restart" {
+  (flags, search_time) = each<(List<Text>, Duration)>(([], 24h), (["--search-time", "3h"], 3h))
+  with_flags(flags, () => {
+    expect send("north", "ADD n1 dune paper") == "OK"
+    expect send("south", "ADD s1 dune paper") == "OK"
+    expect send("north", "HOLD ann dune") == "OK 1"
+    skip(100h)  // The time counts from the PULL, and not from the HOLD.
+    expect send("north", "PULL") == "OK 1\nn1 1 dune paper"
+
+    if each(false, true) { restart_after_power_loss() }
+    skip(search_time - 1m)
+    expect send("south", "PULL") == "OK 0"
+    expect send("north", "PULL") == "OK 1\nn1 1 dune paper"  // A reminder buys no more time.
+
+    skip(1m)
+    expect send("south", "PULL") == "OK 1\ns1 2 dune paper"
+    expect send("south", "FOUND s1 2") == "OK reserved 1 ann"
+    expect send("north", "PULL") == "OK 0"
+  })
+}
+
+test "--pickup-time is how long each patron has, whether the book was returned or passed on" {
+  with_flags(["--pickup-time", "3h"], () => {
+    line_up_for_dune()
+    expect send("north", "RETURN n1") == "OK reserved 1 ann"
+    for id in 1..=2 {
+      skip(3h - 1m)
+      expect place_of(id) == "OK ready {id}"
+      skip(1m)
+      expect place_of(id) == "OK uncollected {id}"
+    }
   })
 }
 

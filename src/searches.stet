@@ -31,13 +31,13 @@ pub fn plan(state: State, branch: Branch, now: Moment) -> List<Search> {
 }
 
 // Starts each search that still makes sense, and returns whether they all did. No other branch is
-// asked for those holds before `until`.
+// asked for those holds until `search_time` has passed.
 pub fn start(
   edit state: State,
   branch: Branch,
   searches: [Search],
   now: Moment,
-  until: Moment,
+  search_time: Duration,
 ) -> Bool {
   claim if succeeds { is_lawful(old state, state) }
   claim identical(state.holds, (old state).holds)
@@ -45,7 +45,7 @@ pub fn start(
   var has_started_all = true
   for search in searches {
     if can_start(state, branch, search, now) {
-      state.set_book_status(search.book, :sought(search.hold, until))
+      state.set_book_status(search.book, :sought(search.hold, now + search_time))
     } else {
       has_started_all = false
     }

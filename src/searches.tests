@@ -151,6 +151,6 @@ test "a plan that has been overtaken starts no search" {
     expect library.send(branch, request).starts_with("OK")
   }
 
-  expect not start(edit library.state, "south", proposed, library.now, library.now + 24h)
+  expect not start(edit library.state, "south", proposed, library.now, 24h)
   expect not library.send("south", "BOOK s1").ends_with("sought")
 }

@@ -74,7 +74,7 @@ fn pull(branch: Branch, periods: Periods) -> Text {
     now = Clock.now()
     plan = cores.compute(() => searches.plan(snapshot, branch, now)) else fail Refusal.busy
     is_done = plan.is_empty() or database.change(rules.no_caller(), (state, _) => {
-      searches.start(edit state, branch, plan, now, now + periods.search)
+      searches.start(edit state, branch, plan, now, periods.search)
     })
 
     if is_done { break }
