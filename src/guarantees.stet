@@ -22,8 +22,17 @@ pub spec fn is_waiting_for(state: State, id: HoldId, title: Title, edition: Edit
   state.holds.row(id) is some(hold) and hold.status is :waiting and asks_for(hold, title, edition)
 }
 
-// A hold and its book name each other, and the book is one that was asked for.
+// The book is on a pull list for this hold.
+pub spec fn is_sought(state: State, id: HoldId, barcode: Barcode) -> Bool {
+  state.books.row(barcode) is some(book) and book.status is :sought(hold, _) and hold == id
+}
+
 pub spec fn is_valid(state: State) -> Bool {
+  has_valid_promises(state) and has_valid_searches(state) and has_valid_numbers(state)
+}
+
+// A hold and its book name each other, and the book is one that was asked for.
+spec fn has_valid_promises(state: State) -> Bool {
   every id: HoldId, barcode: Barcode {
     is_promised(state, id, barcode) == is_reserved(state, id, barcode)
       and if is_promised(state, id, barcode) {
@@ -32,6 +41,33 @@ pub spec fn is_valid(state: State) -> Bool {
           and asks_for(hold, book.title, book.edition)
       }
   }
+}
+
+// A book is only sought for a hold that's still waiting and accepts it, and no branch is asked for
+// two books for one hold.
+spec fn has_valid_searches(state: State) -> Bool {
+  every id: HoldId, barcode: Barcode {
+    if is_sought(state, id, barcode) {
+      state.books.row(barcode) is some(book)
+        and is_waiting_for(state, id, book.title, book.edition)
+        and every other: Barcode {
+          if other != barcode and is_sought(state, id, other) {
+            state.books.row(other)?.branch != some(book.branch)
+          }
+        }
+    }
+  }
+}
+
+// The counters cover every number that's in use, so the next one is above them all.
+spec fn has_valid_numbers(state: State) -> Bool {
+  state.last_hold >= 0
+    and every id: HoldId {
+      if state.holds.has(id) { 1 <= id <= state.last_hold }
+    }
+    and every barcode: Barcode {
+      if state.books.row(barcode) is some(book) { book.slip <= state.last_slip }
+    }
 }
 
 pub proof fn a_new_library_is_valid() { claim is_valid(State {}) }

@@ -1,5 +1,5 @@
 // Decides who gets a book. Every book that's set aside for a patron goes through `pass_on`.
-import ./guarantees { is_lawful, is_waiting_for }
+import ./guarantees { is_lawful, is_sought, is_waiting_for }
 import ./names { Barcode, Edition, HoldId, Title }
 import ./state { Book, HoldStatus, State }
 
@@ -39,21 +39,23 @@ pub fn step_aside(edit state: State, id: HoldId, status: HoldStatus, pickup_by: 
 }
 
 fn call_off_searches(edit state: State, id: HoldId) {
-  claim has_only_shelved_searches(old state, state)
+  claim has_only_shelved_searches(old state, state, id)
+  claim every barcode: Barcode { not is_sought(state, id, barcode) }
 
   barcodes = state.books.all_with_key(it => it.sought_for, id).keys()
-  for barcode in barcodes {
-    invariant has_only_shelved_searches(old state, state)
+  for done, barcode in barcodes {
+    invariant has_only_shelved_searches(old state, state, id)
+    invariant every at in 0..done { not is_sought(state, id, barcodes[at]) }
 
     state.set_book_status(barcode, :shelved)
   }
 }
 
-spec fn has_only_shelved_searches(before: State, after: State) -> Bool {
+spec fn has_only_shelved_searches(before: State, after: State, id: HoldId) -> Bool {
   identical(after, State { ..before, books: after.books }) and every barcode: Barcode {
     after.books.row(barcode) == before.books.row(barcode)
       or (before.books.row(barcode) is some(book)
-        and book.status is :sought(_, _)
+        and is_sought(before, id, barcode)
         and after.books.row(barcode) == some(Book { ..book, status: :shelved }))
   }
 }

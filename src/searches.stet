@@ -3,7 +3,7 @@
 // A search promises nothing. A book that's found is treated like one that was returned, so it goes
 // to whoever is first in line by then.
 import ./books
-import ./guarantees { is_lawful, is_not_wasted }
+import ./guarantees { is_lawful, is_not_wasted, is_sought }
 import ./names { Barcode, Branch, Edition, Editions, HoldId, Slip, Title }
 import ./refusal { Refusal }
 import ./state { State }
@@ -44,6 +44,8 @@ pub fn start(
 
   var has_started_all = true
   for search in searches {
+    invariant is_lawful(old state, state)
+
     if can_start(state, branch, search, now) {
       state.set_book_status(search.book, :sought(search.hold, now + search_time))
     } else {
@@ -110,6 +112,14 @@ fn take_copy(edit shelf: Shelf, edition: Edition) -> Barcode {
 // A branch that doesn't answer in time keeps its search, and another branch is asked as well. If
 // the search were taken back, two silent branches could pass it between them forever.
 fn needs_search(state: State, id: HoldId, branch: Branch, now: Moment) -> Bool {
+  claim result == every barcode: Barcode {
+    if state.books.row(barcode) is some(book)
+        and book.status is :sought(hold, until)
+        and hold == id {
+      book.branch != branch and until <= now
+    }
+  }
+
   state.books.all_with_key(it => it.sought_for, id).values().all(book => {
     book.branch != branch and book.status is :sought(_, until) and until <= now
   })
