@@ -4,6 +4,7 @@ import ./books
 import ./guarantees { asks_for, is_promised, is_valid }
 import ./holds
 import ./names { Barcode, Branch, HoldId }
+import ./outcomes
 import ./protocol { Command }
 import ./queries
 import ./searches
@@ -46,6 +47,10 @@ pub fn run(
         else => false
       }
     }
+  }
+
+  claim if succeeds and is_valid(old state) {
+    outcomes.changes_status_with_cause(old state, state, command)
   }
 
   pickup_by = now + periods.pickup
