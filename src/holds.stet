@@ -44,16 +44,28 @@ pub fn resume(edit state: State, id: HoldId) {
 }
 
 // Ends a pickup that's overdue. The hold stops waiting, or the book would come straight back to it.
-pub fn expire_pickup(edit state: State, id: HoldId, pickup_by: Moment) {
+pub fn expire_pickup(edit state: State, id: HoldId, now: Moment, pickup_time: Duration) {
+  require state.holds.get(id) is some(hold) and hold.status is :ready(_, until) and until <= now
   claim if succeeds { is_lawful(old state, state) }
   claim every other: HoldId { state.holds.has(other) == (old state).holds.has(other) }
+  claim state.holds.row(id)?.status == some(:uncollected)
   claim every barcode: Barcode {
     if is_promised(old state, id, barcode) {
       not is_promised(state, id, barcode) and is_not_wasted(old state, state, barcode)
     }
   }
 
-  matching.step_aside(edit state, id, :uncollected, pickup_by)
+  // No other hold changes, except one that's given this book and the whole time to collect it.
+  claim every other: HoldId {
+    if other != id and state.holds.row(other) != (old state).holds.row(other) {
+      (old state).holds.row(other)?.status == some(:waiting)
+        and state.holds.row(other)?.status is some(:ready(barcode, until))
+        and is_promised(old state, id, barcode)
+        and until == now + pickup_time
+    }
+  }
+
+  matching.step_aside(edit state, id, :uncollected, now + pickup_time)
 }
 
 // Nothing is kept of a hold that has ended, so there's no record of who read what.

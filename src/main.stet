@@ -61,6 +61,7 @@ fn expire_pickups(periods: Periods) {
   jobs.when_due(
     database,
     state => state.holds.times(it => it.pickup_ends),
-    (state, tx, id) => { holds.expire_pickup(edit state, id, tx.now + periods.pickup) },
+    // allow(slow-guard): it only looks up one hold, to check that it's overdue.
+    (state, tx, id) => { holds.expire_pickup(edit state, id, tx.now, periods.pickup) },
   )
 }

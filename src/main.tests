@@ -143,6 +143,28 @@ test "an uncollected book passes to the next patron, and the first keeps their p
   })
 }
 
+test "pickups that expire together each pass on, and one that isn't due is left alone" {
+  with_server(() => {
+    line_up_for_dune()
+    expect send("north", "ADD n2 dune paper") == "OK"
+    for at, patron in ["cat", "dan", "eve", "fay"] {
+      expect send("north", "HOLD {patron} dune") == "OK {at + 3}"
+    }
+
+    expect send("north", "RETURN n1") == "OK reserved 1 ann"
+    expect send("south", "RETURN s1") == "OK reserved 2 bob"
+    skip(24h)
+    expect send("north", "RETURN n2") == "OK reserved 3 cat"
+
+    skip(144h)
+    expect List.filled_by(6, at => place_of(at + 1)) == [
+      "OK uncollected 1", "OK uncollected 2", "OK ready 3", "OK ready 4", "OK ready 5",
+      "OK waiting 6",
+    ]
+    expect send("north", "LEND n2 cat") == "OK"
+  })
+}
+
 test "after a long outage, the next patron still gets the whole time to collect" {
   with_server(() => {
     line_up_for_dune()
