@@ -85,6 +85,18 @@ test "borrowing another copy ends a hold only if it accepts that edition" {
     """)
 }
 
+test "a patron who borrows another copy passes theirs on" {
+  play("""
+    north: ADD b1 dune paper -> OK
+    south: ADD b2 dune large -> OK
+    north: HOLD ann dune -> OK 1
+    north: HOLD bob dune paper -> OK 2
+    north: RETURN b1 -> OK reserved 1 ann
+    south: LEND b2 ann -> OK
+    north: PLACE 2 -> OK ready 1 north 1970-01-08T00:00:00.000Z
+    """)
+}
+
 test "a branch can list its own pickup shelf, a page at a time" {
   play("""
     north: ADD b1 dune paper -> OK

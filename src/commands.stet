@@ -53,6 +53,14 @@ pub fn run(
     outcomes.changes_status_with_cause(old state, state, command)
   }
 
+  claim if succeeds and is_valid(old state) {
+    outcomes.leaves_other_books_alone(old state, state, command)
+  }
+
+  claim if succeeds {
+    outcomes.starts_pickups_until(old state, state, now + periods.pickup)
+  }
+
   pickup_by = now + periods.pickup
   match command {
     :hold(patron, title, editions) => "OK {holds.place(edit state, patron, title, editions)}"

@@ -101,6 +101,7 @@ pub spec fn is_lawful(before: State, after: State) -> Bool {
       and fills_no_hold_twice(before, after)
       and keeps_order(before, after)
       and passes_nobody_over(before, after)
+      and passes_freed_books_on(before, after)
   }
 }
 
@@ -137,6 +138,18 @@ pub spec fn passes_nobody_over(before: State, after: State) -> Bool {
               and not is_waiting_for(after, older, book.title, book.edition)
           }
         }
+    }
+  }
+}
+
+// However a promise ends, its book goes to the next patron, unless it's lent, lost or removed.
+pub spec fn passes_freed_books_on(before: State, after: State) -> Bool {
+  every id: HoldId, barcode: Barcode {
+    if is_promised(before, id, barcode)
+        and not is_promised(after, id, barcode)
+        and after.books.row(barcode) is some(book)
+        and book.status is not :lent | :missing {
+      is_not_wasted(before, after, barcode)
     }
   }
 }

@@ -1,8 +1,8 @@
 // What a command has to do and to leave alone, as terms for the claims on `commands.run`. Nothing
 // here runs, or calls the code that it judges.
-import ./names { HoldId }
+import ./names { Barcode, HoldId }
 import ./protocol { Command }
-import ./state { State }
+import ./state { Book, State }
 
 // ## What it leaves alone
 
@@ -23,6 +23,45 @@ pub spec fn changes_status_with_cause(before: State, after: State, command: Comm
           and after.books.row(book)?.branch != before.books.row(book)?.branch
         else => false
       }
+    }
+  }
+}
+
+// A book that the command doesn't name is at most passed on, or taken off a pull list because its
+// hold has stopped waiting. So it isn't lent, lost or removed instead of going to the next patron.
+pub spec fn leaves_other_books_alone(before: State, after: State, command: Command) -> Bool {
+  every barcode: Barcode {
+    if named_book(command) != some(barcode)
+        and after.books.row(barcode) != before.books.row(barcode) {
+      before.books.row(barcode) is some(was)
+        and after.books.row(barcode) is some(book)
+        and book == Book { ..was, status: book.status }
+        and match (was.status, book.status) {
+          (:reserved(_), :reserved(_) | :shelved) => true
+          (:sought(id, _), :shelved) => after.holds.row(id)?.status != some(:waiting)
+          else => false
+        }
+    }
+  }
+}
+
+spec fn named_book(command: Command) -> Barcode? {
+  match command {
+    :hold(_, _, _) | :suspend(_) | :resume(_) | :cancel(_) => none
+    :add(barcode, _, _) | :lend(barcode, _) | :found(barcode, _) | :missing(barcode, _) => barcode
+    :take_back(barcode) | :lost(barcode) | :remove(barcode) => barcode
+  }
+}
+
+// ## What it does
+
+// Whenever a pickup's time starts, the patron gets all of it.
+pub spec fn starts_pickups_until(before: State, after: State, pickup_by: Moment) -> Bool {
+  every id: HoldId {
+    if after.holds.row(id) is some(hold)
+        and hold.status is :ready(_, until)
+        and before.holds.row(id) != some(hold) {
+      until == pickup_by
     }
   }
 }
