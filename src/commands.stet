@@ -61,6 +61,9 @@ pub fn run(
     outcomes.starts_pickups_until(old state, state, now + periods.pickup)
   }
 
+  claim if is_valid(old state) and outcomes.is_acceptable(old state, command) { succeeds }
+  claim if succeeds and is_valid(old state) { outcomes.is_done(old state, state, command) }
+
   pickup_by = now + periods.pickup
   match command {
     :hold(patron, title, editions) => "OK {holds.place(edit state, patron, title, editions)}"

@@ -1,7 +1,8 @@
 // What patrons do with their holds.
-import ./guarantees { is_lawful, is_not_wasted, is_promised }
+import ./guarantees { is_lawful, is_not_wasted, is_promised, is_valid }
 import ./matching
 import ./names { Barcode, Edition, Editions, HoldId, Patron, Title }
+import ./outcomes { is_in_line, may_hold }
 import ./refusal { Refusal }
 import ./state { Hold, State, max_holds, max_holds_per_patron }
 
@@ -9,6 +10,10 @@ import ./state { Hold, State, max_holds, max_holds_per_patron }
 // lost reply, this returns that one.
 pub fn place(edit state: State, patron: Patron, title: Title, editions: Editions) -> HoldId {
   claim if succeeds { is_lawful(old state, state) }
+  claim if may_hold(old state, patron, title, editions) { succeeds }
+  claim if succeeds and is_valid(old state) {
+    is_in_line(old state, state, result, patron, title, editions)
+  }
 
   if state.holds.find(it => it.patron, (patron, title)) is some((id, hold)) {
     if Set.of(hold.editions) != Set.of(editions) { fail Refusal.exists }
