@@ -3,6 +3,7 @@ import ./guarantees { is_lawful, is_not_wasted, is_promised, is_valid, is_waitin
 import ./holds
 import ./matching
 import ./names { Barcode, Branch, Edition, HoldId, Patron, Title }
+import ./outcomes { does_no_harm, is_done }
 import ./refusal { Refusal }
 import ./state { Book, State, max_books }
 
@@ -23,6 +24,14 @@ pub fn add(edit state: State, branch: Branch, barcode: Barcode, title: Title, ed
 // Takes in a book that this branch's staff have in their hands, wherever it was thought to be.
 pub fn receive(edit state: State, branch: Branch, barcode: Barcode, pickup_by: Moment) {
   claim if succeeds { is_lawful(old state, state) }
+  claim if succeeds {
+    does_no_harm(old state, state, :take_back(barcode), pickup_by)
+  }
+
+  claim if succeeds and is_valid(old state) {
+    is_done(old state, state, branch, :take_back(barcode))
+  }
+
   claim succeeds == (old state).books.has(barcode)
   claim if succeeds { is_not_wasted(old state, state, barcode) }
 
@@ -45,6 +54,13 @@ pub fn lend(
   pickup_by: Moment,
 ) {
   claim if succeeds { is_lawful(old state, state) }
+  claim if succeeds {
+    does_no_harm(old state, state, :lend(barcode, patron), pickup_by)
+  }
+
+  claim if succeeds and is_valid(old state) {
+    is_done(old state, state, branch, :lend(barcode, patron))
+  }
 
   // Only its own patron can borrow a promised book, and they always can, at its branch.
   claim every id: HoldId {
@@ -85,7 +101,11 @@ pub fn lend(
 
   slip = state.new_slip()
   state.books.put(barcode, Book { ..book, slip, status: :lent })
+  spec lent = state.books.row(barcode)
   if own_hold is some(id) { holds.end(edit state, id, pickup_by) }
+
+  // Ending the hold passes on the book that was set aside for it, and never this one.
+  prove if is_valid(old state) { state.books.row(barcode) == lent }
 }
 
 // Records that a book isn't where it should be. If it was on the pickup shelf, its patron waits

@@ -1,10 +1,10 @@
 // Carries out a command, and words its reply. A command edits a draft of the State, which is
 // discarded if it's refused.
 import ./books
-import ./guarantees { asks_for, is_promised, is_valid }
+import ./guarantees { is_valid }
 import ./holds
-import ./names { Barcode, Branch, HoldId }
-import ./outcomes
+import ./names { Branch }
+import ./outcomes { does_no_harm, is_acceptable, is_done }
 import ./protocol { Command }
 import ./queries
 import ./searches
@@ -22,47 +22,11 @@ pub fn run(
   now: Moment,
   periods: Periods,
 ) -> Text {
-  // A patron only leaves the line by canceling, or by borrowing a book that they asked for.
-  claim every id: HoldId {
-    if succeeds and (old state).holds.row(id) is some(hold) and not state.holds.has(id) {
-      command == :cancel(id)
-        or (command is :lend(barcode, patron)
-          and patron == hold.patron
-          and (old state).books.row(barcode) is some(book)
-          and asks_for(hold, book.title, book.edition))
-    }
-  }
-
-  // No return or report takes a promised book away, and nor does anything that another patron does.
-  claim every id: HoldId, barcode: Barcode {
-    if succeeds
-        and is_valid(old state)
-        and is_promised(old state, id, barcode)
-        and not is_promised(state, id, barcode) {
-      match command {
-        :suspend(named) | :cancel(named) => named == id
-        :lend(_, patron) => (old state).holds.row(id)?.patron == patron
-        :lost(named) | :remove(named) =>
-          named == barcode and state.holds.row(id)?.status == some(:waiting)
-        else => false
-      }
-    }
-  }
-
-  claim if succeeds and is_valid(old state) {
-    outcomes.changes_status_with_cause(old state, state, command)
-  }
-
-  claim if succeeds and is_valid(old state) {
-    outcomes.leaves_other_books_alone(old state, state, command)
-  }
-
+  claim if is_valid(old state) { succeeds == is_acceptable(old state, branch, command) }
+  claim if succeeds and is_valid(old state) { is_done(old state, state, branch, command) }
   claim if succeeds {
-    outcomes.starts_pickups_until(old state, state, now + periods.pickup)
+    does_no_harm(old state, state, command, now + periods.pickup)
   }
-
-  claim if is_valid(old state) and outcomes.is_acceptable(old state, command) { succeeds }
-  claim if succeeds and is_valid(old state) { outcomes.is_done(old state, state, command) }
 
   pickup_by = now + periods.pickup
   match command {

@@ -100,6 +100,7 @@ pub spec fn is_lawful(before: State, after: State) -> Bool {
     is_valid(after)
       and fills_no_hold_twice(before, after)
       and keeps_order(before, after)
+      and never_reuses_a_slip(before, after)
       and passes_nobody_over(before, after)
       and passes_freed_books_on(before, after)
   }
@@ -122,6 +123,15 @@ pub spec fn keeps_order(before: State, after: State) -> Bool {
           hold.patron == was.patron and hold.title == was.title and hold.editions == was.editions
         none => before.last_hold < id <= after.last_hold
       }
+    }
+  }
+}
+
+// A book's new slip is above all those ever used, so a report that's stale stays stale.
+pub spec fn never_reuses_a_slip(before: State, after: State) -> Bool {
+  before.last_slip <= after.last_slip and every barcode: Barcode {
+    if after.books.row(barcode) is some(book) {
+      before.books.row(barcode)?.slip == some(book.slip) or book.slip > before.last_slip
     }
   }
 }

@@ -1,8 +1,8 @@
 // What patrons do with their holds.
-import ./guarantees { is_lawful, is_not_wasted, is_promised, is_valid }
+import ./guarantees { asks_for, is_lawful, is_not_wasted, is_promised, is_valid }
 import ./matching
 import ./names { Barcode, Edition, Editions, HoldId, Patron, Title }
-import ./outcomes { is_in_line, may_hold }
+import ./outcomes { does_no_harm, is_in_line, may_hold }
 import ./refusal { Refusal }
 import ./state { Hold, State, max_holds, max_holds_per_patron }
 
@@ -10,7 +10,7 @@ import ./state { Hold, State, max_holds, max_holds_per_patron }
 // lost reply, this returns that one.
 pub fn place(edit state: State, patron: Patron, title: Title, editions: Editions) -> HoldId {
   claim if succeeds { is_lawful(old state, state) }
-  claim if may_hold(old state, patron, title, editions) { succeeds }
+  claim succeeds == may_hold(old state, patron, title, editions)
   claim if succeeds and is_valid(old state) {
     is_in_line(old state, state, result, patron, title, editions)
   }
@@ -31,12 +31,20 @@ pub fn place(edit state: State, patron: Patron, title: Title, editions: Editions
 
 // Returns the patron's hold that a book of this title and edition would fill.
 pub fn find_accepting(state: State, patron: Patron, title: Title, edition: Edition) -> HoldId? {
+  claim every id: HoldId {
+    (result == some(id))
+      == (state.holds.row(id) is some(hold)
+        and hold.patron == patron
+        and asks_for(hold, title, edition))
+  }
+
   (id, hold) = try state.holds.find(it => it.patron, (patron, title))
   if hold.accepts(edition) { id } else { none }
 }
 
 pub fn suspend(edit state: State, id: HoldId, pickup_by: Moment) {
   claim if succeeds { is_lawful(old state, state) }
+  claim if succeeds { does_no_harm(old state, state, :suspend(id), pickup_by) }
 
   _ = state.hold(id)
   matching.step_aside(edit state, id, :suspended, pickup_by)
@@ -76,6 +84,8 @@ pub fn expire_pickup(edit state: State, id: HoldId, now: Moment, pickup_time: Du
 // Nothing is kept of a hold that has ended, so there's no record of who read what.
 pub fn end(edit state: State, id: HoldId, pickup_by: Moment) {
   claim if succeeds { is_lawful(old state, state) }
+  claim if succeeds { does_no_harm(old state, state, :cancel(id), pickup_by) }
+  claim if succeeds { not state.holds.has(id) }
 
   suspend(edit state, id, pickup_by)
   state.holds.remove(id)

@@ -1,14 +1,53 @@
 // What a command has to do and to leave alone, as terms for the claims on `commands.run`. Nothing
 // here runs, or calls the code that it judges.
-import ./names { Barcode, Editions, HoldId, Patron, Title }
+import ./guarantees { asks_for, is_not_wasted, is_promised, is_valid, is_waiting_for }
+import ./names { Barcode, Branch, Editions, HoldId, Patron, Title }
 import ./protocol { Command }
 import ./state { Book, Hold, State }
 
 // ## What it leaves alone
 
+pub spec fn does_no_harm(before: State, after: State, command: Command, pickup_by: Moment) -> Bool {
+  ends_holds_with_cause(before, after, command)
+    and starts_pickups_until(before, after, pickup_by)
+    and if is_valid(before) {
+      ends_promises_with_cause(before, after, command)
+        and changes_status_with_cause(before, after, command)
+        and leaves_other_books_alone(before, after, command)
+    }
+}
+
+// A patron only leaves the line by canceling, or by borrowing a book that they asked for.
+spec fn ends_holds_with_cause(before: State, after: State, command: Command) -> Bool {
+  every id: HoldId {
+    if before.holds.row(id) is some(hold) and not after.holds.has(id) {
+      command == :cancel(id)
+        or (command is :lend(barcode, patron)
+          and patron == hold.patron
+          and before.books.row(barcode) is some(book)
+          and asks_for(hold, book.title, book.edition))
+    }
+  }
+}
+
+// No return or report takes a promised book away, and nor does anything that another patron does.
+spec fn ends_promises_with_cause(before: State, after: State, command: Command) -> Bool {
+  every id: HoldId, barcode: Barcode {
+    if is_promised(before, id, barcode) and not is_promised(after, id, barcode) {
+      match command {
+        :suspend(named) | :cancel(named) => named == id
+        :lend(_, patron) => before.holds.row(id)?.patron == patron
+        :lost(named) | :remove(named) =>
+          named == barcode and after.holds.row(id)?.status == some(:waiting)
+        else => false
+      }
+    }
+  }
+}
+
 // A hold's status only changes in these ways. So one that's waiting goes on waiting until it's
 // given a book, suspended by name or ended.
-pub spec fn changes_status_with_cause(before: State, after: State, command: Command) -> Bool {
+spec fn changes_status_with_cause(before: State, after: State, command: Command) -> Bool {
   every id: HoldId {
     if before.holds.row(id) is some(was)
         and after.holds.row(id) is some(hold)
@@ -29,7 +68,7 @@ pub spec fn changes_status_with_cause(before: State, after: State, command: Comm
 
 // A book that the command doesn't name is at most passed on, or taken off a pull list because its
 // hold has stopped waiting. So it isn't lent, lost or removed instead of going to the next patron.
-pub spec fn leaves_other_books_alone(before: State, after: State, command: Command) -> Bool {
+spec fn leaves_other_books_alone(before: State, after: State, command: Command) -> Bool {
   every barcode: Barcode {
     if named_book(command) != some(barcode)
         and after.books.row(barcode) != before.books.row(barcode) {
@@ -53,10 +92,8 @@ spec fn named_book(command: Command) -> Barcode? {
   }
 }
 
-// ## What it does
-
 // Whenever a pickup's time starts, the patron gets all of it.
-pub spec fn starts_pickups_until(before: State, after: State, pickup_by: Moment) -> Bool {
+spec fn starts_pickups_until(before: State, after: State, pickup_by: Moment) -> Bool {
   every id: HoldId {
     if after.holds.row(id) is some(hold)
         and hold.status is :ready(_, until)
@@ -66,17 +103,35 @@ pub spec fn starts_pickups_until(before: State, after: State, pickup_by: Moment)
   }
 }
 
-// A HOLD is only refused at one of README.md's limits, or if it differs from the patron's hold on
-// that title. A proof can't relate the count of a patron's holds to the rows, so that's only
-// tested.
-pub spec fn may_hold(state: State, patron: Patron, title: Title, editions: Editions) -> Bool {
-  state.holds.size() < 500_000
-    and state.holds.all_by(it => it.patron).under(patron).count() < 1_000
-    and every id: HoldId {
-      if state.holds.row(id) is some(hold) and hold.patron == patron and hold.title == title {
-        hold.editions == editions
-      }
+// ## What it does
+
+// What's true after a command has succeeded.
+pub spec fn is_done(before: State, after: State, branch: Branch, command: Command) -> Bool {
+  match command {
+    :hold(patron, title, editions) => any id: HoldId {
+      is_in_line(before, after, id, patron, title, editions)
     }
+    :suspend(id) => after.holds.row(id)?.status == some(:suspended)
+    :resume(id) => match before.holds.row(id)?.status {
+      some(:suspended | :uncollected) => after.holds.row(id)?.status == some(:waiting)
+      else => identical(after, before)
+    }
+    :cancel(id) => not after.holds.has(id)
+    :add(barcode, title, edition) => if before.books.has(barcode) {
+      identical(after, before)
+    } else {
+      after.books.row(barcode) is some(book)
+        and book == Book { title, edition, branch, slip: book.slip, status: :shelved }
+    }
+    :take_back(barcode) | :found(barcode, _) => is_scanned(before, after, branch, barcode)
+      and after.books.row(barcode)?.status is some(:reserved(_) | :shelved)
+      and is_not_wasted(before, after, barcode)
+    :lend(barcode, patron) =>
+      is_scanned(before, after, branch, barcode) and is_borrowed(after, barcode, patron)
+    :lost(barcode) | :missing(barcode, _) => before.books.row(barcode) is some(was)
+      and after.books.row(barcode) == some(Book { ..was, status: :missing })
+    :remove(barcode) => not after.books.has(barcode)
+  }
 }
 
 // Either the patron had this hold already and nothing changes, or it's waiting at the back.
@@ -100,27 +155,76 @@ pub spec fn is_in_line(
   }
 }
 
-// What's true after a command has succeeded.
-pub spec fn is_done(before: State, after: State, command: Command) -> Bool {
-  match command {
-    :hold(patron, title, editions) => any id: HoldId {
-      is_in_line(before, after, id, patron, title, editions)
+// The book is at this branch, and has a slip that has never been printed.
+spec fn is_scanned(before: State, after: State, branch: Branch, barcode: Barcode) -> Bool {
+  before.books.row(barcode) is some(was)
+    and after.books.row(barcode) is some(book)
+    and book == Book { ..was, branch, slip: book.slip, status: book.status }
+    and book.slip > before.last_slip
+}
+
+// The patron has the book, and no hold left that it would fill, so they aren't given a second.
+spec fn is_borrowed(state: State, barcode: Barcode, patron: Patron) -> Bool {
+  state.books.row(barcode) is some(book) and book.status is :lent and every id: HoldId {
+    if state.holds.row(id) is some(hold) and hold.patron == patron {
+      not asks_for(hold, book.title, book.edition)
     }
-    :suspend(id) => after.holds.row(id)?.status == some(:suspended)
-    :resume(id) => match before.holds.row(id)?.status {
-      some(:suspended | :uncollected) => after.holds.row(id)?.status == some(:waiting)
-      else => identical(after, before)
-    }
-    :cancel(id) => not after.holds.has(id)
-    else => true
   }
 }
 
-// The commands that mustn't be refused.
-pub spec fn is_acceptable(state: State, command: Command) -> Bool {
+// ## When it's accepted
+
+// The limits are README.md's, and not the code's constants.
+pub spec fn is_acceptable(state: State, branch: Branch, command: Command) -> Bool {
   match command {
     :hold(patron, title, editions) => may_hold(state, patron, title, editions)
     :suspend(id) | :resume(id) | :cancel(id) => state.holds.has(id)
-    else => false
+    :add(barcode, title, edition) => match state.books.row(barcode) {
+      some(book) => book.title == title and book.edition == edition
+      none => state.books.size() < 2_000_000
+    }
+    :take_back(barcode) => state.books.has(barcode)
+    :lend(barcode, patron) => may_borrow(state, branch, barcode, patron)
+    :lost(barcode) | :remove(barcode) => state.books.row(barcode)?.branch == some(branch)
+    :found(barcode, slip) | :missing(barcode, slip) => state.books.row(barcode) is some(book)
+      and book.branch == branch
+      and book.slip == slip
+      and book.status is :shelved | :sought(_, _) | :missing
+  }
+}
+
+// A proof can't relate the store's count of a patron's holds to the rows, so that's only tested.
+pub spec fn may_hold(state: State, patron: Patron, title: Title, editions: Editions) -> Bool {
+  has_room = state.holds.size() < 500_000
+    and state.holds.all_by(it => it.patron).under(patron).count() < 1_000
+  if any id: HoldId { is_hold_on(state, id, patron, title) } {
+    every id: HoldId {
+      if is_hold_on(state, id, patron, title) and state.holds.row(id) is some(hold) {
+        Set.of(hold.editions) == Set.of(editions)
+      }
+    }
+  } else {
+    has_room
+  }
+}
+
+spec fn is_hold_on(state: State, id: HoldId, patron: Patron, title: Title) -> Bool {
+  state.holds.row(id) is some(hold) and hold.patron == patron and hold.title == title
+}
+
+// The book is set aside for this patron, or else nobody is waiting for it ahead of them.
+spec fn may_borrow(state: State, branch: Branch, barcode: Barcode, patron: Patron) -> Bool {
+  state.books.row(barcode) is some(book) and book.branch == branch and match book.status {
+    :lent => false
+    :reserved(id) => state.holds.row(id)?.patron == some(patron)
+    :shelved | :sought(_, _) | :missing => every other: HoldId {
+      if is_waiting_for(state, other, book.title, book.edition) {
+        any own: HoldId {
+          own <= other
+            and is_waiting_for(state, own, book.title, book.edition)
+            and state.holds.row(own)?.patron == some(patron)
+        }
+      }
+    }
   }
 }

@@ -5,6 +5,7 @@
 import ./books
 import ./guarantees { is_lawful, is_not_wasted, is_sought }
 import ./names { Barcode, Branch, Edition, Editions, HoldId, Slip, Title }
+import ./outcomes { does_no_harm }
 import ./refusal { Refusal }
 import ./state { State }
 
@@ -135,6 +136,10 @@ pub fn report_found(
   pickup_by: Moment,
 ) {
   claim if succeeds { is_lawful(old state, state) }
+  claim if succeeds {
+    does_no_harm(old state, state, :found(barcode, slip), pickup_by)
+  }
+
   claim if succeeds { is_not_wasted(old state, state, barcode) }
 
   check_slip(state, branch, barcode, slip)
