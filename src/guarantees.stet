@@ -27,6 +27,15 @@ pub spec fn is_sought(state: State, id: HoldId, barcode: Barcode) -> Bool {
   state.books.row(barcode) is some(book) and book.status is :sought(hold, _) and hold == id
 }
 
+// One more than the number of older holds on the title. The store counts no further than 2^50.
+pub spec fn place_of(state: State, title: Title, id: HoldId) -> Int {
+  1 + min(holds_ahead(state, title, id).size(), 1 << 50)
+}
+
+pub spec fn holds_ahead(state: State, title: Title, id: HoldId) -> SpecMap<HoldId, Hold> {
+  state.holds.contents().filter((other, hold) => hold.title == title and other < id)
+}
+
 pub spec fn is_valid(state: State) -> Bool {
   has_valid_promises(state) and has_valid_searches(state) and has_valid_numbers(state)
 }
@@ -169,4 +178,18 @@ pub spec fn is_not_wasted(before: State, after: State, barcode: Barcode) -> Bool
   after.books.row(barcode) is some(book) and every id: HoldId {
     if is_waiting_for(before, id, book.title, book.edition) { book.status is :reserved(_) }
   }
+}
+
+// Whatever happens, nobody is told a worse place than they were before.
+pub proof fn a_place_never_gets_worse(before: State, after: State, title: Title, id: HoldId) {
+  require is_valid(before), is_lawful(before, after), before.holds.has(id)
+  claim place_of(after, title, id) <= place_of(before, title, id)
+
+  was = holds_ahead(before, title, id)
+  now = holds_ahead(after, title, id)
+  prove every other: HoldId {
+    if now.has(other) { was.has(other) }
+  }
+
+  pigeonhole(now.keys(), other => other, was.keys())
 }

@@ -1,5 +1,7 @@
 // What patrons do with their holds.
-import ./guarantees { asks_for, is_lawful, is_not_wasted, is_promised, is_valid }
+import ./guarantees {
+  asks_for, holds_ahead, is_lawful, is_not_wasted, is_promised, is_valid, place_of,
+}
 import ./matching
 import ./names { Barcode, Edition, Editions, HoldId, Patron, Title }
 import ./outcomes { does_no_harm, is_in_line, may_hold }
@@ -94,5 +96,13 @@ pub fn end(edit state: State, id: HoldId, pickup_by: Moment) {
 // The oldest hold on a title has place 1. Older holds count whatever their status, so that a place
 // never gets worse.
 pub fn place_in_line(state: State, title: Title, id: HoldId) -> Int {
-  state.holds.all_by(it => it.line).under(title).before((title, id)).count() + 1
+  claim result == place_of(state, title, id)
+
+  ahead = state.holds.all_with_key(it => it.line, title).before(id)
+  spec older = holds_ahead(state, title, id)
+  prove ahead.plan.is_exact and not ahead.plan.is_limited
+  prove every other: HoldId { ahead.plan.rows.get(other) == older.get(other) }
+  prove ahead.plan.rows == older
+  prove ahead.plan.rows.size() == older.size()
+  ahead.count() + 1
 }

@@ -24,15 +24,15 @@ pub fn Hold.accepts(self, edition: Edition) -> Bool {
 
 pub data HoldIndexes {
   patron: store.Index<(Patron, Title)>,
-  line: store.Index<(Title, HoldId)>,
+  line: store.Index<Title>,
   waiting: store.Index<Title>,
   pickup_ends: store.Due,
 }
 
 pub HoldIndexes is store.Indexes<HoldId, Hold> {
-  fn add_keys(edit self, id: HoldId, hold: Hold) {
+  fn add_keys(edit self, _id: HoldId, hold: Hold) {
     @patron.add_unique((hold.patron, hold.title))
-    @line.add((hold.title, id))
+    @line.add(hold.title)
     if hold.status is :waiting { @waiting.add(hold.title) }
     if hold.status is :ready(_, until) { @pickup_ends.add(until) }
   }
