@@ -10,6 +10,7 @@ import server/saved_state
 import ./commands { Periods }
 import ./holds
 import ./names { Branch }
+import ./privacy
 import ./state { database }
 import ./talk
 

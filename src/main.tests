@@ -1,5 +1,6 @@
 // These tests run the real main on a simulated network, disk and clock.
 import tasks
+import time
 import server/scenarios {
   checkpoint, close, kill, move_clock, power_loss, set_disk_fault, start, wait, write_bytes,
 }
@@ -66,16 +67,49 @@ test "a line that's too long closes the connection" {
   })
 }
 
+// One of each request that needs an AUTH.
+const branch_requests: List<Text> = [
+  "HOLD bob dune", "HOLDS ann", "SUSPEND 1", "RESUME 1", "CANCEL 1", "PULL", "FOUND b1 1",
+  "MISSING b1 1", "RETURN b1", "LEND b1 ann", "PICKUPS", "ADD b1 dune paper", "LOST b1",
+  "REMOVE b1", "BOOK b1",
+]
+
 test "a client that hasn't signed in can only ask for a place" {
   with_server(() => {
     expect send("north", "HOLD ann dune") == "OK 1"
-    for request in [
-      "HOLD bob dune", "HOLDS ann", "SUSPEND 1", "CANCEL 1", "BOOK b1", "RETURN b1", "PULL",
-    ] {
-      expect send("stranger", request) == "ERR auth"
-    }
-
+    for request in branch_requests { expect send("stranger", request) == "ERR auth" }
     expect send("stranger", "PLACE 1") == "OK waiting 1"
+  })
+}
+
+// The stranger guesses that Ann wants b1, a paper copy of Dune, and gets the same replies whether
+// or not that's right.
+test "a stranger can't tell who is reading what" {
+  (patron, book, barcode) = each(("ann", "dune paper", "b1"), ("bob", "emma large", "b2"))
+  with_server(() => {
+    for (request, expected) in [
+      ("ADD {barcode} {book}", "ERR unknown"),
+      ("HOLD {patron} {book}", "OK waiting 1"),
+      ("SUSPEND 1", "OK suspended 1"),
+      ("RESUME 1", "OK waiting 1"),
+      ("PULL", "OK waiting 1"),
+      ("RETURN {barcode}", "OK ready 1 north DEADLINE"),
+      ("LEND {barcode} {patron}", "ERR ended"),
+    ] {
+      sent = Clock.now()
+      expect send("north", request).starts_with("OK")
+      answered = Clock.now()
+
+      var reply = send("stranger", "PLACE 1")
+      (rest, last_word) = reply.cut_last(' ')
+      if time.parse(last_word else "") is some(deadline) {
+        expect sent - 1ms < deadline - 168h <= answered  // It's in whole milliseconds.
+        reply = "{rest} DEADLINE"
+      }
+
+      expect reply == expected
+      for guess in branch_requests { expect send("stranger", guess) == "ERR auth" }
+    }
   })
 }
 
