@@ -3,11 +3,11 @@
 // A search promises nothing. A book that's found is treated like one that was returned, so it goes
 // to whoever is first in line by then.
 import ./books
-import ./guarantees { is_lawful, is_not_wasted, is_sought }
+import ./guarantees { is_lawful, is_not_wasted }
 import ./names { Barcode, Branch, Edition, Editions, HoldId, Slip, Title }
 import ./outcomes { does_no_harm }
 import ./refusal { Refusal }
-import ./state { State }
+import ./state { Book, State }
 
 const max_pull_list_size = 1_000
 
@@ -42,10 +42,12 @@ pub fn start(
 ) -> Bool {
   claim if succeeds { is_lawful(old state, state) }
   claim identical(state.holds, (old state).holds)
+  claim has_only_started_searches(old state, state, branch, now, now + search_time)
 
   var has_started_all = true
   for search in searches {
     invariant is_lawful(old state, state)
+    invariant has_only_started_searches(old state, state, branch, now, now + search_time)
 
     if can_start(state, branch, search, now) {
       state.set_book_status(search.book, :sought(search.hold, now + search_time))
@@ -55,6 +57,38 @@ pub fn start(
   }
 
   has_started_all
+}
+
+// The only books that change were on this branch's shelves, and are now sought until `until`, for
+// holds that no branch still had time to find a book for. So no search's time is ever extended.
+spec fn has_only_started_searches(
+  before: State,
+  after: State,
+  branch: Branch,
+  now: Moment,
+  until: Moment,
+) -> Bool {
+  every barcode: Barcode {
+    if after.books.row(barcode) != before.books.row(barcode) {
+      before.books.row(barcode) is some(was)
+        and was.branch == branch
+        and was.status is :shelved
+        and after.books.row(barcode)?.status is some(:sought(id, _))
+        and after.books.row(barcode) == some(Book { ..was, status: :sought(id, until) })
+        and is_left_to(before, id, branch, now)
+    }
+  }
+}
+
+// Every search for this hold is at another branch, whose time is up.
+spec fn is_left_to(state: State, id: HoldId, branch: Branch, now: Moment) -> Bool {
+  every barcode: Barcode {
+    if state.books.row(barcode) is some(book)
+        and book.status is :sought(hold, until)
+        and hold == id {
+      book.branch != branch and until <= now
+    }
+  }
 }
 
 fn can_start(state: State, branch: Branch, search: Search, now: Moment) -> Bool {
@@ -113,13 +147,7 @@ fn take_copy(edit shelf: Shelf, edition: Edition) -> Barcode {
 // A branch that doesn't answer in time keeps its search, and another branch is asked as well. If
 // the search were taken back, two silent branches could pass it between them forever.
 fn needs_search(state: State, id: HoldId, branch: Branch, now: Moment) -> Bool {
-  claim result == every barcode: Barcode {
-    if state.books.row(barcode) is some(book)
-        and book.status is :sought(hold, until)
-        and hold == id {
-      book.branch != branch and until <= now
-    }
-  }
+  claim result == is_left_to(state, id, branch, now)
 
   state.books.all_with_key(it => it.sought_for, id).values().all(book => {
     book.branch != branch and book.status is :sought(_, until) and until <= now
