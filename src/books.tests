@@ -1,4 +1,4 @@
-import ./helpers { play }
+import ./helpers { Library, play }
 
 test "a barcode names one book" {
   play("""
@@ -110,6 +110,19 @@ test "a branch can list its own pickup shelf, a page at a time" {
     north: PICKUPS b1 -> OK 1, b2 reserved 1 ann
     south: PICKUPS -> OK 0
     """)
+}
+
+test "a page of the pickup shelf has 1,000 books" {
+  var state = State {}
+  for number in 1_000..=2_000 {
+    add(edit state, "north", "b{number}", "dune", "paper")
+    _ = holds.place(edit state, "p{number}", "dune", [])
+    receive(edit state, "north", "b{number}", Moment.epoch())
+  }
+
+  var library = Library { state }
+  expect library.send("north", "PICKUPS").starts_with("OK 1000\nb1000 reserved 1 p1000\n")
+  library.play("north: PICKUPS b1999 -> OK 1, b2000 reserved 1001 p2000")
 }
 
 test "a patron whose book vanishes from the pickup shelf gets the next one" {

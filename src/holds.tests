@@ -1,4 +1,4 @@
-import ./helpers { play }
+import ./helpers { Library, play }
 
 test "a patron has one hold on a title, and placing it again is harmless" {
   var state = State {}
@@ -13,6 +13,14 @@ test "a patron has at most 1,000 holds" {
   for number in 0..1_000 { _ = place(edit state, "ann", "title-{number}", []) }
   expect place(edit state, "ann", "dune", []) fails :many
   expect place(edit state, "anna", "dune", []) == 1_001
+
+  var library = Library { state }
+  expect library.send("north", "HOLDS ann").lines().size == 1 + 1_000
+  library.play("""
+    north: HOLD ann title-0 -> OK 1
+    north: CANCEL 1 -> OK
+    north: HOLD ann dune -> OK 1002
+    """)
 }
 
 test "suspending and resuming moves nobody" {

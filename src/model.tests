@@ -123,9 +123,10 @@ fn Model.pull(edit self, branch: Str) -> Text {
   }
 
   list = @items.filter(item => item.branch == branch and @searches.any(it => it.code == item.code))
-  lines = list.map(item => "\n{item.code} {item.slip} {item.title} {item.edition}")
-  "OK {list.size}{lines.join("")}"
+  listing(list.map(item => "{item.code} {item.slip} {item.title} {item.edition}"))
 }
+
+fn listing(lines: [Text]) -> Text { "OK {lines.size}{lines.map(line => "\n{line}").join("")}" }
 
 fn Model.lend(edit self, branch: Str, code: Str, patron: Str) {
   item = @item(code)
@@ -177,6 +178,15 @@ fn Model.respond(edit self, branch: Str, line: Str) -> Text {
     ["RETURN", code] => return @take_in(branch, code)
     ["LEND", code, patron] => @lend(branch, code, patron)
     ["PULL"] => return @pull(branch)
+    ["HOLDS", patron] => {
+      own = @requests.filter(it => it.patron == patron).sorted_by(it => copy it.title)
+      return listing(own.map(it => "{it.id} {it.title} {@standing(it.id)}"))
+    }
+    ["PICKUPS", ..] => {
+      shelf = @items.filter(item => item.branch == branch and @promised_to(item.code) is not none)
+      page = shelf.filter(item => item.code > (words.get(1) else ""))
+      return listing(page.map(item => "{item.code} {@whereabouts(item.code)}"))
+    }
     [verb, code, slip] => {
       item = @item(code)
       is_taken = item.absence == "lent" or @promised_to(code) is not none
@@ -270,6 +280,10 @@ test "the queue agrees with a plain model" (seed: u64) {
 
     for item in copy model.items {
       _ = compare(edit library, edit model, branch, "BOOK {item.code}")
+    }
+
+    for query in ["HOLDS {patron}", "PICKUPS", "PICKUPS {code}"] {
+      _ = compare(edit library, edit model, branch, query)
     }
   }
 }

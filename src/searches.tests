@@ -110,6 +110,25 @@ test "a full pull list has the oldest holds, whatever their titles" {
   expect library.send("north", "PULL").starts_with("OK 1000\nb1000 ")
 }
 
+test "one title can fill a pull list, and a plan from before then doesn't overfill it" {
+  var state = State {}
+  for number in 0..=1_000 { _ = holds.place(edit state, "p{number}", "dune", ["large"]) }
+  _ = holds.place(edit state, "ann", "emma", [])
+  books.add(edit state, "north", "e1", "emma", "paper")
+  earlier = plan(state, "north", Moment.epoch())
+  expect earlier == [Search { hold: 1_002, book: "e1" }]
+
+  for number in 1_000..=2_000 { books.add(edit state, "north", "b{number}", "dune", "large") }
+  var library = Library { state }
+  expect library.send("north", "PULL").starts_with("OK 1000\nb1000 ")
+  expect not start(edit library.state, "north", earlier, library.now, 24h)
+  library.play("""
+    north: BOOK b1999 -> OK dune large north sought
+    north: BOOK b2000 -> OK dune large north shelved
+    north: BOOK e1 -> OK emma paper north shelved
+    """)
+}
+
 test "an old slip doesn't bring back a book that was lost on loan, or apply to a reused barcode" {
   var library = searching_for_ann()
   library.play("""
