@@ -8,13 +8,13 @@ import server/scenarios {
 with scenarios
 
 const branches = "BRANCHES=north:token-of-the-north,south:token-of-the-south"
+const usual_settings: List<Text> = [branches, "--listen", "127.0.0.1:8090", "--data", "data"]
 
 // Starts the server, with a connection for each branch.
 fn with_server(scene: fn()) { with_flags([], scene) }
 
 fn with_flags(flags: List<Text>, scene: fn()) {
-  settings: List<Text> = [branches, "--listen", "127.0.0.1:8090", "--data", "data"]
-  scenarios.run(main, settings: settings + flags, () => {
+  scenarios.run(main, settings: usual_settings + flags, () => {
     sign_in_branches()
     scene()
   })
@@ -64,6 +64,37 @@ test "a line that's too long closes the connection" {
     reply = write_bytes("stranger", "PLACE {"1".repeat(5_000)}\n", 1s)
     expect reply.bytes() == "ERR long\n"
     expect reply.is_closed()
+  })
+}
+
+test "a line may have 4,096 bytes, and no more" {
+  with_server(() => {
+    expect send("patron", "PLACE 1".pad_end(4_096)) == "ERR unknown"
+    expect send("patron", "PLACE 1".pad_end(4_097)) == "ERR long"
+  })
+}
+
+test "a connection is closed after five idle minutes" {
+  with_server(() => {
+    wait(5m - 5s)
+    expect send("north", "PULL") == "OK 0"
+    wait(10s)
+    expect write_bytes("south", "", 1s).is_closed()
+    expect send("north", "PULL") == "OK 0"
+  })
+}
+
+test "a connection acts for the branch that last signed in on it, and for no other" {
+  with_server(() => {
+    line_up_for_dune()
+    expect send("south", "RETURN s1") == "OK reserved 1 ann"
+    expect send("south", "PICKUPS") == "OK 1\ns1 reserved 1 ann"
+    expect send("north", "PICKUPS") == "OK 0"
+    expect send("north", "LEND s1 ann") == "ERR elsewhere"
+
+    expect send("north", "AUTH token-of-the-south") == "OK south"
+    expect send("north", "LOST n1") == "ERR elsewhere"
+    expect send("north", "LEND s1 ann") == "OK"
   })
 }
 
@@ -132,6 +163,12 @@ test "the server doesn't start if a branch's name wouldn't fit in a reply" {
     start(["BRANCHES=far north:token-of-the-north"])
     expect since.exit_codes() == [2]
   })
+}
+
+test "the server doesn't start with a time of under a second or over a year" {
+  since = checkpoint()
+  flags: List<Text> = [each("--pickup-time", "--search-time"), each("999ms", "8761h")]
+  scenarios.run(main, settings: usual_settings + flags, () => { expect since.exit_codes() == [2] })
 }
 
 // Ann and then Bob wait for a title, of which each branch has a copy.
@@ -301,6 +338,13 @@ test "a change that can't be saved is refused, and places can still be asked for
 
     set_disk_fault(:ok)
     expect send("north", "RETURN n1") == "OK reserved 1 ann"
+  })
+}
+
+test "a change that may have been saved isn't said to be unsaved" {
+  with_server(() => {
+    set_disk_fault(:error)
+    expect send("north", "HOLD ann dune") == "ERR unsure"
   })
 }
 

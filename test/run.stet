@@ -1,6 +1,8 @@
 // Checks the built server for what a simulation can't show: real sockets, many clients, the longest
-// request and replies, a real kill and a real clock.
+// request and replies, a real kill, a real clock and its files' permissions.
 import exec
+import file_details
+import io
 import tasks
 import ./support/server { Terminal }
 
@@ -8,6 +10,12 @@ const count = 20_000
 
 // Returns a name of the greatest length.
 fn long(name: Str) -> Text { name.pad_end(64, '.') }
+
+// No other user of the machine may see what patrons read.
+fn check_private(path: Path) {
+  details = file_details.metadata(path, follow: true) else panic("{path} is gone")
+  if (details.mode & 0o077) != 0 { panic("{path} isn't private") }
+}
 
 fn main() {
   first_run = server.start(pickup_time: "1h")
@@ -35,4 +43,7 @@ fn main() {
   after.check("PLACE {count + 1}", "OK uncollected 1")
 
   if exec.stop(second_run, :term, 10s) is not :exited(0) { panic("the server didn't stop cleanly") }
+
+  check_private("data")
+  for name in io.list_names("data") { check_private("data/{name}") }
 }
