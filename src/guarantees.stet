@@ -187,6 +187,8 @@ pub proof fn a_place_never_gets_worse(before: State, after: State, title: Title,
 
   was = holds_ahead(before, title, id)
   now = holds_ahead(after, title, id)
+
+  // Whoever is ahead now was ahead before, so there can't be more of them.
   prove every other: HoldId {
     if now.has(other) { was.has(other) }
   }

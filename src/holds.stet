@@ -99,6 +99,8 @@ pub fn place_in_line(state: State, title: Title, id: HoldId) -> Int {
   claim result == place_of(state, title, id)
 
   ahead = state.holds.all_with_key(it => it.line, title).before(id)
+
+  // The walk has just the older holds on this title, so it counts the same.
   spec older = holds_ahead(state, title, id)
   prove ahead.plan.is_exact and not ahead.plan.is_limited
   prove every other: HoldId { ahead.plan.rows.get(other) == older.get(other) }

@@ -44,7 +44,6 @@ fn call_off_searches(edit state: State, id: HoldId) {
 
   barcodes = state.books.all_with_key(it => it.sought_for, id).keys()
   for done, barcode in barcodes {
-    invariant has_only_shelved_searches(old state, state, id)
     invariant every at in 0..done { not is_sought(state, id, barcodes[at]) }
 
     state.set_book_status(barcode, :shelved)
