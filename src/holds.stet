@@ -4,7 +4,7 @@ import ./guarantees {
 }
 import ./matching
 import ./names { Barcode, Edition, Editions, HoldId, Patron, Title }
-import ./outcomes { does_no_harm, is_in_line, may_hold }
+import ./outcomes { does_no_harm, is_in_line, leaves_other_books_alone, may_hold }
 import ./refusal { Refusal }
 import ./state { Hold, State, max_holds, max_holds_per_patron }
 
@@ -64,6 +64,7 @@ pub fn expire_pickup(edit state: State, id: HoldId, now: Moment, pickup_time: Du
   claim if succeeds { is_lawful(old state, state) }
   claim every other: HoldId { state.holds.has(other) == (old state).holds.has(other) }
   claim state.holds.row(id)?.status == some(:uncollected)
+  claim if is_valid(old state) { leaves_other_books_alone(old state, state, named: none) }
   claim every barcode: Barcode {
     if is_promised(old state, id, barcode) {
       not is_promised(state, id, barcode) and is_not_wasted(old state, state, barcode)

@@ -13,7 +13,7 @@ pub spec fn does_no_harm(before: State, after: State, command: Command, pickup_b
     and if is_valid(before) {
       ends_promises_with_cause(before, after, command)
         and changes_status_with_cause(before, after, command)
-        and leaves_other_books_alone(before, after, command)
+        and leaves_other_books_alone(before, after, named_book(command))
     }
 }
 
@@ -68,10 +68,9 @@ spec fn changes_status_with_cause(before: State, after: State, command: Command)
 
 // A book that the command doesn't name is at most passed on, or taken off a pull list because its
 // hold has stopped waiting. So it isn't lent, lost or removed instead of going to the next patron.
-spec fn leaves_other_books_alone(before: State, after: State, command: Command) -> Bool {
+pub spec fn leaves_other_books_alone(before: State, after: State, named: Barcode?) -> Bool {
   every barcode: Barcode {
-    if named_book(command) != some(barcode)
-        and after.books.row(barcode) != before.books.row(barcode) {
+    if named != some(barcode) and after.books.row(barcode) != before.books.row(barcode) {
       before.books.row(barcode) is some(was)
         and after.books.row(barcode) is some(book)
         and book == Book { ..was, status: book.status }
