@@ -18,6 +18,8 @@
 6. My request doesn't get stuck. If a branch doesn't answer, another is asked, and a book that
    isn't collected passes to the next patron.
 7. Once the server has said OK, a crash doesn't undo it.
+8. While I'm waiting, I go on waiting until I'm given a book, or I suspend or end my request.
+9. Someone who hasn't signed in can't learn who I am or what I asked for.
 
 ## Other rules that a user would notice
 - A place counts every older hold on the title, even one that's suspended, ready or for another
@@ -27,7 +29,7 @@
 - A hold may name a title or an edition that the library doesn't have yet.
 - Copies are matched strictly oldest hold first, so a patron who accepts any edition may get the only
   one that a later patron accepts.
-- Any branch may see or change any patron's holds. PLACE shows a stranger neither patron nor title.
+- Any branch may see or change any patron's holds.
 - Suspending a ready hold gives its book to the next patron. Resuming doesn't take a book back.
 - A pickup's time counts from when the book is set aside. It starts again if the book is returned at
   another branch, where it stays promised. The patron can collect it until the server has passed it

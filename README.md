@@ -76,28 +76,71 @@ and a PULL takes up to about two seconds, during which other clients are still s
 
 ## What's proved
 
-These are about the functions that change the saved data. Their terms are in src/guarantees.stet,
-and the proofs take the store's word for what it keeps.
+**Of every change to the saved data,** including any that's added later (src/guarantees.stet):
 
-- A copy is promised to one patron at a time, and only that patron can borrow it.
+- A copy is promised to one patron at a time.
 - A hold that has a book is never given another, and a hold that has ended never comes back.
 - A promised book has the title that was asked for, in an edition that's accepted.
-- A book is only promised to a waiting hold, and never while an older one is waiting for it. Nor can
-  anyone else borrow it from the shelf ahead of them.
-- Holds keep their order, and a new one joins at the back. A hold only leaves the line when it's
-  canceled, or its patron borrows a book that it accepts. So a suspension, a missing book or an
-  expired pickup costs nobody their place.
-- No return or report takes a promised book away.
-- A book that's returned, found or uncollected is set aside if anyone is waiting for it.
+- A book is only promised to a waiting hold, and never while an older one is waiting for it.
+- When a promise ends, its book is set aside for the next patron who's waiting for it, unless it's
+  lent, lost or removed. That covers suspending, canceling, expiry and borrowing another copy.
+- A book is only sought for a hold that's still waiting and accepts it, and no branch is asked for
+  two books for one hold.
+- Holds keep their order, and a new one joins at the back, so a place never gets worse.
+- A book never gets an old slip back.
+
+**Of each command,** which is any request that changes something, but PULL (src/outcomes.stet):
+
+- It's accepted exactly when it's valid. So a report counts however late it is, unless its book has
+  been scanned since, is set aside or on loan, or is at another branch.
+- It does what it says. A new HOLD is waiting at the back of the line, SUSPEND suspends, RESUME makes
+  a suspended or uncollected hold wait again, and CANCEL ends it. A book that's returned or found is
+  set aside if anyone is waiting for it, and a loan ends the hold that it fills.
+- Only its own patron can borrow a promised book. Nobody can borrow any other book ahead of those
+  who are waiting for it.
+- A hold only leaves the line when it's canceled, or its patron borrows a book that it accepts. Until
+  then a waiting hold goes on waiting, unless it's given a book or is itself suspended. So a
+  suspension or a missing book costs nobody their place.
+- A promise only ends by its own patron's doing, or because its book is marked lost or removed, and
+  then they wait again. No return or report takes a promised book away.
+- A patron gets the whole pickup time, which only starts again if their book moves to another branch.
+- A book that the command doesn't name is at most passed on, or taken off a pull list because its
+  hold has stopped waiting.
+
+**Of the rest:**
+
+- An expired pickup leaves its hold in line, uncollected. The only other hold that changes is the one
+  that gets its book, with the whole pickup time. No book is lent, lost, moved or given a new slip.
+- A PULL changes no hold. It only starts searches on its own branch's shelves, each with the search
+  time, and not for a hold that another branch still has time to find a book for.
+- A place is one more than the number of older holds on the title.
+- PLACE's reply or refusal depends only on whether that number has been used or has ended, the hold's
+  status and place, and its pickup's branch and deadline. So it gives away no patron, title, edition
+  or barcode (src/privacy.stet). A stranger can still count the holds, and watch places move.
+
+**Where the proofs stop.** They're about the functions that change or read the data, given a parsed
+request, a branch, the time and the two periods. They say nothing of a call that panics, or of how
+long one takes. They take the store's word for what it keeps, and suppose that the data began empty
+and was only ever changed by these rules, which nothing checks as it's loaded. A new kind of change
+that isn't a command would only be held to the first list.
+
+## What's checked at run time
+
+- A pickup is only expired if it's overdue.
+- The store refuses a second hold by one patron on one title.
 
 ## What's only tested
 
-- What goes on each pull list, and that another branch is asked when one is silent.
-- When a pickup expires, and that a stale report is refused.
-- Parsing, signing in, that each request calls the right function, and the words and numbers in
-  replies, including the place in line.
+- Which books are proposed for a pull list, and so that another branch is in fact asked when one is
+  silent. That a list has at most 1,000 books.
+- That an overdue pickup is noticed, and that the server passes on the right time and periods.
+- Counting a patron's holds, for the limit of 1,000.
+- Parsing, signing in, that each request reaches the right function as the right branch, and the
+  words and numbers in replies and lists.
+- That a stranger gets nothing but PLACE, that no token is logged, and that the files are private.
 - That clients who act at once get consistent answers, and that what was confirmed survives a crash,
   a power failure or a full disk.
 
 The tests compare the queue with a plain model, run the whole server under simulated faults, and run
-the built server with a hundred clients. slow/largest.stet fills it to its limits.
+the built server with a hundred clients. slow/largest.stet fills it to its limits. Nothing tests
+`ERR busy`.
