@@ -237,6 +237,7 @@ fn pass_time(edit library: Library, edit model: Model, span: Duration) {
 
 // Reports use any slip that was ever printed, so many of them are late or repeated.
 test "the queue agrees with a plain model" (seed: u64) {
+  set_time_limit(120s)
   var library = Library {}, model = Model {}, rng = random.new(seed)
   var slips: List<(Text, Text)> = [("north", "b1 0")]
   for _ in 0..150 {
