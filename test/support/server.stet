@@ -11,10 +11,14 @@ const batch_size = 200
 
 fn port() -> net.Port { settings.port("PORT") else panic("PORT isn't set") }
 
-// The server saves its data in ./data.
-pub fn start(pickup_time: Str) -> exec.Child {
+// The server saves its data in ./data. Limiting its open files limits its connections.
+pub fn start(pickup_time: Str, max_files: Int? = none) -> exec.Child {
   program = Env.get("PROGRAM") else panic("PROGRAM isn't set")
-  command = exec.any_program(program, [
+  set_limit = if max_files is some(count) { "ulimit -n {count} && " } else { "" }
+  command = exec.any_program("/bin/sh", [
+    "-c",
+    "{set_limit}exec \"$0\" \"$@\"",
+    "{program}",
     "--listen",
     "127.0.0.1:{port()}",
     "--data",
@@ -35,12 +39,22 @@ pub fn start(pickup_time: Str) -> exec.Child {
 
 pub type Terminal { socket: net.Conn, connection: listener.Connection }
 
-pub fn Terminal.new(branch: Str) -> Terminal {
+// Connects without signing in.
+pub fn connect() -> Terminal {
   socket = net.connect("127.0.0.1", port())
   connection = listener.wrap_outgoing(socket.id(), 60s)
-  var terminal = Terminal { socket, connection }
+  Terminal { socket, connection }
+}
+
+pub fn Terminal.new(branch: Str) -> Terminal {
+  var terminal = connect()
   terminal.check("AUTH token-of-the-{branch}", "OK {branch}")
   terminal
+}
+
+pub fn Terminal.send(edit self, bytes: Str) {
+  @connection.send(bytes)
+  @connection.flush()
 }
 
 pub fn Terminal.read_line(edit self) -> Text { @connection.read_line(1_000).utf8_lossy() }
