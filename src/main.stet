@@ -25,13 +25,15 @@ data Options is cli.Cli {
   search_time: Period = 24h,   // how long a branch has to find a book before another is asked
 }
 
-fn main() {
+fn main() { run(talk.options) }
+
+fn run(listening: listener.Options) {
   system.private_file_modes()  // What patrons read is nobody else's business.
   options = cli.read<Options>("holds")
   periods = Periods { pickup: options.pickup_time, search: options.search_time }
   settings = talk.Settings { tokens: read_tokens(), periods }
   with saved_state.Store = database.open_in(options.data.path(), saved_state.Options {}) {
-    database.upkeep().run(() => serve(options.listen, settings))
+    database.upkeep().run(() => serve(options.listen, listening, settings))
   }
 }
 
@@ -44,11 +46,11 @@ fn read_tokens() -> config.Tokens {
   tokens
 }
 
-fn serve(address: net.Address, settings: talk.Settings) {
+fn serve(address: net.Address, listening: listener.Options, settings: talk.Settings) {
   has_listened = listener.serve(
     address.host,
     address.port,
-    talk.options,
+    listening,
     port => Console.line("listening on {address.line_with_port(port)}"),
     connection => talk.handle_connection(edit connection, settings),
     talk.send_goodbye,

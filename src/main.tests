@@ -144,6 +144,48 @@ test "a stranger can't tell who is reading what" {
   })
 }
 
+const few_connections = 16
+
+fn run_with_few_connections() -> u8 {
+  run(listener.Options { ..talk.options, max_connections: few_connections }) catch _ { return 1 }
+  0
+}
+
+// What a stranger sends when it connects, and then every second.
+const habits: List<(Text, Text)> = [
+  ("", ""),
+  ("PLA", ""),
+  ("P", "L"),
+  ("PLACE 1\n", ""),
+  ("PLACE 1\n", "PLACE 1\n"),
+  ("PLACE 1\nPLA", ""),
+  ("PULL\n", "PULL\n"),
+  ("AUTH\n", "AUTH\n"),
+  ("AUTH guess\n", "AUTH guess\n"),
+]
+
+test "however strangers use their connections, branches and patrons are still served" {
+  set_time_limit(120s)
+  (greeting, chatter) = habits[each(0..habits.size)]
+  scenarios.run(run_with_few_connections, settings: usual_settings, () => {
+    expect send("south", "AUTH token-of-the-south") == "OK south"
+    var crowd = List.filled_by(2 * few_connections, number => "stranger {number}")
+    crowd.retain(name => not write_bytes(name, greeting, 0s).is_closed())
+
+    // The listener allows five seconds for a first request, and eight to close a connection.
+    for _ in 0..10 {
+      wait(1s)
+      if chatter != "" {
+        crowd.retain(name => not write_bytes(name, chatter, 0s).is_closed())
+      }
+    }
+
+    expect send("north", "AUTH token-of-the-north") == "OK north"
+    expect send("south", "HOLD ann dune") == "OK 1"
+    expect place_of(1) == "OK waiting 1"
+  })
+}
+
 test "a wrong token closes the connection, and no token is logged" {
   with_server(() => {
     since = checkpoint()
