@@ -68,7 +68,8 @@ lines. A change is on disk before its OK. Every request but PLACE needs an AUTH 
 src/refusal.stet explains the words after `ERR`. There are three more: `long` for a line that's too
 long, `unsaved` if a change couldn't be saved, and `unsure` if it may have been. After `unsure` or no
 reply, send the request again. `ERR command`, `token`, `busy` and `long` close the connection, and so
-do five idle minutes.
+do five idle minutes. Clients that haven't signed in may keep half of the server's connections open.
+Beyond that, each gets one reply and then `ERR busy`.
 
 There's room for 2,000,000 books and 500,000 holds, with 1,000 holds for a patron, 32 editions in a
 hold and 1,000 books on a pull list. At that size, with short names, the server takes about 250 MB,
@@ -137,10 +138,10 @@ that isn't a command would only be held to the first list.
 - Counting a patron's holds, for the limit of 1,000.
 - Parsing, signing in, that each request reaches the right function as the right branch, and the
   words and numbers in replies and lists.
-- That a stranger gets nothing but PLACE, that no token is logged, and that the files are private.
+- That a stranger gets nothing but PLACE, that strangers can't keep every connection, that no token
+  is logged, and that the files are private.
 - That clients who act at once get consistent answers, and that what was confirmed survives a crash,
   a power failure or a full disk.
 
 The tests compare the queue with a plain model, run the whole server under simulated faults, and run
-the built server with a hundred clients. slow/largest.stet fills it to its limits. Nothing tests
-`ERR busy`.
+the built server with a hundred clients. slow/largest.stet fills it to its limits.

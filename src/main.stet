@@ -31,7 +31,8 @@ fn run(listening: listener.Options) {
   system.private_file_modes()  // What patrons read is nobody else's business.
   options = cli.read<Options>("holds")
   periods = Periods { pickup: options.pickup_time, search: options.search_time }
-  settings = talk.Settings { tokens: read_tokens(), periods }
+  max_strangers = listening.effective_max_connections() / 2
+  settings = talk.Settings { tokens: read_tokens(), periods, max_strangers }
   with saved_state.Store = database.open_in(options.data.path(), saved_state.Options {}) {
     database.upkeep().run(() => serve(options.listen, listening, settings))
   }

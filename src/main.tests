@@ -186,6 +186,31 @@ test "however strangers use their connections, branches and patrons are still se
   })
 }
 
+test "half of the connections are for strangers, and any more get one answer each" {
+  scenarios.run(run_with_few_connections, settings: usual_settings, () => {
+    for number in 0..8 { expect send("stranger {number}", "PLACE 1") == "ERR unknown" }
+    reply = write_bytes("extra", "PLACE 1\nPLACE 2\n", 1s)
+    expect reply.bytes() == "ERR unknown\nERR busy\n"
+    expect reply.is_closed()
+
+    // Leaving makes room for another, and so does signing in.
+    close("stranger 0")
+    expect send("stranger 1", "AUTH token-of-the-north") == "OK north"
+    for name in ["ann", "bob", "ann", "bob"] { expect send(name, "PLACE 1") == "ERR unknown" }
+    expect send("cat", "PLACE 1") == "ERR unknown\nERR busy"
+  })
+}
+
+test "a server that's full of branches turns the next client away, and evicts none" {
+  scenarios.run(run_with_few_connections, settings: usual_settings, () => {
+    terminals = List.filled_by(few_connections, number => "terminal {number}")
+    for name in terminals { expect send(name, "AUTH token-of-the-north") == "OK north" }
+    wait(1m)
+    expect send("patron", "PLACE 1") == "ERR busy"
+    for name in terminals { expect send(name, "PULL") == "OK 0" }
+  })
+}
+
 test "a wrong token closes the connection, and no token is logged" {
   with_server(() => {
     since = checkpoint()

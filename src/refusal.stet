@@ -3,7 +3,7 @@ pub type Refusal =
   | command    // There's no such command.
   | args       // An argument is malformed, or there are too many or too few.
   | token      // No branch has that token.
-  | busy       // There have been too many wrong tokens, or the server is stopping.
+  | busy       // There are too many connections or wrong tokens, or the server is stopping.
   | auth       // Only a branch that has signed in may do that.
   | unknown    // There's no such hold or book.
   | ended      // The hold is over.

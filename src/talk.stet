@@ -7,6 +7,7 @@ import server/auth_throttle
 import server/config
 import server/listener
 import server/rules
+import server/slots
 import ./commands { Periods }
 import ./names { Branch }
 import ./protocol
@@ -24,28 +25,44 @@ pub const options: listener.Options = listener.Options {
   shutdown_timeout: 4s,
 }
 
-pub data Settings { tokens: config.Tokens, periods: Periods }
+pub data Settings { tokens: config.Tokens, periods: Periods, max_strangers: Int }
 
+// The listener never evicts a client that has sent a request. So only `max_strangers` may stay
+// after their first without signing in, or they could keep the branches out.
 pub fn handle_connection(edit connection: listener.Connection, settings: Settings) {
   var branch: Branch? = none
-  loop {
-    connection.mark_idle()
-    line = connection.read_line(max_line_size)
-    reply = respond(line, edit branch, connection.socket, settings) catch e {
-      match e {
-        // A client that's guessing tokens or speaking another protocol gets no more tries.
-        Refusal(reason) if reason is :command | :token | :busy =>
-          return connection.send("ERR {reason.name}\n")
-        Refusal(reason) => "ERR {reason.name}"
-        error.Error(failure) => {
-          Log.line("can't save a change: {failure}")
-          if failure.had_no_effect() { "ERR unsaved" } else { "ERR unsure" }
-        }
-      }
+  {
+    answer_next(edit connection, edit branch, settings)
+    if branch is none {
+      strangers = slots.Limit { name: "strangers", max_per_key: settings.max_strangers }
+      slots.try_run(strangers, "", () => {
+        while branch is none { answer_next(edit connection, edit branch, settings) }
+      }) else fail Refusal.busy
     }
 
-    connection.send("{reply}\n")
+    loop { answer_next(edit connection, edit branch, settings) }
+  } catch Refusal(reason) {
+    connection.send("ERR {reason.name}\n")
   }
+}
+
+// Reads one request and replies to it. It fails with a refusal that should close the connection.
+fn answer_next(edit connection: listener.Connection, edit branch: Branch?, settings: Settings) {
+  connection.mark_idle()
+  line = connection.read_line(max_line_size)
+  reply = respond(line, edit branch, connection.socket, settings) catch e {
+    match e {
+      // A client that's guessing tokens or speaking another protocol gets no more tries.
+      Refusal(reason) if reason is :command | :token | :busy => fail reason
+      Refusal(reason) => "ERR {reason.name}"
+      error.Error(failure) => {
+        Log.line("can't save a change: {failure}")
+        if failure.had_no_effect() { "ERR unsaved" } else { "ERR unsure" }
+      }
+    }
+  }
+
+  connection.send("{reply}\n")
 }
 
 // `branch` is who the connection has signed in as.
