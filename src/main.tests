@@ -365,6 +365,29 @@ test "branches that call in at once are each asked for a different hold" {
   })
 }
 
+// Starts the server with this many branches, and signs each in on a connection that has its name.
+fn with_branches(count: Size, scene: fn([Text])) {
+  names = List.filled_by(count, number => "branch{number}")
+  tokens = names.map(name => "{name}:token-of-the-{name}").join(",")
+  settings: List<Text> = ["BRANCHES={tokens}", "--listen", "127.0.0.1:8090", "--data", "data"]
+  scenarios.run(main, settings: settings, () => {
+    for name in names { expect send(name, "AUTH token-of-the-{name}") == "OK {name}" }
+    scene(names)
+  })
+}
+
+test "twenty branches that call in at once are all asked for a title with twenty holds" {
+  with_branches(20, names => {
+    for at, name in names {
+      expect send(name, "ADD b{at} dune paper") == "OK"
+      expect send(name, "HOLD patron{at} dune") == "OK {at + 1}"
+    }
+
+    lists = tasks.map(names, name => send(name, "PULL"))
+    expect lists == List.filled_by(20, at => "OK 1\nb{at} {at + 1} dune paper")
+  })
+}
+
 test "when a return races a report, each patron gets a different book" {
   with_server(() => {
     line_up_for_dune()
