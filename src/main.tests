@@ -1,4 +1,5 @@
 // These tests run the real main on a simulated network, disk and clock.
+import random
 import tasks
 import time
 import server/scenarios {
@@ -385,6 +386,32 @@ test "twenty branches that call in at once are all asked for a title with twenty
 
     lists = tasks.map(names, name => send(name, "PULL"))
     expect lists == List.filled_by(20, at => "OK 1\nb{at} {at + 1} dune paper")
+  })
+}
+
+test "however many branches call in at once, no copy is left off a list while a hold needs it" (
+  seed: u64,
+) {
+  set_time_limit(120s)
+  var rng = random.new(seed)
+  with_branches(2 + rng.below(24), names => {
+    var needed = Map<Text, Int>()
+    for title in ["dune", "emma"] {
+      copies = rng.below(40)
+      patrons = rng.below(40)
+      needed[title] = min(copies, patrons)
+      for at in 0..copies {
+        expect send(names[rng.below(names.size)], "ADD {title}{at} {title} paper") == "OK"
+      }
+
+      for at in 0..patrons {
+        expect send(names[0], "HOLD patron{at} {title}").starts_with("OK")
+      }
+    }
+
+    lists = tasks.map(names, name => send(name, "PULL"))
+    for title, count in needed { expect lists.sum(list => list.count(" {title} ")) == count }
+    expect names.map(name => send(name, "PULL")) == lists
   })
 }
 
