@@ -1,5 +1,6 @@
 // These tests run the real main on a simulated network, disk and clock.
 import random
+import sim
 import tasks
 import time
 import server/scenarios {
@@ -412,6 +413,30 @@ test "however many branches call in at once, no copy is left off a list while a 
     lists = tasks.map(names, name => send(name, "PULL"))
     for title, count in needed { expect lists.sum(list => list.count(" {title} ")) == count }
     expect names.map(name => send(name, "PULL")) == lists
+  })
+}
+
+test "a PULL that can't be saved doesn't hold up the next one" {
+  with_server(() => {
+    line_up_for_dune()
+    set_disk_fault(:full)
+    expect send("north", "PULL") == "ERR unsaved"
+
+    set_disk_fault(:ok)
+    expect send("south", "PULL") == "OK 1\ns1 2 dune paper"
+  })
+}
+
+// The PULL doesn't see the CANCEL until it's on disk, so its first plan is for Ann.
+test "a PULL that a command overtakes is planned again" {
+  sim.set_max_delay(0ms)
+  with_server(() => {
+    line_up_for_dune()
+    replies = tasks.map(
+      [("south", "CANCEL 1"), ("north", "PULL")],
+      ((branch, request)) => send(branch, request),
+    )
+    expect replies == ["OK", "OK 1\nn1 1 dune paper"]
   })
 }
 

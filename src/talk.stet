@@ -83,9 +83,16 @@ fn respond(line: [u8], edit branch: Branch?, socket: net.Conn, settings: Setting
   }
 }
 
-// Plans on a snapshot, so that other clients don't wait meanwhile. If they overtake the plan, as
-// when several branches call in at once, it's made again.
+// Branches take turns. They all want the oldest holds, so plans made at once would undo each other.
 fn pull(branch: Branch, periods: Periods) -> Text {
+  slots.run_when_free("pull", () => 1, forever, () => start_searches(branch, periods))
+    else fail Refusal.busy
+  queries.pull_list(database.state(), branch)
+}
+
+// Plans on a snapshot, so that commands don't wait meanwhile. If one overtakes the plan, as by
+// filling one of its holds, it's made again.
+fn start_searches(branch: Branch, periods: Periods) {
   for _ in 0..max_pull_plans {
     snapshot = database.state()
     now = Clock.now()
@@ -94,10 +101,8 @@ fn pull(branch: Branch, periods: Periods) -> Text {
       searches.start(edit state, branch, plan, now, periods.search)
     })
 
-    if is_done { break }
+    if is_done { return }
   }
-
-  queries.pull_list(database.state(), branch)
 }
 
 fn sign_in(socket: net.Conn, token: Str, tokens: config.Tokens) -> Branch {
