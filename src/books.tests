@@ -11,6 +11,19 @@ test "a barcode names one book" {
     """)
 }
 
+test "a branch isn't told that it has shelved a copy that's elsewhere, on loan or missing" {
+  play("""
+    north: ADD b1 dune paper -> OK
+    south: ADD b1 dune paper -> ERR elsewhere
+    north: LEND b1 ann -> OK
+    north: ADD b1 dune paper -> ERR lent
+    north: LOST b1 -> OK
+    north: ADD b1 dune paper -> ERR missing
+    north: RETURN b1 -> OK shelved
+    north: ADD b1 dune paper -> OK
+    """)
+}
+
 test "a returned book goes to the oldest waiting hold that accepts its edition" {
   play("""
     north: ADD b1 dune paper -> OK
