@@ -1,7 +1,7 @@
 // What a command has to do and to leave alone, as terms for the claims on `commands.run`. Nothing
 // here runs, or calls the code that it judges.
 import ./guarantees { asks_for, is_not_wasted, is_promised, is_valid, is_waiting_for }
-import ./names { Barcode, Branch, Editions, HoldId, Patron, Title }
+import ./names { Barcode, Branch, Edition, Editions, HoldId, Patron, Title }
 import ./protocol { Command }
 import ./state { Book, Hold, State }
 
@@ -116,12 +116,9 @@ pub spec fn is_done(before: State, after: State, branch: Branch, command: Comman
       else => identical(after, before)
     }
     :cancel(id) => not after.holds.has(id)
-    :add(barcode, title, edition) => if before.books.has(barcode) {
-      identical(after, before)
-    } else {
-      after.books.row(barcode) is some(book)
-        and book == Book { title, edition, branch, slip: book.slip, status: :shelved }
-    }
+    :add(barcode, title, edition) => after.books.row(barcode) is some(book)
+      and is_in_stock(book, branch, title, edition)
+      and if before.books.has(barcode) { identical(after, before) } else { book.status is :shelved }
     :take_back(barcode) | :found(barcode, _) => is_scanned(before, after, branch, barcode)
       and after.books.row(barcode)?.status is some(:reserved(_) | :shelved)
       and is_not_wasted(before, after, barcode)
@@ -152,6 +149,14 @@ pub spec fn is_in_line(
         if after.holds.has(other) { other <= id }
       }
   }
+}
+
+// The branch has this copy, and patrons can get it: it's set aside, or it can go on a pull list.
+spec fn is_in_stock(book: Book, branch: Branch, title: Title, edition: Edition) -> Bool {
+  book.branch == branch
+    and book.title == title
+    and book.edition == edition
+    and book.status is :shelved | :sought(_, _) | :reserved(_)
 }
 
 // The book is at this branch, and has a slip that has never been printed.
