@@ -44,6 +44,8 @@
 - A copy belongs to the branch that added it or last took it in. Only that branch may lend it, report
   on it, mark it lost or remove it.
 - ADD only shelves a book. To set a new one aside at once, RETURN it too.
+- Adding a copy again changes nothing. It's refused if the copy is at another branch, on loan or
+  missing, and RETURN then takes it in.
 - A patron who borrows a copy from the shelf ends their hold if it accepts that edition, even if it's
   suspended or has another copy ready.
 - Nothing is kept of a hold that has ended, or of who borrowed a book. Patrons aren't sent notices.

@@ -96,8 +96,9 @@ meanwhile.
 - It's accepted exactly when it's valid. So a report counts however late it is, unless its book has
   been scanned since, is set aside or on loan, or is at another branch.
 - It does what it says. A new HOLD is waiting at the back of the line, SUSPEND suspends, RESUME makes
-  a suspended or uncollected hold wait again, and CANCEL ends it. A book that's returned or found is
-  set aside if anyone is waiting for it, and a loan ends the hold that it fills.
+  a suspended or uncollected hold wait again, and CANCEL ends it. After an ADD, the branch has that
+  copy, and it isn't on loan or missing. A book that's returned or found is set aside if anyone is
+  waiting for it, and a loan ends the hold that it fills.
 - Only its own patron can borrow a promised book. Nobody can borrow any other book ahead of those
   who are waiting for it.
 - A hold only leaves the line when it's canceled, or its patron borrows a book that it accepts. Until

@@ -7,12 +7,16 @@ import ./outcomes { does_no_harm, is_done }
 import ./refusal { Refusal }
 import ./state { Book, State, max_books }
 
-// Records a book on this branch's shelves. Adding the same book again changes nothing.
+// Records a book on this branch's shelves. Adding one that it has in stock changes nothing. Any
+// other known book has to be returned, so that a repeated ADD can't undo a loan or a move.
 pub fn add(edit state: State, branch: Branch, barcode: Barcode, title: Title, edition: Edition) {
   claim if succeeds { is_lawful(old state, state) }
 
   if state.books.get(barcode) is some(book) {
     if book.title != title or book.edition != edition { fail Refusal.exists }
+    if book.branch != branch { fail Refusal.elsewhere }
+    if book.status is :lent { fail Refusal.lent }
+    if book.status is :missing { fail Refusal.missing }
     return
   }
 

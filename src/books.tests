@@ -3,7 +3,7 @@ import ./helpers { Library, play }
 test "a barcode names one book" {
   play("""
     north: ADD b1 dune paper -> OK
-    south: ADD b1 dune paper -> OK
+    north: ADD b1 dune paper -> OK
     north: ADD b1 dune large -> ERR exists
     north: ADD b1 emma paper -> ERR exists
     south: BOOK b1 -> OK dune paper north shelved

@@ -172,7 +172,12 @@ fn Model.respond(edit self, branch: Str, line: Str) -> Text {
       return "OK {item.title} {item.edition} {item.branch} {@whereabouts(code)}"
     }
     ["ADD", code, title, edition] => {
-      if @items.any(item => item.code == code) { return "OK" }
+      if @items.first_where(item => item.code == code) is some(known) {
+        refuse_if(known.branch != branch, "elsewhere")
+        if known.absence is some(why) { fail Refused { why } }
+        return "OK"
+      }
+
       @scan(Item { code, title, edition, branch, slip: 0 }, branch, none)
     }
     ["RETURN", code] => return @take_in(branch, code)

@@ -184,7 +184,7 @@ pub spec fn is_acceptable(state: State, branch: Branch, command: Command) -> Boo
     :hold(patron, title, editions) => may_hold(state, patron, title, editions)
     :suspend(id) | :resume(id) | :cancel(id) => state.holds.has(id)
     :add(barcode, title, edition) => match state.books.row(barcode) {
-      some(book) => book.title == title and book.edition == edition
+      some(book) => is_in_stock(book, branch, title, edition)
       none => state.books.size() < 2_000_000
     }
     :take_back(barcode) => state.books.has(barcode)

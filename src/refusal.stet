@@ -10,6 +10,7 @@ pub type Refusal =
   | exists     // The patron has a different hold on that title, or another book has that barcode.
   | elsewhere  // The book is at another branch.
   | lent       // The book is on loan.
+  | missing    // The book is marked missing.
   | promised   // The book is set aside for another patron.
   | wanted     // Another patron is first in line for the book.
   | stale      // The book has been scanned since that slip was printed.
