@@ -1,3 +1,4 @@
+import tasks
 import ./helpers { Library }
 import ./holds
 
@@ -172,4 +173,24 @@ test "a plan that has been overtaken starts no search" {
 
   expect not start(edit library.state, "south", proposed, library.now, 24h)
   expect not library.send("south", "BOOK s1").ends_with("sought")
+}
+
+const many = 20_000
+
+// A plan takes some tens of milliseconds at this size, unless it tries every pair.
+fn plan_quickly(state: State, branch: Branch) -> List<Search> {
+  limits = tasks.Limits { cpu: :total(2s) }
+  tasks.isolated(limits: limits, () => plan(state, branch, Moment.epoch()))
+}
+
+test "a plan is quick when a title has many editions, and another branch has all its searches" {
+  var state = State {}
+  for number in 0..many {
+    books.add(edit state, "north", "n{number}", "times", "issue{number}")
+    books.add(edit state, "south", "s{number}", "times", "issue{number}")
+    id = holds.place(edit state, "p{number}", "times", [])
+    state.set_book_status("s{number}", :sought(id, Moment.epoch() + 24h))
+  }
+
+  expect plan_quickly(state, "north") == []
 }
