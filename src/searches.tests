@@ -175,22 +175,48 @@ test "a plan that has been overtaken starts no search" {
   expect not library.send("south", "BOOK s1").ends_with("sought")
 }
 
-const many = 20_000
-
-// A plan takes some tens of milliseconds at this size, unless it tries every pair.
-fn plan_quickly(state: State, branch: Branch) -> List<Search> {
-  limits = tasks.Limits { cpu: :total(2s) }
-  tasks.isolated(limits: limits, () => plan(state, branch, Moment.epoch()))
+// Plans for the north branch. A test counts CPU time in steps, so the machine's speed is no matter.
+fn plan_within(cpu_time: Duration, state: State) -> List<Search> {
+  limits = tasks.Limits { cpu: :total(cpu_time) }
+  tasks.isolated(limits: limits, () => plan(state, "north", Moment.epoch()))
 }
 
 test "a plan is quick when a title has many editions, and another branch has all its searches" {
   var state = State {}
-  for number in 0..many {
+  for number in 0..20_000 {
     books.add(edit state, "north", "n{number}", "times", "issue{number}")
     books.add(edit state, "south", "s{number}", "times", "issue{number}")
     id = holds.place(edit state, "p{number}", "times", [])
     state.set_book_status("s{number}", :sought(id, Moment.epoch() + 24h))
   }
 
-  expect plan_quickly(state, "north") == []
+  expect plan_within(2s, state) == []
+}
+
+test "a plan's work grows with the books and holds, and not with their pairs" {
+  set_time_limit(120s)
+  (title_count, edition_count) = each((1, 1), (1, 4_000), (60, 4_000), (4_000, 1))
+  wanted = each("any", "one", "absent")
+  is_sought_elsewhere = wanted != "absent" and each(false, true)
+
+  var state = State {}
+  for number in 0..4_000 {
+    title = "t{number % title_count}"
+    edition = "e{number % edition_count}"
+    editions: List<Edition> = match wanted {
+      "any" => []
+      "one" => [edition]
+      else => ["absent"]
+    }
+
+    books.add(edit state, "north", "n{number}", title, edition)
+    books.add(edit state, "south", "s{number}", title, edition)
+    id = holds.place(edit state, "p{number}", title, editions)
+    if is_sought_elsewhere {
+      state.set_book_status("s{number}", :sought(id, Moment.epoch() + 24h))
+    }
+  }
+
+  expected = if wanted == "absent" or is_sought_elsewhere { 0 } else { 1_000 }
+  expect plan_within(100ms, state).size == expected
 }
