@@ -111,37 +111,54 @@ fn next_wanted_title(state: State, previous: Title?) -> Title? {
 
 // Pairs the holds on a title, oldest first, with the copies on this branch's shelves.
 fn plan_title(state: State, branch: Branch, title: Title, now: Moment) -> List<Search> {
-  var shelf = Shelf()
+  var shelf = Shelf {}
   for row in state.books.all_with_key(it => it.shelf, (branch, title)) {
-    shelf.get_or_insert(row.value().edition, Deque()).push_back(row.key())
+    shelf.add(row.key(), row.value().edition)
   }
 
   var searches = List<Search>()
   if shelf.is_empty() { return searches }
   for row in state.holds.all_with_key(it => it.waiting, title) {
-    edition = choose_edition(shelf, row.value().editions) else continue
+    edition = shelf.choose_edition(row.value().editions) else continue
     if not needs_search(state, row.key(), branch, now) { continue }
-    searches.push(Search { hold: row.key(), book: take_copy(edit shelf, edition) })
+    searches.push(Search { hold: row.key(), book: shelf.take_copy(edition) })
     if shelf.is_empty() or searches.size == max_pull_list_size { break }
   }
 
   searches
 }
 
-// A title's free copies, in order of barcode. Grouping them by edition saves each hold from going
-// through the ones that it doesn't accept.
-type Shelf = Map<Edition, Deque<Barcode>>
-
-// Of the editions that a patron accepts, returns the one with the lowest barcode.
-fn choose_edition(shelf: Shelf, accepted: Editions) -> Edition? {
-  choices = if accepted.is_empty() { shelf.keys() } else { accepted.filter(it => shelf.has(it)) }
-  choices.min_by(edition => shelf[edition][0][..])
+// A title's free copies, in order of barcode. They're kept in two ways, so that no hold has to go
+// through all the copies or all the editions.
+type Shelf {
+  by_edition: Map<Edition, Deque<Barcode>> = Map(),
+  in_order: Deque<(Barcode, Edition)> = Deque(),  // A taken copy stays until it reaches the front.
 }
 
-fn take_copy(edit shelf: Shelf, edition: Edition) -> Barcode {
-  barcode = shelf[edition].pop_front() else panic("an edition goes with its last copy")
-  if shelf[edition].is_empty() { shelf.swap_remove(edition) }
+fn Shelf.is_empty(self) -> Bool { @by_edition.is_empty() }
+
+fn Shelf.add(edit self, barcode: Barcode, edition: Edition) {
+  @by_edition.get_or_insert(edition, Deque()).push_back(barcode)
+  @in_order.push_back((barcode, edition))
+}
+
+// Of the editions that a patron accepts, returns the one with the lowest barcode.
+fn Shelf.choose_edition(self, accepted: Editions) -> Edition? {
+  if accepted.is_empty() { return (try @in_order.first()).1 }
+  accepted.filter(it => @by_edition.has(it)).min_by(edition => @by_edition[edition][0][..])
+}
+
+fn Shelf.take_copy(edit self, edition: Edition) -> Barcode {
+  barcode = @by_edition[edition].pop_front() else panic("an edition goes with its last copy")
+  if @by_edition[edition].is_empty() { @by_edition.swap_remove(edition) }
+  while @is_first_taken() { _ = @in_order.pop_front() }
   barcode
+}
+
+fn Shelf.is_first_taken(self) -> Bool {
+  (barcode, edition) = @in_order.first() else return false
+  free = @by_edition.get(edition) else return true
+  free[0] != barcode
 }
 
 // A branch that doesn't answer in time keeps its search, and another branch is asked as well. If

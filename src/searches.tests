@@ -220,3 +220,18 @@ test "a plan's work grows with the books and holds, and not with their pairs" {
   expected = if wanted == "absent" or is_sought_elsewhere { 0 } else { 1_000 }
   expect plan_within(100ms, state).size == expected
 }
+
+test "a hold for any edition gets the lowest barcode that older holds have left" {
+  helpers.play("""
+    north: ADD b1 dune paper -> OK
+    north: ADD b2 dune large -> OK
+    north: ADD b3 dune audio -> OK
+    north: ADD b4 dune paper -> OK
+    north: ADD b5 dune large -> OK
+    north: HOLD ann dune large -> OK 1
+    north: HOLD bob dune audio -> OK 2
+    north: HOLD cat dune -> OK 3
+    north: HOLD dan dune -> OK 4
+    north: PULL -> OK 4, b1 1 dune paper, b2 2 dune large, b3 3 dune audio, b4 4 dune paper
+    """)
+}
