@@ -37,8 +37,8 @@
 - A branch that doesn't answer keeps the book on its list, and isn't asked for a second copy for
   that hold.
 - A full pull list has the oldest holds that could be matched as it filled.
-- Branches that call in at once take turns. If commands change the same holds or books ten times
-  running while a list is being made, those books are only listed at the next PULL.
+- If the holds or books that a PULL picks keep changing under it, ten times running, some books are
+  only listed at the next PULL. Other branches' PULLs can cause that only once.
 - A missing book is on no pull list until it's found or returned. If it was on the pickup shelf, its
   patron waits again at the same place.
 - A copy belongs to the branch that added it or last took it in. Only that branch may lend it, report

@@ -73,8 +73,8 @@ Beyond that, each gets one reply and then `ERR busy`.
 
 There's room for 2,000,000 books and 500,000 holds, with 1,000 holds for a patron, 32 editions in a
 hold and 1,000 books on a pull list. At that size, with short names, the server takes about 250 MB,
-and a PULL takes up to about two seconds. Other PULLs wait their turn, and everything else is served
-meanwhile.
+and a PULL takes up to about two seconds, during which other clients are still served. Branches that
+call in at once take turns to add to their lists, so the last may wait that long for each.
 
 ## What's proved
 

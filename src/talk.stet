@@ -13,7 +13,7 @@ import ./names { Branch }
 import ./protocol
 import ./queries
 import ./refusal { Refusal }
-import ./searches
+import ./searches { Search }
 import ./state { database }
 
 const max_line_size = 4_096  // This fits a HOLD with the most editions and the longest names.
@@ -83,20 +83,30 @@ fn respond(line: [u8], edit branch: Branch?, socket: net.Conn, settings: Setting
   }
 }
 
-// Branches take turns. They all want the oldest holds, so plans made at once would undo each other.
+// Branches that have searches to start take turns. They all want the oldest holds, so they could
+// otherwise overtake each other's plans again and again.
 fn pull(branch: Branch, periods: Periods) -> Text {
-  slots.run_when_free("pull", () => 1, forever, () => start_searches(branch, periods))
-    else fail Refusal.busy
+  plan = make_plan(branch)
+  if not plan.is_empty() {
+    slots.run_when_free("pull", () => 1, forever, () => start_searches(branch, plan, periods))
+      else fail Refusal.busy
+  }
+
   queries.pull_list(database.state(), branch)
 }
 
-// Plans on a snapshot, so that commands don't wait meanwhile. If one overtakes the plan, as by
-// filling one of its holds, it's made again.
-fn start_searches(branch: Branch, periods: Periods) {
-  for _ in 0..max_pull_plans {
-    snapshot = database.state()
+// Plans on a snapshot, so that other clients don't wait meanwhile.
+fn make_plan(branch: Branch) -> List<Search> {
+  snapshot = database.state()
+  now = Clock.now()
+  cores.compute(() => searches.plan(snapshot, branch, now)) else fail Refusal.busy
+}
+
+// If a change has overtaken the plan, as by taking one of its holds, it's made again.
+fn start_searches(branch: Branch, first_plan: List<Search>, periods: Periods) {
+  for attempt in 0..max_pull_plans {
+    plan = if attempt == 0 { first_plan } else { make_plan(branch) }
     now = Clock.now()
-    plan = cores.compute(() => searches.plan(snapshot, branch, now)) else fail Refusal.busy
     is_done = plan.is_empty() or database.change(rules.no_caller(), (state, _) => {
       searches.start(edit state, branch, plan, now, periods.search)
     })
