@@ -101,12 +101,14 @@ call in at once take turns to add to their lists, so the last may wait that long
   waiting for it, and a loan ends the hold that it fills.
 - Only its own patron can borrow a promised book. Nobody can borrow any other book ahead of those
   who are waiting for it.
+- Only a HOLD puts anyone in line, and only its own patron, for what they asked for.
 - A hold only leaves the line when it's canceled, or its patron borrows a book that it accepts. Until
   then a waiting hold goes on waiting, unless it's given a book or is itself suspended. So a
   suspension or a missing book costs nobody their place.
 - A promise only ends by its own patron's doing, or because its book is marked lost or removed, and
   then they wait again. No return or report takes a promised book away.
-- A patron gets the whole pickup time, which only starts again if their book moves to another branch.
+- A patron gets the whole pickup time. It starts again when their book moves to another branch, and
+  only then.
 - A book that the command doesn't name is at most passed on, or taken off a pull list because its
   hold has stopped waiting.
 

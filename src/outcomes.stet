@@ -8,13 +8,24 @@ import ./state { Book, Hold, State }
 // ## What it leaves alone
 
 pub spec fn does_no_harm(before: State, after: State, command: Command, pickup_by: Moment) -> Bool {
-  ends_holds_with_cause(before, after, command)
+  adds_holds_with_cause(before, after, command)
+    and ends_holds_with_cause(before, after, command)
     and starts_pickups_until(before, after, pickup_by)
     and if is_valid(before) {
-      ends_promises_with_cause(before, after, command)
+      restarts_moved_pickups(before, after, pickup_by)
+        and ends_promises_with_cause(before, after, command)
         and changes_status_with_cause(before, after, command)
         and leaves_other_books_alone(before, after, named_book(command))
     }
+}
+
+// Nobody joins a line unless they asked to.
+spec fn adds_holds_with_cause(before: State, after: State, command: Command) -> Bool {
+  every id: HoldId {
+    if after.holds.row(id) is some(hold) and not before.holds.has(id) {
+      command == :hold(hold.patron, hold.title, hold.editions)
+    }
+  }
 }
 
 // A patron only leaves the line by canceling, or by borrowing a book that they asked for.
@@ -98,6 +109,16 @@ spec fn starts_pickups_until(before: State, after: State, pickup_by: Moment) -> 
         and hold.status is :ready(_, until)
         and before.holds.row(id) != some(hold) {
       until == pickup_by
+    }
+  }
+}
+
+// A patron whose book turns up at another branch gets the whole time to go there.
+spec fn restarts_moved_pickups(before: State, after: State, pickup_by: Moment) -> Bool {
+  every id: HoldId, barcode: Barcode {
+    if is_promised(after, id, barcode)
+        and after.books.row(barcode)?.branch != before.books.row(barcode)?.branch {
+      after.holds.row(id)?.status == some(:ready(barcode, pickup_by))
     }
   }
 }
