@@ -8,6 +8,16 @@
   found the copy or took it back.
 - **Who may do what?** SPEC.md only says that anyone can ask for their place. Here everything else
   needs a branch's token, so patrons make and change their requests through a branch.
+- **Should a patron need a secret to ask for their place?** Here holds are numbered in order, so a
+  stranger can list them all, and see the branch and deadline of every pickup. With a random number
+  for each hold, only those who were given it could ask.
+- **Should placing a hold again resume it?** Here a patron who missed a pickup and asks again gets OK
+  and their old number, but no book until they RESUME. Resuming would let a late repeat of a HOLD
+  undo a suspension.
+- **What should happen to a closed branch's pickup shelf?** Here, if a branch shuts or is taken out of
+  BRANCHES, each book on that shelf is promised to everyone in its line in turn, and leaves them all
+  uncollected. Only a RETURN at another branch stops that. A pickup's time also runs while the server
+  is down. The alternative is a way to close a branch, which would stop its clocks or free its holds.
 
 ## Rules that must always hold
 1. A copy that's set aside for me isn't promised or lent to anyone else.
@@ -48,4 +58,5 @@
   missing, and RETURN then takes it in.
 - A patron who borrows a copy from the shelf ends their hold if it accepts that edition, even if it's
   suspended or has another copy ready.
-- Nothing is kept of a hold that has ended, or of who borrowed a book. Patrons aren't sent notices.
+- Nothing is kept of a hold that has ended, or of who borrowed a book, though an ended hold can stay
+  in the data folder's files for up to a day. Patrons aren't sent notices.

@@ -69,7 +69,8 @@ src/refusal.stet explains the words after `ERR`. There are three more: `long` fo
 long, `unsaved` if a change couldn't be saved, and `unsure` if it may have been. After `unsure` or no
 reply, send the request again. `ERR command`, `token`, `busy` and `long` close the connection, and so
 do five idle minutes. Clients that haven't signed in may keep half of the server's connections open.
-Beyond that, each gets one reply and then `ERR busy`.
+Beyond that, each gets one reply and then `ERR busy`. A flood of new connections can still fill the
+server for seconds at a time, so a terminal that gets `ERR busy` should try again.
 
 There's room for 2,000,000 books and 500,000 holds, with 1,000 holds for a patron, 32 editions in a
 hold and 1,000 books on a pull list. At that size, with short names, the server takes about 250 MB,
@@ -137,7 +138,7 @@ that isn't a command would only be held to the first list.
 ## What's only tested
 
 - Which books are proposed for a pull list, and so that another branch is in fact asked when one is
-  silent. That a list has at most 1,000 books.
+  silent. That a list has at most 1,000 books, and that branches who call in at once all get theirs.
 - That an overdue pickup is noticed, and that the server passes on the right time and periods.
 - Counting a patron's holds, for the limit of 1,000.
 - Parsing, signing in, that each request reaches the right function as the right branch, and the
