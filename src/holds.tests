@@ -1,4 +1,4 @@
-import ./helpers { Library, play }
+import ./helpers { Library, periods, play }
 
 test "a patron has one hold on a title, and placing it again is harmless" {
   var state = State {}
@@ -6,6 +6,54 @@ test "a patron has one hold on a title, and placing it again is harmless" {
   expect place(edit state, "ann", "dune", ["paper", "large"]) == 1
   expect place(edit state, "ann", "dune", []) fails :exists
   expect place(edit state, "bob", "dune", []) == 2
+}
+
+// Ann has missed her pickup, so her book is now set aside for Bob.
+fn after_a_missed_pickup() -> Library {
+  var library = Library {}
+  library.play("""
+    north: ADD n1 dune paper -> OK
+    north: HOLD ann dune -> OK 1
+    north: HOLD bob dune -> OK 2
+    north: RETURN n1 -> OK reserved 1 ann
+    """)
+  library.now += periods.pickup
+  expire_pickup(edit library.state, 1, library.now, periods.pickup)
+  library
+}
+
+test "a patron who missed a pickup and asks again waits at their old place" {
+  var library = after_a_missed_pickup()
+  library.play("""
+    north: HOLD ann dune large -> ERR exists
+    north: PLACE 1 -> OK uncollected 1
+    north: HOLD ann dune -> OK 1
+    north: PLACE 1 -> OK waiting 1
+    north: BOOK n1 -> OK dune paper north reserved 2 bob
+    south: ADD s1 dune paper -> OK
+    south: RETURN s1 -> OK reserved 1 ann
+    north: PLACE 1 -> OK ready 1 south 1970-01-15T00:00:00.000Z
+    """)
+
+  // Asking once more buys no time.
+  library.now += 1h
+  library.play("""
+    north: HOLD ann dune -> OK 1
+    north: PLACE 1 -> OK ready 1 south 1970-01-15T00:00:00.000Z
+    north: BOOK s1 -> OK dune paper south reserved 1 ann
+    """)
+}
+
+test "a patron who asks again for a suspended hold is refused until they resume it" {
+  play("""
+    north: HOLD ann dune paper large -> OK 1
+    north: SUSPEND 1 -> OK suspended 1
+    north: HOLD ann dune large paper -> ERR suspended
+    north: HOLD ann dune -> ERR exists
+    north: PLACE 1 -> OK suspended 1
+    north: RESUME 1 -> OK waiting 1
+    north: HOLD ann dune large paper -> OK 1
+    """)
 }
 
 test "a patron has at most 1,000 holds" {
