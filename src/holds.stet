@@ -4,7 +4,9 @@ import ./guarantees {
 }
 import ./matching
 import ./names { Barcode, Edition, Editions, HoldId, Patron, Title }
-import ./outcomes { does_no_harm, is_in_line, leaves_other_books_alone, may_hold }
+import ./outcomes {
+  can_expect_a_book, does_no_harm, is_in_line, leaves_other_books_alone, may_hold,
+}
 import ./refusal { Refusal }
 import ./state { Hold, State, max_holds, max_holds_per_patron }
 
@@ -15,6 +17,7 @@ pub fn place(edit state: State, patron: Patron, title: Title, editions: Editions
   claim succeeds == may_hold(old state, patron, title, editions)
   claim if succeeds and is_valid(old state) {
     is_in_line(old state, state, result, patron, title, editions)
+      and can_expect_a_book(state, result)
   }
 
   if state.holds.find(it => it.patron, (patron, title)) is some((id, hold)) {

@@ -1,6 +1,6 @@
 // What a command has to do and to leave alone, as terms for the claims on `commands.run`. Nothing
 // here runs, or calls the code that it judges.
-import ./guarantees { asks_for, is_not_wasted, is_promised, is_valid, is_waiting_for }
+import ./guarantees { asks_for, is_not_wasted, is_promised, is_reserved, is_valid, is_waiting_for }
 import ./names { Barcode, Branch, Edition, Editions, HoldId, Patron, Title }
 import ./protocol { Command }
 import ./state { Book, Hold, State }
@@ -129,7 +129,7 @@ spec fn restarts_moved_pickups(before: State, after: State, pickup_by: Moment) -
 pub spec fn is_done(before: State, after: State, branch: Branch, command: Command) -> Bool {
   match command {
     :hold(patron, title, editions) => any id: HoldId {
-      is_in_line(before, after, id, patron, title, editions)
+      is_in_line(before, after, id, patron, title, editions) and can_expect_a_book(after, id)
     }
     :suspend(id) => after.holds.row(id)?.status == some(:suspended)
     :resume(id) => match before.holds.row(id)?.status {
@@ -169,6 +169,15 @@ pub spec fn is_in_line(
       and every other: HoldId {
         if after.holds.has(other) { other <= id }
       }
+  }
+}
+
+// The patron is waiting, or a copy is set aside for them. So books don't pass them by.
+pub spec fn can_expect_a_book(state: State, id: HoldId) -> Bool {
+  state.holds.row(id) is some(hold) and match hold.status {
+    :waiting => true
+    :ready(barcode, _) => is_reserved(state, id, barcode)
+    :suspended | :uncollected => false
   }
 }
 
