@@ -3,7 +3,7 @@
 ## Open questions
 - **Does a patron who misses a pickup keep their place?** SPEC.md says that places are preserved
   through expired pickups, and that the book passes to the next patron. Here the request is then
-  suspended at its old place until the patron resumes or cancels it. It never ends by itself.
+  uncollected until the patron resumes it, places it again or cancels it. It never ends by itself.
 - **Where does a patron collect a book?** SPEC.md has no transfers, so it's at whichever branch
   found the copy or took it back.
 - **Who may do what?** SPEC.md only says that anyone can ask for their place. Here everything else
@@ -11,9 +11,6 @@
 - **Should a patron need a secret to ask for their place?** Here holds are numbered in order, so a
   stranger can list them all, and see the branch and deadline of every pickup. With a random number
   for each hold, only those who were given it could ask.
-- **Should placing a hold again resume it?** Here a patron who missed a pickup and asks again gets OK
-  and their old number, but no book until they RESUME. Resuming would let a late repeat of a HOLD
-  undo a suspension.
 - **What should happen to a closed branch's pickup shelf?** Here, if a branch shuts or is taken out of
   BRANCHES, each book on that shelf is promised to everyone in its line in turn, and leaves them all
   uncollected. Only a RETURN at another branch stops that. A pickup's time also runs while the server
@@ -30,17 +27,20 @@
 7. Once the server has said OK, a crash doesn't undo it.
 8. While I'm waiting, I go on waiting until I'm given a book, or I suspend or end my request.
 9. Someone who hasn't signed in can't learn who I am or what I asked for.
+10. When HOLD says OK, I'm waiting for that title, or a copy is set aside for me. Only RESUME undoes
+    my suspension.
 
 ## Other rules that a user would notice
 - A place counts every older hold on the title, even one that's suspended, ready or for another
   edition. So it never gets worse, and a patron may be served sooner than it suggests.
-- A patron has one hold on a title. Placing the same one again returns its number and doesn't resume
-  it. Its editions can't be changed.
+- A patron has one hold on a title, and its editions can't be changed. The limits on holds never
+  refuse a repeat of it.
 - A hold may name a title or an edition that the library doesn't have yet.
 - Copies are matched strictly oldest hold first, so a patron who accepts any edition may get the only
   one that a later patron accepts.
 - Any branch may see or change any patron's holds.
-- Suspending a ready hold gives its book to the next patron. Resuming doesn't take a book back.
+- Suspending a ready hold gives its book to the next patron. Resuming a hold, or placing it again,
+  doesn't take a book back.
 - A pickup's time counts from when the book is set aside. It starts again if the book is returned at
   another branch, where it stays promised. The patron can collect it until the server has passed it
   on, which is normally within two seconds of the deadline.

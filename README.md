@@ -56,8 +56,11 @@ lines. A change is on disk before its OK. Every request but PLACE needs an AUTH 
 | `BOOK barcode` | Looks up a copy | `title edition branch status` |
 
 - A **standing** is `waiting N`, `suspended N`, `uncollected N` or `ready N branch deadline`, where N
-  is the place in the title's line. An uncollected hold missed its pickup, and is suspended until
-  it's resumed.
+  is the place in the title's line. An uncollected hold missed its pickup, and books pass it by until
+  it's resumed or placed again.
+- Placing a hold again, with the same editions, gives its number, and an uncollected one then waits
+  at its old place. A suspended one gets `ERR suspended`, since only RESUME undoes that. Other
+  editions get `ERR exists`.
 - A **status** is `shelved`, `sought`, `reserved hold patron`, `lent` or `missing`.
 - A **slip** is a number that changes whenever its book is scanned. A report counts however late it
   is, unless its slip is out of date. It then gets `ERR stale`, and BOOK says where the copy belongs.
@@ -100,6 +103,9 @@ call in at once take turns to add to their lists, so the last may wait that long
   a suspended or uncollected hold wait again, and CANCEL ends it. After an ADD, the branch has that
   copy, and it isn't on loan or missing. A book that's returned or found is set aside if anyone is
   waiting for it, and a loan ends the hold that it fills.
+- After any HOLD that's accepted, its patron is waiting for that title or has a copy set aside. A
+  repeat changes nothing, except that an uncollected hold waits again. Only RESUME makes a suspended
+  hold wait again.
 - Only its own patron can borrow a promised book. Nobody can borrow any other book ahead of those
   who are waiting for it.
 - Only a HOLD puts anyone in line, and only its own patron, for what they asked for.

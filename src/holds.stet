@@ -11,7 +11,7 @@ import ./refusal { Refusal }
 import ./state { Hold, State, max_holds, max_holds_per_patron }
 
 // Adds a hold to the end of the title's line. If the patron has the same hold already, as after a
-// lost reply, this returns that one.
+// lost reply, this returns that one, which waits again if it was uncollected.
 pub fn place(edit state: State, patron: Patron, title: Title, editions: Editions) -> HoldId {
   claim if succeeds { is_lawful(old state, state) }
   claim succeeds == may_hold(old state, patron, title, editions)
@@ -22,6 +22,8 @@ pub fn place(edit state: State, patron: Patron, title: Title, editions: Editions
 
   if state.holds.find(it => it.patron, (patron, title)) is some((id, hold)) {
     if Set.of(hold.editions) != Set.of(editions) { fail Refusal.exists }
+    if hold.status is :suspended { fail Refusal.suspended }
+    resume(edit state, id)
     return id
   }
 

@@ -71,6 +71,18 @@ test "a patron has at most 1,000 holds" {
     """)
 }
 
+test "a patron who has 1,000 holds can still ask again for one" {
+  var library = after_a_missed_pickup()
+  for number in 1..1_000 { _ = place(edit library.state, "ann", "title-{number}", []) }
+  library.play("""
+    north: HOLD ann emma -> ERR many
+    north: HOLD ann dune -> OK 1
+    north: PLACE 1 -> OK waiting 1
+    north: SUSPEND 1 -> OK suspended 1
+    north: HOLD ann dune -> ERR suspended
+    """)
+}
+
 test "suspending and resuming moves nobody" {
   play("""
     north: HOLD ann dune -> OK 1

@@ -283,6 +283,20 @@ test "an uncollected book passes to the next patron, and the first keeps their p
   })
 }
 
+test "a patron who asks again after a missed pickup gets the next copy, despite a power failure" {
+  with_server(() => {
+    line_up_for_dune()
+    expect send("north", "RETURN n1") == "OK reserved 1 ann"
+    skip(168h)
+    expect place_of(1) == "OK uncollected 1"
+    expect send("north", "HOLD ann dune") == "OK 1"
+
+    restart_after_power_loss()
+    expect send("south", "PULL") == "OK 1\ns1 2 dune paper"
+    expect send("south", "FOUND s1 2") == "OK reserved 1 ann"
+  })
+}
+
 test "pickups that expire together each pass on, and one that isn't due is left alone" {
   with_server(() => {
     line_up_for_dune()

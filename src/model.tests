@@ -153,8 +153,11 @@ fn Model.respond(edit self, branch: Str, line: Str) -> Text {
     ["HOLD", patron, title, ..] => {
       editions = words[3..].map(word => "{word}")
       if @requests.first_where(it => it.patron == patron and it.title == title) is some(same) {
-        refuse_if(same.editions != editions, "exists")
-        return "OK {same.id}"
+        refuse_if(same.editions.sorted() != editions.sorted(), "exists")
+        refuse_if(same.pause == "suspended", "suspended")
+        id = same.id
+        @pause(id, none)
+        return "OK {id}"
       }
 
       @ids += 1
@@ -223,6 +226,7 @@ const catalog: List<Text> = [
   "b5 emma paper",
 ]
 
+const wishes: List<Text> = ["dune", "dune large", "dune paper large", "dune large paper", "emma"]
 const branches: List<Text> = ["north", "south", "east"]
 
 fn compare(edit library: Library, edit model: Model, branch: Str, line: Str) -> Text {
@@ -254,7 +258,7 @@ test "the queue agrees with a plain model" (seed: u64) {
     id = max(model.ids + 1 - rng.below(6), 1)
     line = match rng.below(24) {
       0..=2 => "ADD {entry}"
-      3..=5 => "HOLD {patron} {["dune", "dune large", "dune paper large", "emma"][rng.below(4)]}"
+      3..=5 => "HOLD {patron} {wishes[rng.below(wishes.size)]}"
       6 => "SUSPEND {id}"
       7 | 8 => "RESUME {id}"
       9 => "CANCEL {id}"

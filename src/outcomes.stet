@@ -65,7 +65,9 @@ spec fn changes_status_with_cause(before: State, after: State, command: Command)
         and hold.status != was.status {
       match (was.status, hold.status) {
         (_, :suspended) => command == :suspend(id)
-        (:suspended | :uncollected, :waiting) => command == :resume(id)
+        (:suspended, :waiting) => command == :resume(id)
+        (:uncollected, :waiting) => command == :resume(id)
+          or (command is :hold(patron, title, _) and is_hold_on(before, id, patron, title))
         (:waiting, :ready(_, _)) => true
         (:ready(book, _), :waiting) => command == :lost(book) or command == :remove(book)
         // A pickup's time only starts again if its book has moved.
@@ -151,7 +153,8 @@ pub spec fn is_done(before: State, after: State, branch: Branch, command: Comman
   }
 }
 
-// Either the patron had this hold already and nothing changes, or it's waiting at the back.
+// A new hold is waiting at the back. If the patron had it already, nothing changes, except that an
+// uncollected one waits again.
 pub spec fn is_in_line(
   before: State,
   after: State,
@@ -164,7 +167,13 @@ pub spec fn is_in_line(
     some(was) => was.patron == patron
       and was.title == title
       and Set.of(was.editions) == Set.of(editions)
-      and identical(after, before)
+      and if was.status is :uncollected {
+        after.holds.row(id) == some(Hold { ..was, status: :waiting })
+          and after.holds.differs_only_at(before.holds, id)
+          and identical(after, State { ..before, holds: after.holds })
+      } else {
+        identical(after, before)
+      }
     none => after.holds.row(id) == some(Hold { patron, title, editions, status: :waiting })
       and every other: HoldId {
         if after.holds.has(other) { other <= id }
@@ -234,7 +243,7 @@ pub spec fn may_hold(state: State, patron: Patron, title: Title, editions: Editi
   if any id: HoldId { is_hold_on(state, id, patron, title) } {
     every id: HoldId {
       if is_hold_on(state, id, patron, title) and state.holds.row(id) is some(hold) {
-        Set.of(hold.editions) == Set.of(editions)
+        Set.of(hold.editions) == Set.of(editions) and hold.status is not :suspended
       }
     }
   } else {

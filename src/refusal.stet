@@ -8,6 +8,7 @@ pub type Refusal =
   | unknown    // There's no such hold or book.
   | ended      // The hold is over.
   | exists     // The patron has a different hold on that title, or another book has that barcode.
+  | suspended  // The patron has that hold already, and has to resume it.
   | elsewhere  // The book is at another branch.
   | lent       // The book is on loan.
   | missing    // The book is marked missing.
