@@ -1,20 +1,7 @@
 # Notes
 
 ## Open questions
-- **Does a patron who misses a pickup keep their place?** SPEC.md says that places are preserved
-  through expired pickups, and that the book passes to the next patron. Here the request is then
-  uncollected until the patron resumes it, places it again or cancels it. It never ends by itself.
-- **Where does a patron collect a book?** SPEC.md has no transfers, so it's at whichever branch
-  found the copy or took it back.
-- **Who may do what?** SPEC.md only says that anyone can ask for their place. Here everything else
-  needs a branch's token, so patrons make and change their requests through a branch.
-- **Should a patron need a secret to ask for their place?** Here holds are numbered in order, so a
-  stranger can list them all, and see the branch and deadline of every pickup. With a random number
-  for each hold, only those who were given it could ask.
-- **What should happen to a closed branch's pickup shelf?** Here, if a branch shuts or is taken out of
-  BRANCHES, each book on that shelf is promised to everyone in its line in turn, and leaves them all
-  uncollected. Only a RETURN at another branch stops that. A pickup's time also runs while the server
-  is down. The alternative is a way to close a branch, which would stop its clocks or free its holds.
+None.
 
 ## Rules that must always hold
 1. A copy that's set aside for me isn't promised or lent to anyone else.
@@ -29,8 +16,20 @@
 9. Someone who hasn't signed in can't learn who I am or what I asked for.
 10. When HOLD says OK, I'm waiting for that title, or a copy is set aside for me. Only RESUME undoes
     my suspension.
+11. CLOSE costs nobody their place. Everyone whose book it gives up is waiting again, and no other
+    hold changes.
+12. CLOSE only touches books on the named branch's pickup shelf, and its reply names exactly those
+    that it gave up.
 
 ## Other rules that a user would notice
+- A patron who misses a pickup keeps their place, uncollected, until they resume the hold, place it
+  again or cancel it. It never ends by itself.
+- A patron collects a book at the branch that has it. There are no transfers.
+- Everything but PLACE needs a branch's token, so patrons make and change their holds through a
+  branch.
+- PLACE needs no secret, and holds are numbered in order. So a stranger can list them all, and see
+  the branch and deadline of every pickup.
+- A pickup's time runs while the server is down.
 - A place counts every older hold on the title, even one that's suspended, ready or for another
   edition. So it never gets worse, and a patron may be served sooner than it suggests.
 - A patron has one hold on a title, and its editions can't be changed. The limits on holds never
@@ -52,7 +51,10 @@
 - A missing book is on no pull list until it's found or returned. If it was on the pickup shelf, its
   patron waits again at the same place.
 - A copy belongs to the branch that added it or last took it in. Only that branch may lend it, report
-  on it, mark it lost or remove it.
+  on it, mark it lost or remove it. But any branch may CLOSE any branch's pickup shelf, even one
+  that's no longer in BRANCHES.
+- CLOSE marks up to 1,000 books missing, as LOST does, lowest barcode first, and all of those or
+  none. The server keeps no mark that a branch is closed.
 - ADD only shelves a book. To set a new one aside at once, RETURN it too.
 - Adding a copy again changes nothing. It's refused if the copy is at another branch, on loan or
   missing, and RETURN then takes it in.
