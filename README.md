@@ -53,6 +53,7 @@ lines. A change is on disk before its OK. Every request but PLACE needs an AUTH 
 | `PICKUPS [barcode]` | Lists up to 1,000 books on this branch's pickup shelf, after that one | list of `barcode status` |
 | `ADD barcode title edition` | Records a copy on this branch's shelves | |
 | `LOST barcode`, `REMOVE barcode` | Marks a copy missing, or forgets it | |
+| `CLOSE branch` | Gives up the first 1,000 books on that branch's pickup shelf | list of `barcode hold patron` |
 | `BOOK barcode` | Looks up a copy | `title edition branch status` |
 
 - A **standing** is `waiting N`, `suspended N`, `uncollected N` or `ready N branch deadline`, where N
@@ -79,6 +80,24 @@ There's room for 2,000,000 books and 500,000 holds, with 1,000 holds for a patro
 hold and 1,000 books on a pull list. At that size, with short names, the server takes about 250 MB,
 and a PULL takes up to about two seconds, during which other clients are still served. Branches that
 call in at once take turns to add to their lists, so the last may wait that long for each.
+
+## Closing and opening a branch
+
+**When a branch closes,** send `CLOSE branch` from any branch's terminal, and repeat it until it says
+`OK 0`. That works even after the name has been taken out of BRANCHES. Otherwise each book on its
+pickup shelf is promised to its whole line in turn, and leaves them all uncollected.
+
+Each book that's given up is marked missing. Its patron waits again at the same place, and other
+branches can be asked for them at once. The reply lists those patrons, in order of barcode, so that
+staff can tell them. Keep it, since a repeat doesn't list them again, even if the first reply was
+lost.
+
+Nothing else changes, and the server keeps no mark that the branch is closed. So its terminals should
+stop sending PULL, FOUND and RETURN. A hold that's on its pull list goes to other branches when the
+search time is up, and a patron who's uncollected already needs a HOLD or a RESUME.
+
+**When it opens again,** put its name back in BRANCHES if it was taken out, and scan each book on the
+pickup shelf with RETURN. The reply says whom the book is for now, or that it should be shelved.
 
 ## What's proved
 

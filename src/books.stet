@@ -7,6 +7,11 @@ import ./outcomes { does_no_harm, is_done }
 import ./refusal { Refusal }
 import ./state { Book, State, max_books }
 
+const max_given_up = 1_000  // in one CLOSE
+
+// A book that was set aside, and whom it was for.
+pub data Pickup { barcode: Barcode, hold: HoldId, patron: Patron }
+
 // Records a book on this branch's shelves. Adding one that it has in stock changes nothing. Any
 // other known book has to be returned, so that a repeated ADD can't undo a loan or a move.
 pub fn add(edit state: State, branch: Branch, barcode: Barcode, title: Title, edition: Edition) {
@@ -119,6 +124,19 @@ pub fn lose(edit state: State, branch: Branch, barcode: Barcode) {
 
   if state.book_at(branch, barcode).status is :reserved(id) { state.set_hold_status(id, :waiting) }
   state.set_book_status(barcode, :missing)
+}
+
+// Loses the first books on a closed branch's pickup shelf, and returns them in order of barcode.
+pub fn give_up_pickups(edit state: State, branch: Branch) -> List<Pickup> {
+  barcodes = state.books.all_with_key(it => it.reserved, branch).limit(max_given_up).keys()
+  pickups = barcodes.map(barcode => pickup_of(state, barcode))
+  for barcode in barcodes { lose(edit state, branch, barcode) }
+  pickups
+}
+
+fn pickup_of(state: State, barcode: Barcode) -> Pickup {
+  :reserved(hold) = state.known_book(barcode).status else panic("the book isn't set aside")
+  Pickup { barcode, hold, patron: state.known_hold(hold).patron }
 }
 
 pub fn remove(edit state: State, branch: Branch, barcode: Barcode) {

@@ -125,7 +125,8 @@ test "a branch can list its own pickup shelf, a page at a time" {
     """)
 }
 
-test "a page of the pickup shelf has 1,000 books" {
+// North has set aside b1000 to b2000, for holds 1 to 1,001.
+fn with_1001_pickups() -> Library {
   var state = State {}
   for number in 1_000..=2_000 {
     add(edit state, "north", "b{number}", "dune", "paper")
@@ -133,7 +134,11 @@ test "a page of the pickup shelf has 1,000 books" {
     receive(edit state, "north", "b{number}", Moment.epoch())
   }
 
-  var library = Library { state }
+  Library { state }
+}
+
+test "a page of the pickup shelf has 1,000 books" {
+  var library = with_1001_pickups()
   expect library.send("north", "PICKUPS").starts_with("OK 1000\nb1000 reserved 1 p1000\n")
   library.play("north: PICKUPS b1999 -> OK 1, b2000 reserved 1001 p2000")
 }
@@ -152,5 +157,70 @@ test "a patron whose book vanishes from the pickup shelf gets the next one" {
     north: REMOVE b2 -> OK
     north: BOOK b2 -> ERR unknown
     south: RETURN b1 -> OK reserved 1 ann
+    """)
+}
+
+test "the patrons of a closed branch wait again, and get other copies or the same ones later" {
+  var library = Library {}
+  library.play("""
+    north: ADD n1 dune paper -> OK
+    north: ADD n2 emma paper -> OK
+    north: HOLD ann dune -> OK 1
+    north: HOLD bob dune -> OK 2
+    north: HOLD cat emma -> OK 3
+    north: RETURN n2 -> OK reserved 3 cat
+    north: RETURN n1 -> OK reserved 1 ann
+    south: CLOSE nowhere -> OK 0
+    south: CLOSE north -> OK 2, n1 1 ann, n2 3 cat
+    south: PLACE 1 -> OK waiting 1
+    south: PLACE 2 -> OK waiting 2
+    south: PLACE 3 -> OK waiting 1
+    south: BOOK n1 -> OK dune paper north missing
+    south: CLOSE north -> OK 0
+    south: ADD s1 dune paper -> OK
+    south: PULL -> OK 1, s1 5 dune paper
+    south: FOUND s1 5 -> OK reserved 1 ann
+    north: PULL -> OK 0
+    """)
+
+  library.now += 24h
+  library.play("""
+    north: RETURN n1 -> OK reserved 2 bob
+    north: RETURN n2 -> OK reserved 3 cat
+    north: PLACE 2 -> OK ready 2 north 1970-01-09T00:00:00.000Z
+    north: PLACE 3 -> OK ready 1 north 1970-01-09T00:00:00.000Z
+    """)
+}
+
+test "closing a branch touches only its pickup shelf" {
+  play("""
+    north: ADD n1 dune paper -> OK
+    north: ADD n2 emma paper -> OK
+    north: ADD n3 dune paper -> OK
+    north: ADD n4 kim paper -> OK
+    south: ADD s1 kim paper -> OK
+    north: LEND n3 zed -> OK
+    north: HOLD ann emma -> OK 1
+    north: HOLD bob kim -> OK 2
+    north: HOLD cat kim -> OK 3
+    north: RETURN n4 -> OK reserved 2 bob
+    south: RETURN s1 -> OK reserved 3 cat
+    north: PULL -> OK 1, n2 2 emma paper
+    north: CLOSE north -> OK 1, n4 2 bob
+    north: BOOK n1 -> OK dune paper north shelved
+    north: BOOK n2 -> OK emma paper north sought
+    north: BOOK n3 -> OK dune paper north lent
+    north: BOOK s1 -> OK kim paper south reserved 3 cat
+    north: FOUND n2 2 -> OK reserved 1 ann
+    """)
+}
+
+test "a CLOSE gives up the 1,000 lowest barcodes" {
+  var library = with_1001_pickups()
+  lines = List.filled_by(1_000, at => "b{1_000 + at} {1 + at} p{1_000 + at}")
+  expect library.send("south", "CLOSE north") == "OK 1000\n{lines.join("\n")}"
+  library.play("""
+    south: CLOSE north -> OK 1, b2000 1001 p2000
+    south: CLOSE north -> OK 0
     """)
 }

@@ -71,5 +71,6 @@ pub fn run(
       searches.report_missing(edit state, branch, barcode, slip)
       "OK"
     }
+    :close(closed) => queries.given_up(books.give_up_pickups(edit state, closed))
   }
 }

@@ -145,6 +145,19 @@ fn Model.lend(edit self, branch: Str, code: Str, patron: Str) {
   }
 }
 
+fn Model.close(edit self, branch: Str) -> Text {
+  var lines = List<Text>()
+  for item in copy @items {
+    id = @promised_to(item.code) else continue
+    if item.branch != branch or lines.size == 1_000 { continue }
+    lines.push("{item.code} {id} {@request(id).patron}")
+    @promises.retain(tie => tie.id != id)
+    @save(Item { ..item, absence: "missing" })
+  }
+
+  listing(lines)
+}
+
 fn number(word: Str) -> Int { word.to_int() else panic("the test wrote a bad number") }
 
 fn Model.respond(edit self, branch: Str, line: Str) -> Text {
@@ -195,6 +208,7 @@ fn Model.respond(edit self, branch: Str, line: Str) -> Text {
       page = shelf.filter(item => item.code > (words.get(1) else ""))
       return listing(page.map(item => "{item.code} {@whereabouts(item.code)}"))
     }
+    ["CLOSE", closed] => return @close(closed)
     [verb, code, slip] => {
       item = @item(code)
       is_taken = item.absence == "lent" or @promised_to(code) is not none
@@ -256,7 +270,7 @@ test "the queue agrees with a plain model" (seed: u64) {
     var branch = branches[rng.below(3)]
     patron = ["ann", "bob", "cat", "dan"][rng.below(4)]
     id = max(model.ids + 1 - rng.below(6), 1)
-    line = match rng.below(24) {
+    line = match rng.below(25) {
       0..=2 => "ADD {entry}"
       3..=5 => "HOLD {patron} {wishes[rng.below(wishes.size)]}"
       6 => "SUSPEND {id}"
@@ -275,6 +289,7 @@ test "the queue agrees with a plain model" (seed: u64) {
           4
         )]
       }
+      22 => "CLOSE {home else branch}"
       else => {
         pass_time(edit library, edit model, [12h, 24h, 168h][rng.below(3)])
         "PULL"
@@ -282,7 +297,11 @@ test "the queue agrees with a plain model" (seed: u64) {
     }
 
     reply = compare(edit library, edit model, branch, line)
-    for listed in reply.lines()[1..] { slips.push((branch, listed.words().list()[..2].join(" "))) }
+    if line == "PULL" {
+      for listed in reply.lines()[1..] {
+        slips.push((branch, listed.words().list()[..2].join(" ")))
+      }
+    }
 
     for request in copy model.requests {
       _ = compare(edit library, edit model, branch, "PLACE {request.id}")

@@ -15,7 +15,10 @@ pub spec fn does_no_harm(before: State, after: State, command: Command, pickup_b
       restarts_moved_pickups(before, after, pickup_by)
         and ends_promises_with_cause(before, after, command)
         and changes_status_with_cause(before, after, command)
-        and leaves_other_books_alone(before, after, named_book(command))
+        and match command {
+          :close(closed) => only_gives_up_pickups(before, after, closed)
+          else => leaves_other_books_alone(before, after, named_book(command))
+        }
     }
 }
 
@@ -50,6 +53,8 @@ spec fn ends_promises_with_cause(before: State, after: State, command: Command) 
         :lend(_, patron) => before.holds.row(id)?.patron == patron
         :lost(named) | :remove(named) =>
           named == barcode and after.holds.row(id)?.status == some(:waiting)
+        :close(closed) => is_on_pickup_shelf(before, closed, barcode)
+          and after.holds.row(id)?.status == some(:waiting)
         else => false
       }
     }
@@ -69,7 +74,9 @@ spec fn changes_status_with_cause(before: State, after: State, command: Command)
         (:uncollected, :waiting) => command == :resume(id)
           or (command is :hold(patron, title, _) and is_hold_on(before, id, patron, title))
         (:waiting, :ready(_, _)) => true
-        (:ready(book, _), :waiting) => command == :lost(book) or command == :remove(book)
+        (:ready(book, _), :waiting) => command == :lost(book)
+          or command == :remove(book)
+          or (command is :close(closed) and is_on_pickup_shelf(before, closed, book))
         // A pickup's time only starts again if its book has moved.
         (:ready(book, _), :ready(_, _)) => command == :take_back(book)
           and after.books.row(book)?.branch != before.books.row(book)?.branch
@@ -96,9 +103,33 @@ pub spec fn leaves_other_books_alone(before: State, after: State, named: Barcode
   }
 }
 
+// The only books that change were on this branch's pickup shelf, and are now missing. Their patrons
+// are waiting again, and no other hold changes.
+pub spec fn only_gives_up_pickups(before: State, after: State, branch: Branch) -> Bool {
+  identical(after, State { ..before, holds: after.holds, books: after.books })
+    and every barcode: Barcode {
+      if after.books.row(barcode) != before.books.row(barcode) {
+        is_on_pickup_shelf(before, branch, barcode) and is_lost(before, after, barcode)
+      }
+    }
+    and every id: HoldId {
+      if before.holds.row(id) is some(was)
+          and was.status is :ready(barcode, _)
+          and is_lost(before, after, barcode) {
+        after.holds.row(id) == some(Hold { ..was, status: :waiting })
+      } else {
+        after.holds.row(id) == before.holds.row(id)
+      }
+    }
+}
+
+pub spec fn is_on_pickup_shelf(state: State, branch: Branch, barcode: Barcode) -> Bool {
+  state.books.row(barcode) is some(book) and book.branch == branch and book.status is :reserved(_)
+}
+
 spec fn named_book(command: Command) -> Barcode? {
   match command {
-    :hold(_, _, _) | :suspend(_) | :resume(_) | :cancel(_) => none
+    :hold(_, _, _) | :suspend(_) | :resume(_) | :cancel(_) | :close(_) => none
     :add(barcode, _, _) | :lend(barcode, _) | :found(barcode, _) | :missing(barcode, _) => barcode
     :take_back(barcode) | :lost(barcode) | :remove(barcode) => barcode
   }
@@ -147,9 +178,9 @@ pub spec fn is_done(before: State, after: State, branch: Branch, command: Comman
       and is_not_wasted(before, after, barcode)
     :lend(barcode, patron) =>
       is_scanned(before, after, branch, barcode) and is_borrowed(after, barcode, patron)
-    :lost(barcode) | :missing(barcode, _) => before.books.row(barcode) is some(was)
-      and after.books.row(barcode) == some(Book { ..was, status: :missing })
+    :lost(barcode) | :missing(barcode, _) => is_lost(before, after, barcode)
     :remove(barcode) => not after.books.has(barcode)
+    :close(closed) => gives_up_lowest_first(before, after, closed)
   }
 }
 
@@ -198,6 +229,24 @@ spec fn is_in_stock(book: Book, branch: Branch, title: Title, edition: Edition) 
     and book.status is :shelved | :sought(_, _) | :reserved(_)
 }
 
+// The book is marked missing, and nothing else about it changes.
+pub spec fn is_lost(before: State, after: State, barcode: Barcode) -> Bool {
+  before.books.row(barcode) is some(was)
+    and after.books.row(barcode) == some(Book { ..was, status: :missing })
+}
+
+// If a book is left on the pickup shelf, then some were given up, and they all come before it.
+pub spec fn gives_up_lowest_first(before: State, after: State, branch: Branch) -> Bool {
+  every left: Barcode {
+    if is_on_pickup_shelf(after, branch, left) {
+      any gone: Barcode { after.books.row(gone) != before.books.row(gone) }
+        and every gone: Barcode {
+          if after.books.row(gone) != before.books.row(gone) { gone < left }
+        }
+    }
+  }
+}
+
 // The book is at this branch, and has a slip that has never been printed.
 spec fn is_scanned(before: State, after: State, branch: Branch, barcode: Barcode) -> Bool {
   before.books.row(barcode) is some(was)
@@ -233,6 +282,7 @@ pub spec fn is_acceptable(state: State, branch: Branch, command: Command) -> Boo
       and book.branch == branch
       and book.slip == slip
       and book.status is :shelved | :sought(_, _) | :missing
+    :close(_) => true
   }
 }
 

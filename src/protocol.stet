@@ -1,5 +1,5 @@
 // Parses a line into a request. README.md describes the commands.
-import ./names { Barcode, Edition, Editions, HoldId, Name, Patron, Slip, Title }
+import ./names { Barcode, Branch, Edition, Editions, HoldId, Name, Patron, Slip, Title }
 import ./refusal { Refusal }
 
 pub type Request = auth(token: Text) | place(HoldId) | query(Query) | command(Command) | pull
@@ -20,10 +20,11 @@ pub type Command =
   | remove(Barcode)
   | found(Barcode, Slip)
   | missing(Barcode, Slip)
+  | close(Branch)
 
 const verbs: List<Text> = [
   "AUTH", "PLACE", "HOLDS", "HOLD", "SUSPEND", "RESUME", "CANCEL", "BOOK", "ADD", "RETURN", "LEND",
-  "LOST", "REMOVE", "PICKUPS", "PULL", "FOUND", "MISSING",
+  "LOST", "REMOVE", "PICKUPS", "PULL", "FOUND", "MISSING", "CLOSE",
 ]
 
 pub fn parse(line: [u8]) -> Request {
@@ -49,6 +50,7 @@ pub fn parse(line: [u8]) -> Request {
     ["PULL"] => :pull
     ["FOUND", barcode, slip] => :command(:found(parse_name(barcode), parse_number(slip)))
     ["MISSING", barcode, slip] => :command(:missing(parse_name(barcode), parse_number(slip)))
+    ["CLOSE", branch] => :command(:close(parse_name(branch)))
     [verb, ..] if verbs.any(known => known == verb) => fail Refusal.args
     else => fail Refusal.command
   }

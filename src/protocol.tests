@@ -10,6 +10,9 @@ test "a malformed request is refused" {
     "HOLD ann",
     "HOLD ann café",
     "HOLD ann dune large\u{1b}",
+    "CLOSE",
+    "CLOSE north south",
+    "CLOSE café",
   ] {
     expect parse(line) fails :args
   }

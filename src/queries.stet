@@ -1,4 +1,5 @@
 // Answers the requests that change nothing.
+import ./books { Pickup }
 import ./holds
 import ./names { Barcode, Branch, HoldId, Patron }
 import ./protocol { Query }
@@ -60,6 +61,11 @@ pub fn pull_list(state: State, branch: Branch) -> Text {
 fn pickups(state: State, branch: Branch, after: Barcode?) -> List<Text> {
   rows = state.books.all_with_key(it => it.reserved, branch).after(after).limit(max_page_size)
   rows.to_list().map(((barcode, book)) => "{barcode} {describe(state, book.status)}")
+}
+
+// Tells staff whose books a CLOSE gave up.
+pub fn given_up(lost: [Pickup]) -> Text {
+  listing(lost.map(pickup => "{pickup.barcode} {pickup.hold} {pickup.patron}"))
 }
 
 fn listing(lines: [Text]) -> Text {
