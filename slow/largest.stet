@@ -40,6 +40,12 @@ fn main() {
   time_request("north", "RETURN b1", "OK shelved")
   time_request("north", "LEND b3 ann", "OK")
   time_request("north", "PLACE {max_holds}", "OK waiting")
+
+  // A full server still takes a repeated HOLD, and gives up a pickup shelf of 100,001 books.
+  time_request("north", "HOLD p1 dune large", "OK")
+  server.send_all(100_000, number => "RETURN b{2 + 2 * number}")
+  time_request("south", "CLOSE north", "OK 1000")
+
   time_request("north", "CANCEL 1", "OK")
   time_request("north", "HOLD ann emma", "OK {max_holds + 1}")
 

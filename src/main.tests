@@ -368,6 +368,72 @@ test "--pickup-time is how long each patron has, whether the book was returned o
   })
 }
 
+// North has set n1 aside for Ann and n2 for Cat, and Bob is behind Ann.
+fn fill_north_pickup_shelf() {
+  line_up_for_dune()
+  expect send("north", "ADD n2 emma paper") == "OK"
+  expect send("north", "HOLD cat emma") == "OK 3"
+  expect send("north", "RETURN n2") == "OK reserved 3 cat"
+  expect send("north", "RETURN n1") == "OK reserved 1 ann"
+}
+
+const north_given_up = "OK 2\nn1 1 ann\nn2 3 cat"
+const all_waiting: List<Text> = ["OK waiting 1", "OK waiting 2", "OK waiting 1"]
+
+fn three_places() -> List<Text> { List.filled_by(3, at => place_of(at + 1)) }
+
+test "a closed branch's patrons are still waiting after a crash, and after their old deadlines" {
+  with_server(() => {
+    fill_north_pickup_shelf()
+    expect send("south", "CLOSE north") == north_given_up
+    expect three_places() == all_waiting
+
+    restart_after_power_loss()
+    expect three_places() == all_waiting
+    skip(168h * 2)
+    expect three_places() == all_waiting
+    expect send("south", "BOOK n1") == "OK dune paper north missing"
+    expect send("south", "CLOSE north") == "OK 0"
+  })
+}
+
+test "a branch can be closed after it's taken out of BRANCHES" {
+  with_server(() => {
+    fill_north_pickup_shelf()
+    kill()
+    start(["BRANCHES=south:token-of-the-south"])
+    expect send("again", "AUTH token-of-the-south") == "OK south"
+    expect send("again", "CLOSE north") == north_given_up
+    expect send("again", "PULL") == "OK 1\ns1 2 dune paper"
+  })
+}
+
+test "when two branches send CLOSE at once, each patron is listed once" {
+  with_server(() => {
+    fill_north_pickup_shelf()
+    replies =
+      simulate(only: [], () => tasks.map(["north", "south"], name => send(name, "CLOSE north")))
+    expect replies.sorted() == ["OK 0", north_given_up]
+    expect three_places() == all_waiting
+  })
+}
+
+test "when a branch closes just as a pickup's time ends, the patron who's listed is waiting" {
+  with_server(() => {
+    line_up_for_dune()
+    expect send("north", "RETURN n1") == "OK reserved 1 ann"
+    move_clock(168h - 5s)
+    wait(each(4s, 4.8s, 4.9s, 5s, 6s))
+    reply = simulate(only: [], () => send("south", "CLOSE north"))
+
+    skip(168h)
+    outcome = [reply, place_of(1), place_of(2)]
+    was_in_time = outcome == ["OK 1\nn1 1 ann", "OK waiting 1", "OK waiting 2"]
+    was_late = outcome == ["OK 1\nn1 2 bob", "OK uncollected 1", "OK waiting 2"]
+    expect was_in_time or was_late
+  })
+}
+
 test "branches that call in at once are each asked for a different hold" {
   with_server(() => {
     line_up_for_dune()
@@ -539,5 +605,26 @@ test "whatever fails, an expired pickup passes on once" {
     wait(2m)  // A step that failed is tried again within a minute.
     expect [place_of(1), place_of(2), place_of(3)]
       == ["OK uncollected 1", "OK ready 2", "OK waiting 3"]
+  })
+}
+
+test "whatever fails, a CLOSE gives up all of its books or none" {
+  set_time_limit(120s)
+  with_server(() => {
+    fill_north_pickup_shelf()
+    first = simulate(() => send("south", "CLOSE north"))
+
+    expect send("again", "AUTH token-of-the-south") == "OK south"
+    second = send("again", "CLOSE north")
+    if first == north_given_up {
+      expect second == "OK 0"
+    } else if first == "ERR unsaved" {
+      expect second == north_given_up
+    } else {
+      expect first is "" | "ERR unsure"
+      expect second == "OK 0" or second == north_given_up
+    }
+
+    expect three_places() == all_waiting
   })
 }

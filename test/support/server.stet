@@ -5,14 +5,17 @@ import settings
 import tasks
 import server/listener
 
-const branches = "north:token-of-the-north,south:token-of-the-south"
 const client_count = 100
 const batch_size = 200
 
 fn port() -> net.Port { settings.port("PORT") else panic("PORT isn't set") }
 
 // The server saves its data in ./data. Limiting its open files limits its connections.
-pub fn start(pickup_time: Str, max_files: Int? = none) -> exec.Child {
+pub fn start(
+  pickup_time: Str,
+  max_files: Int? = none,
+  branches: Setting = "north:token-of-the-north,south:token-of-the-south",
+) -> exec.Child {
   program = Env.get("PROGRAM") else panic("PROGRAM isn't set")
   set_limit = if max_files is some(count) { "ulimit -n {count} && " } else { "" }
   command = exec.any_program("/bin/sh", [
