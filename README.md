@@ -131,12 +131,16 @@ pickup shelf with RETURN. The reply says whom the book is for now, or that it sh
 - A hold only leaves the line when it's canceled, or its patron borrows a book that it accepts. Until
   then a waiting hold goes on waiting, unless it's given a book or is itself suspended. So a
   suspension or a missing book costs nobody their place.
-- A promise only ends by its own patron's doing, or because its book is marked lost or removed, and
-  then they wait again. No return or report takes a promised book away.
+- A promise only ends by its own patron's doing, or because its book is marked lost, removed or given
+  up by a CLOSE, and then they wait again. No return or report takes a promised book away.
 - A patron gets the whole pickup time. It starts again when their book moves to another branch, and
   only then.
-- A book that the command doesn't name is at most passed on, or taken off a pull list because its
-  hold has stopped waiting.
+- Except in a CLOSE, a book that the command doesn't name is at most passed on, or taken off a pull
+  list because its hold has stopped waiting.
+- A CLOSE only changes books on the named branch's pickup shelf, by marking them missing. Their
+  patrons wait again at the same places, and no other hold changes. It takes the lowest 1,000
+  barcodes, or all if there are fewer. The list for its reply has exactly those books, in order, each
+  with its hold and patron. Putting that list into words is only tested.
 
 **Of the rest:**
 
@@ -171,7 +175,7 @@ that isn't a command would only be held to the first list.
 - That a stranger gets nothing but PLACE, that strangers can't keep every connection, that no token
   is logged, and that the files are private.
 - That clients who act at once get consistent answers, and that what was confirmed survives a crash,
-  a power failure or a full disk.
+  a power failure or a full disk. That those leave a CLOSE wholly done or not done at all.
 
 The tests compare the queue with a plain model, run the whole server under simulated faults, and run
 the built server with a hundred clients. slow/largest.stet fills it to its limits.

@@ -1,9 +1,11 @@
 // What a branch does with a book at its desk.
-import ./guarantees { is_lawful, is_not_wasted, is_promised, is_valid, is_waiting_for }
+import ./guarantees { is_lawful, is_not_wasted, is_promised, is_reserved, is_valid, is_waiting_for }
 import ./holds
 import ./matching
 import ./names { Barcode, Branch, Edition, HoldId, Patron, Title }
-import ./outcomes { does_no_harm, is_done }
+import ./outcomes {
+  does_no_harm, gives_up_lowest_first, is_done, is_lost, is_on_pickup_shelf, only_gives_up_pickups,
+}
 import ./refusal { Refusal }
 import ./state { Book, State, max_books }
 
@@ -128,10 +130,46 @@ pub fn lose(edit state: State, branch: Branch, barcode: Barcode) {
 
 // Loses the first books on a closed branch's pickup shelf, and returns them in order of barcode.
 pub fn give_up_pickups(edit state: State, branch: Branch) -> List<Pickup> {
+  claim succeeds
+  claim is_lawful(old state, state)
+  claim every pickup_by: Moment { does_no_harm(old state, state, :close(branch), pickup_by) }
+  claim gives_up_lowest_first(old state, state, branch)
+  claim if succeeds { lists_changed_books(old state, state, result) }
+
+  // It only leaves a book on the shelf if it has taken README.md's limit.
+  claim if succeeds {
+    result.size <= 1_000 and every barcode: Barcode {
+      if is_on_pickup_shelf(state, branch, barcode) { result.size == 1_000 }
+    }
+  }
+
   barcodes = state.books.all_with_key(it => it.reserved, branch).limit(max_given_up).keys()
   pickups = barcodes.map(barcode => pickup_of(state, barcode))
-  for barcode in barcodes { lose(edit state, branch, barcode) }
+  for done, barcode in barcodes {
+    invariant is_lawful(old state, state)
+    invariant if is_valid(old state) { only_gives_up_pickups(old state, state, branch) }
+    invariant every at in 0..done { is_lost(old state, state, barcodes[at]) }
+    invariant every other: Barcode {
+      if not barcodes[..done].has(other) { state.books.row(other) == (old state).books.row(other) }
+    }
+
+    lose(edit state, branch, barcode)
+  }
+
   pickups
+}
+
+// The list has just the books that changed, in order of barcode, each with its own hold and patron.
+spec fn lists_changed_books(before: State, after: State, pickups: [Pickup]) -> Bool {
+  every barcode: Barcode {
+    (after.books.row(barcode) != before.books.row(barcode))
+      == any pickup in pickups { pickup.barcode == barcode }
+  }
+    and every pickup in pickups {
+      is_reserved(before, pickup.hold, pickup.barcode)
+        and before.holds.row(pickup.hold)?.patron == some(pickup.patron)
+    }
+    and every at in 1..pickups.size { pickups[at - 1].barcode < pickups[at].barcode }
 }
 
 fn pickup_of(state: State, barcode: Barcode) -> Pickup {
