@@ -4,8 +4,10 @@
 None.
 
 ## Rules that must always hold
-1. A copy that's set aside for me isn't promised or lent to anyone else.
-2. My request is never filled twice, however late or often a branch reports a book found.
+1. A copy that's set aside for me, whether it's ready or coming, isn't promised or lent to anyone
+   else.
+2. My request is never filled twice, however late or often a branch reports a book found, and however
+   late a book arrives.
 3. I keep my place if I suspend my request, a branch can't find the book, or a pickup expires.
 4. Nobody who asked after me is given a copy that I'd accept, while I'm waiting for one.
 5. I'm only given the title that I asked for, in an edition that I accept.
@@ -20,16 +22,30 @@ None.
     hold changes.
 12. CLOSE only touches books on the named branch's pickup shelf, and its reply names exactly those
     that it gave up.
+13. I'm only told that my book is ready when it's at my pickup branch and not in transit, and I get
+    the whole pickup time from then.
+14. Neither a change of branch nor a book that never arrives costs me my place, or leaves me
+    uncollected.
 
 ## Other rules that a user would notice
 - A patron who misses a pickup keeps their place, uncollected, until they resume the hold, place it
   again or cancel it. It never ends by itself.
-- A patron collects a book at the branch that has it. There are no transfers.
+- A patron collects at the branch that sent their HOLD, and books travel there. Only ROUTE and
+  REROUTE change that branch. It has no say in who is asked to search, or who gets a copy.
+- A hold that was saved before there were pickup branches takes the branch of its first book, even
+  one that it had already or that's in transit from there. It keeps that branch if it loses the book.
+- A book in transit stays so until it's scanned. It passes to the next patron when its own steps
+  aside, but if nobody is waiting just then, it isn't promised again until it's scanned.
+- A book that's to be sent or in transit is marked missing when the transit time is up, and its
+  patron waits again. That time starts again at each scan, but not for a new patron or pickup branch.
+- REROUTE takes up to 1,000 holds, oldest first, and all of those or none. Equal names get
+  `ERR args`, even if they aren't in BRANCHES.
 - Everything but PLACE needs a branch's token, so patrons make and change their holds through a
   branch.
 - PLACE needs no secret, and holds are numbered in order. So a stranger can list them all, and see
-  the branch and deadline of every pickup.
-- A pickup's time runs while the server is down.
+  the pickup branch of every hold that has a book, and the deadline of every pickup.
+- A pickup's time and a transit's time run while the server is down. A restart with other periods
+  moves no deadline that's already set.
 - A place counts every older hold on the title, even one that's suspended, ready or for another
   edition. So it never gets worse, and a patron may be served sooner than it suggests.
 - A patron has one hold on a title, and its editions can't be changed. The limits on holds never
@@ -38,27 +54,31 @@ None.
 - Copies are matched strictly oldest hold first, so a patron who accepts any edition may get the only
   one that a later patron accepts.
 - Any branch may see or change any patron's holds.
-- Suspending a ready hold gives its book to the next patron. Resuming a hold, or placing it again,
-  doesn't take a book back.
-- A pickup's time counts from when the book is set aside. It starts again if the book is returned at
-  another branch, where it stays promised. The patron can collect it until the server has passed it
-  on, which is normally within two seconds of the deadline.
+- Suspending a ready or coming hold gives its book to the next patron. Resuming a hold, or placing it
+  again, doesn't take a book back.
+- A pickup's time counts from when the book is reserved at the pickup branch. If it's scanned at
+  another branch, or the hold is routed to one, it stays promised, and the time starts afresh when
+  it's next reserved. The patron can collect it until the server has passed it on, which is normally
+  within two seconds of the deadline.
 - A branch that doesn't answer keeps the book on its list, and isn't asked for a second copy for
   that hold.
 - A full pull list has the oldest holds that could be matched as it filled.
 - If the holds or books that a PULL picks keep changing under it, ten times running, some books are
   only listed at the next PULL. Other branches' PULLs can cause that only once.
-- A missing book is on no pull list until it's found or returned. If it was on the pickup shelf, its
-  patron waits again at the same place.
+- A missing book is on no pull list until it's found or returned. If it was promised, its patron waits
+  again at the same place.
 - A copy belongs to the branch that added it or last took it in. Only that branch may lend it, report
   on it, mark it lost or remove it. But any branch may CLOSE any branch's pickup shelf, even one
   that's no longer in BRANCHES.
+- A book that's to be sent or in transit can be lent at the branch that last scanned it: to its own
+  patron, or if it has none, as a shelved one can. A FOUND or MISSING of it is stale.
 - CLOSE marks up to 1,000 books missing, as LOST does, lowest barcode first, and all of those or
-  none. The server keeps no mark that a branch is closed.
+  none. It takes those that are reserved or to be sent, and leaves books in transit and pickup
+  branches alone. The server keeps no mark that a branch is closed.
 - ADD only shelves a book. To set a new one aside at once, RETURN it too.
-- Adding a copy again changes nothing. It's refused if the copy is at another branch, on loan or
-  missing, and RETURN then takes it in.
+- Adding a copy again changes nothing. It's refused if the copy is at another branch, in transit, on
+  loan or missing, and RETURN then takes it in.
 - A patron who borrows a copy from the shelf ends their hold if it accepts that edition, even if it's
-  suspended or has another copy ready.
+  suspended or has another copy ready or coming.
 - Nothing is kept of a hold that has ended, or of who borrowed a book, though an ended hold can stay
   in the data folder's files for up to a day. Patrons aren't sent notices.
