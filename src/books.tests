@@ -130,7 +130,7 @@ fn with_1001_pickups() -> Library {
   var state = State {}
   for number in 1_000..=2_000 {
     add(edit state, "north", "b{number}", "dune", "paper")
-    _ = holds.place(edit state, "p{number}", "dune", [])
+    _ = holds.place(edit state, "north", "p{number}", "dune", [])
     receive(edit state, "north", "b{number}", Moment.epoch())
   }
 

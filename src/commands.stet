@@ -30,7 +30,8 @@ pub fn run(
 
   pickup_by = now + periods.pickup
   match command {
-    :hold(patron, title, editions) => "OK {holds.place(edit state, patron, title, editions)}"
+    :hold(patron, title, editions) =>
+      "OK {holds.place(edit state, branch, patron, title, editions)}"
     :suspend(id) => {
       holds.suspend(edit state, id, pickup_by)
       queries.place(state, id)

@@ -3,20 +3,27 @@ import ./guarantees {
   asks_for, holds_ahead, is_lawful, is_not_wasted, is_promised, is_valid, place_of,
 }
 import ./matching
-import ./names { Barcode, Edition, Editions, HoldId, Patron, Title }
+import ./names { Barcode, Branch, Edition, Editions, HoldId, Patron, Title }
 import ./outcomes {
   can_expect_a_book, does_no_harm, is_in_line, leaves_other_books_alone, may_hold,
 }
 import ./refusal { Refusal }
 import ./state { Hold, State, max_holds, max_holds_per_patron }
 
-// Adds a hold to the end of the title's line. If the patron has the same hold already, as after a
-// lost reply, this returns that one, which waits again if it was uncollected.
-pub fn place(edit state: State, patron: Patron, title: Title, editions: Editions) -> HoldId {
+// Adds a hold to the end of the title's line, to be collected at this branch. If the patron has the
+// same hold already, as after a lost reply, this returns that one, which keeps its pickup branch
+// and waits again if it was uncollected.
+pub fn place(
+  edit state: State,
+  branch: Branch,
+  patron: Patron,
+  title: Title,
+  editions: Editions,
+) -> HoldId {
   claim if succeeds { is_lawful(old state, state) }
   claim succeeds == may_hold(old state, patron, title, editions)
   claim if succeeds and is_valid(old state) {
-    is_in_line(old state, state, result, patron, title, editions)
+    is_in_line(old state, state, result, branch, patron, title, editions)
       and can_expect_a_book(state, result)
   }
 
@@ -32,7 +39,7 @@ pub fn place(edit state: State, patron: Patron, title: Title, editions: Editions
   if patron_holds >= max_holds_per_patron { fail Refusal.many }
 
   state.last_hold += 1
-  state.holds.insert(state.last_hold, Hold { patron, title, editions })
+  state.holds.insert(state.last_hold, Hold { patron, title, editions, pickup: branch })
   state.last_hold
 }
 

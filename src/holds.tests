@@ -2,10 +2,10 @@ import ./helpers { Library, periods, play }
 
 test "a patron has one hold on a title, and placing it again is harmless" {
   var state = State {}
-  expect place(edit state, "ann", "dune", ["large", "paper"]) == 1
-  expect place(edit state, "ann", "dune", ["paper", "large"]) == 1
-  expect place(edit state, "ann", "dune", []) fails :exists
-  expect place(edit state, "bob", "dune", []) == 2
+  expect place(edit state, "north", "ann", "dune", ["large", "paper"]) == 1
+  expect place(edit state, "north", "ann", "dune", ["paper", "large"]) == 1
+  expect place(edit state, "north", "ann", "dune", []) fails :exists
+  expect place(edit state, "north", "bob", "dune", []) == 2
 }
 
 // Ann has missed her pickup, so her book is now set aside for Bob.
@@ -58,9 +58,9 @@ test "a patron who asks again for a suspended hold is refused until they resume 
 
 test "a patron has at most 1,000 holds" {
   var state = State {}
-  for number in 0..1_000 { _ = place(edit state, "ann", "title-{number}", []) }
-  expect place(edit state, "ann", "dune", []) fails :many
-  expect place(edit state, "anna", "dune", []) == 1_001
+  for number in 0..1_000 { _ = place(edit state, "north", "ann", "title-{number}", []) }
+  expect place(edit state, "north", "ann", "dune", []) fails :many
+  expect place(edit state, "north", "anna", "dune", []) == 1_001
 
   var library = Library { state }
   expect library.send("north", "HOLDS ann").lines().size == 1 + 1_000
@@ -82,7 +82,10 @@ test "closing a branch leaves a hold that's uncollected already as it is" {
 
 test "a patron who has 1,000 holds can still ask again for one" {
   var library = after_a_missed_pickup()
-  for number in 1..1_000 { _ = place(edit library.state, "ann", "title-{number}", []) }
+  for number in 1..1_000 {
+    _ = place(edit library.state, "north", "ann", "title-{number}", [])
+  }
+
   library.play("""
     north: HOLD ann emma -> ERR many
     north: HOLD ann dune -> OK 1
@@ -127,5 +130,19 @@ test "a branch can list a patron's holds" {
     north: SUSPEND 2 -> OK suspended 1
     south: HOLDS ann -> OK 2, 3 dune waiting 2, 2 emma suspended 1
     south: HOLDS bob -> OK 0
+    """)
+}
+
+test "a patron collects at the branch that first sent their HOLD" {
+  var library = after_a_missed_pickup()
+  library.play("""
+    south: HOLD cat dune -> OK 3
+    east: HOLD cat dune -> OK 3
+    north: ROUTE 3 -> OK south
+    east: HOLD ann dune -> OK 1
+    east: ROUTE 1 -> OK north
+    east: CANCEL 1 -> OK
+    east: ROUTE 1 -> ERR ended
+    east: ROUTE 4 -> ERR unknown
     """)
 }

@@ -9,7 +9,8 @@ import server/scenarios {
 
 with scenarios
 
-const branches = "BRANCHES=north:token-of-the-north,south:token-of-the-south"
+const branches = "BRANCHES=north:token-of-the-north,south:token-of-the-south,east:token-of-the-east"
+const branch_names: List<Text> = ["north", "south", "east"]
 const usual_settings: List<Text> = [branches, "--listen", "127.0.0.1:8090", "--data", "data"]
 
 // Starts the server, with a connection for each branch.
@@ -23,13 +24,13 @@ fn with_flags(flags: List<Text>, scene: fn()) {
 }
 
 fn sign_in_branches() {
-  for name in ["north", "south"] { expect send(name, "AUTH token-of-the-{name}") == "OK {name}" }
+  for name in branch_names { expect send(name, "AUTH token-of-the-{name}") == "OK {name}" }
 }
 
 fn restart_after_power_loss() {
   power_loss()
   start([])
-  for name in ["north", "south"] { close(name) }
+  for name in branch_names { close(name) }
   sign_in_branches()
 }
 
@@ -104,7 +105,7 @@ test "a connection acts for the branch that last signed in on it, and for no oth
 const branch_requests: List<Text> = [
   "HOLD bob dune", "HOLDS ann", "SUSPEND 1", "RESUME 1", "CANCEL 1", "PULL", "FOUND b1 1",
   "MISSING b1 1", "RETURN b1", "LEND b1 ann", "PICKUPS", "ADD b1 dune paper", "LOST b1",
-  "REMOVE b1", "BOOK b1", "CLOSE north",
+  "REMOVE b1", "BOOK b1", "CLOSE north", "ROUTE 1",
 ]
 
 test "a client that hasn't signed in can only ask for a place" {
@@ -626,5 +627,45 @@ test "whatever fails, a CLOSE gives up all of its books or none" {
     }
 
     expect three_places() == all_waiting
+  })
+}
+
+// The last release without pickup branches saved these files. Ann's hold is ready at north with n1,
+// Bob's and Cat's are waiting, and e1 and e2 are shelved at east.
+const old_start: [u8] = embed "../test/support/before-pickup-branches/state.0"
+const old_journal: [u8] = embed "../test/support/before-pickup-branches/state.1"
+const old_end: [u8] = embed "../test/support/before-pickup-branches/state.end"
+
+fn with_old_data(scene: fn()) {
+  files = [("data/state.0", old_start), ("data/state.1", old_journal), ("data/state.end", old_end)]
+  scenarios.run(main, settings: usual_settings, files: files, () => {
+    sign_in_branches()
+    scene()
+  })
+}
+
+test "old data opens with the same standings, and only a ready hold has a pickup branch" {
+  with_old_data(() => {
+    expect send("patron", "PLACE 1") == "OK ready 1 north 2027-03-08T19:19:08.675Z"
+    expect send("patron", "PLACE 2") == "OK waiting 2"
+    expect send("patron", "PLACE 3") == "OK waiting 3"
+    expect send("south", "ROUTE 1") == "OK north"
+    expect send("south", "HOLD bob dune") == "OK 2"
+    expect send("south", "ROUTE 2") == "OK"
+    expect send("east", "RETURN e1") == "OK reserved 2 bob"
+    expect send("south", "ROUTE 2") == "OK east"
+  })
+}
+
+test "an old hold keeps its first book's branch, however it loses the book" {
+  with_old_data(() => {
+    match each("expiry", "SUSPEND 1", "LOST n1", "REMOVE n1", "CLOSE north") {
+      "expiry" => skip(24h * 8)
+      request => expect send("north", request).starts_with("OK")
+    }
+
+    restart_after_power_loss()
+    expect place_of(1) != "OK ready 1"
+    expect send("south", "ROUTE 1") == "OK north"
   })
 }

@@ -4,7 +4,15 @@ import random
 import ./helpers { Library, periods }
 import ./holds
 
-data Request { id: Int, patron: Text, title: Text, editions: List<Text>, pause: Text? = none }
+data Request {
+  id: Int,
+  patron: Text,
+  title: Text,
+  editions: List<Text>,
+  pickup: Text?,
+  pause: Text? = none,
+}
+
 data Item { code: Text, title: Text, edition: Text, branch: Text, slip: Int, absence: Text? = none }
 
 // A search or a promise, which ties a copy to a request.
@@ -174,7 +182,7 @@ fn Model.respond(edit self, branch: Str, line: Str) -> Text {
       }
 
       @ids += 1
-      @requests.push(Request { id: @ids, patron, title, editions })
+      @requests.push(Request { id: @ids, patron, title, editions, pickup: branch })
       return "OK {@ids}"
     }
     ["PLACE", id] => return "OK {@standing(number(id))}"
@@ -182,6 +190,7 @@ fn Model.respond(edit self, branch: Str, line: Str) -> Text {
       @pause(number(id), if verb == "SUSPEND" { "suspended" } else { none })
       return "OK {@standing(number(id))}"
     }
+    ["ROUTE", id] => if @request(number(id)).pickup is some(pickup) { return "OK {pickup}" }
     ["CANCEL", id] => @finish(number(id))
     ["BOOK", code] => {
       item = @item(code)
@@ -305,6 +314,7 @@ test "the queue agrees with a plain model" (seed: u64) {
 
     for request in copy model.requests {
       _ = compare(edit library, edit model, branch, "PLACE {request.id}")
+      _ = compare(edit library, edit model, branch, "ROUTE {request.id}")
     }
 
     for item in copy model.items {

@@ -162,7 +162,8 @@ spec fn restarts_moved_pickups(before: State, after: State, pickup_by: Moment) -
 pub spec fn is_done(before: State, after: State, branch: Branch, command: Command) -> Bool {
   match command {
     :hold(patron, title, editions) => any id: HoldId {
-      is_in_line(before, after, id, patron, title, editions) and can_expect_a_book(after, id)
+      is_in_line(before, after, id, branch, patron, title, editions)
+        and can_expect_a_book(after, id)
     }
     :suspend(id) => after.holds.row(id)?.status == some(:suspended)
     :resume(id) => match before.holds.row(id)?.status {
@@ -184,12 +185,13 @@ pub spec fn is_done(before: State, after: State, branch: Branch, command: Comman
   }
 }
 
-// A new hold is waiting at the back. If the patron had it already, nothing changes, except that an
-// uncollected one waits again.
+// A new hold is waiting at the back, to be collected at this branch. If the patron had it already,
+// nothing changes, except that an uncollected one waits again.
 pub spec fn is_in_line(
   before: State,
   after: State,
   id: HoldId,
+  branch: Branch,
   patron: Patron,
   title: Title,
   editions: Editions,
@@ -205,7 +207,8 @@ pub spec fn is_in_line(
       } else {
         identical(after, before)
       }
-    none => after.holds.row(id) == some(Hold { patron, title, editions, status: :waiting })
+    none => after.holds.row(id)
+        == some(Hold { patron, title, editions, status: :waiting, pickup: branch })
       and every other: HoldId {
         if after.holds.has(other) { other <= id }
       }

@@ -5,7 +5,7 @@ import ./refusal { Refusal }
 pub type Request = auth(token: Text) | place(HoldId) | query(Query) | command(Command) | pull
 
 // What a branch may look up.
-pub type Query = holds(Patron) | book(Barcode) | pickups(after: Barcode?)
+pub type Query = holds(Patron) | book(Barcode) | pickups(after: Barcode?) | route(HoldId)
 
 // What a branch may change.
 pub type Command =
@@ -24,7 +24,7 @@ pub type Command =
 
 const verbs: List<Text> = [
   "AUTH", "PLACE", "HOLDS", "HOLD", "SUSPEND", "RESUME", "CANCEL", "BOOK", "ADD", "RETURN", "LEND",
-  "LOST", "REMOVE", "PICKUPS", "PULL", "FOUND", "MISSING", "CLOSE",
+  "LOST", "REMOVE", "PICKUPS", "PULL", "FOUND", "MISSING", "CLOSE", "ROUTE",
 ]
 
 pub fn parse(line: [u8]) -> Request {
@@ -38,6 +38,7 @@ pub fn parse(line: [u8]) -> Request {
     ["SUSPEND", id] => :command(:suspend(parse_number(id)))
     ["RESUME", id] => :command(:resume(parse_number(id)))
     ["CANCEL", id] => :command(:cancel(parse_number(id)))
+    ["ROUTE", id] => :query(:route(parse_number(id)))
     ["BOOK", barcode] => :query(:book(parse_name(barcode)))
     ["ADD", barcode, title, edition] =>
       :command(:add(parse_name(barcode), parse_name(title), parse_name(edition)))

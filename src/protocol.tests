@@ -13,6 +13,8 @@ test "a malformed request is refused" {
     "CLOSE",
     "CLOSE north south",
     "CLOSE café",
+    "ROUTE",
+    "ROUTE north",
   ] {
     expect parse(line) fails :args
   }

@@ -11,6 +11,7 @@ pub fn run(state: State, branch: Branch, query: Query) -> Text {
   match query {
     :holds(patron) => listing(patron_holds(state, patron))
     :pickups(after) => listing(pickups(state, branch, after))
+    :route(id) => if state.pickup_branch(state.hold(id)) is some(name) { "OK {name}" } else { "OK" }
     :book(barcode) => {
       book = state.book(barcode)
       "OK {book.title} {book.edition} {book.branch} {describe(state, book.status)}"

@@ -102,7 +102,7 @@ test "a full pull list has the oldest holds, whatever their titles" {
   var state = State {}
   for number in reverse 1_000..=2_000 {
     books.add(edit state, "north", "b{number}", "t{number}", "paper")
-    _ = holds.place(edit state, "p{number}", "t{number}", [])
+    _ = holds.place(edit state, "north", "p{number}", "t{number}", [])
   }
 
   var library = Library { state }
@@ -113,8 +113,11 @@ test "a full pull list has the oldest holds, whatever their titles" {
 
 test "one title can fill a pull list, and a plan from before then doesn't overfill it" {
   var state = State {}
-  for number in 0..=1_000 { _ = holds.place(edit state, "p{number}", "dune", ["large"]) }
-  _ = holds.place(edit state, "ann", "emma", [])
+  for number in 0..=1_000 {
+    _ = holds.place(edit state, "north", "p{number}", "dune", ["large"])
+  }
+
+  _ = holds.place(edit state, "north", "ann", "emma", [])
   books.add(edit state, "north", "e1", "emma", "paper")
   earlier = plan(state, "north", Moment.epoch())
   expect earlier == [Search { hold: 1_002, book: "e1" }]
@@ -186,7 +189,7 @@ test "a plan is quick when a title has many editions, and another branch has all
   for number in 0..20_000 {
     books.add(edit state, "north", "n{number}", "times", "issue{number}")
     books.add(edit state, "south", "s{number}", "times", "issue{number}")
-    id = holds.place(edit state, "p{number}", "times", [])
+    id = holds.place(edit state, "north", "p{number}", "times", [])
     state.set_book_status("s{number}", :sought(id, Moment.epoch() + 24h))
   }
 
@@ -211,7 +214,7 @@ test "a plan's work grows with the books and holds, and not with their pairs" {
 
     books.add(edit state, "north", "n{number}", title, edition)
     books.add(edit state, "south", "s{number}", title, edition)
-    id = holds.place(edit state, "p{number}", title, editions)
+    id = holds.place(edit state, "north", "p{number}", title, editions)
     if is_sought_elsewhere {
       state.set_book_status("s{number}", :sought(id, Moment.epoch() + 24h))
     }

@@ -16,7 +16,13 @@ pub type HoldStatus =
   | ready(book: Barcode, until: Moment)
 
 // A patron's request for a title. Its place in line comes from its id, which never changes.
-pub data Hold { patron: Patron, title: Title, editions: Editions, status: HoldStatus = :waiting }
+pub data Hold {
+  patron: Patron,
+  title: Title,
+  editions: Editions,
+  status: HoldStatus = :waiting,
+  pickup: Branch? = none,  // Old data has none, so read it through `State.pickup_branch`.
+}
 
 pub fn Hold.accepts(self, edition: Edition) -> Bool {
   @editions.is_empty() or @editions.has(edition)
@@ -104,8 +110,19 @@ pub fn State.known_hold(self, id: HoldId) -> Hold {
   @holds.get(id) else panic("a hold has vanished")
 }
 
+// A hold that was saved before there were pickup branches takes that of its first book.
+pub fn State.pickup_branch(self, hold: Hold) -> Branch? {
+  if hold.pickup is none and hold.status is :ready(barcode, _) {
+    return @known_book(barcode).branch
+  }
+
+  hold.pickup
+}
+
+// This saves the pickup branch too, so that an old hold doesn't lose it along with its book.
 pub fn State.set_hold_status(edit self, id: HoldId, take status: HoldStatus) {
-  @holds.put(id, Hold { ..@known_hold(id), status })
+  hold = @known_hold(id)
+  @holds.put(id, Hold { ..hold, status, pickup: @pickup_branch(hold) })
 }
 
 // Looks up a book that a client named.

@@ -1,0 +1,2 @@
+
+2461388538 2346 11 2 1737
