@@ -8,6 +8,7 @@ import ./outcomes {
 }
 import ./refusal { Refusal }
 import ./state { Book, State, max_books }
+import ./timing { Deadlines }
 
 const max_given_up = 1_000  // in one CLOSE
 
@@ -33,10 +34,10 @@ pub fn add(edit state: State, branch: Branch, barcode: Barcode, title: Title, ed
 }
 
 // Takes in a book that this branch's staff have in their hands, wherever it was thought to be.
-pub fn receive(edit state: State, branch: Branch, barcode: Barcode, pickup_by: Moment) {
+pub fn receive(edit state: State, branch: Branch, barcode: Barcode, deadlines: Deadlines) {
   claim if succeeds { is_lawful(old state, state) }
   claim if succeeds {
-    does_no_harm(old state, state, :take_back(barcode), pickup_by)
+    does_no_harm(old state, state, :take_back(barcode), deadlines)
   }
 
   claim if succeeds and is_valid(old state) {
@@ -49,10 +50,10 @@ pub fn receive(edit state: State, branch: Branch, barcode: Barcode, pickup_by: M
   book = state.book(barcode)
   slip = state.new_slip()
   state.books.put(barcode, Book { ..book, branch, slip })
-  :reserved(id) = book.status else return matching.pass_on(edit state, barcode, pickup_by)
+  :reserved(id) = book.status else return matching.pass_on(edit state, barcode, deadlines)
 
   // The promise stands. If the book has moved, its patron needs time to get to the new branch.
-  if book.branch != branch { state.set_hold_status(id, :ready(barcode, pickup_by)) }
+  if book.branch != branch { state.set_hold_status(id, :ready(barcode, deadlines.pickup)) }
 }
 
 // Lends a book to the patron that it's set aside for, or to one who took it off the shelf and
@@ -62,11 +63,11 @@ pub fn lend(
   branch: Branch,
   barcode: Barcode,
   patron: Patron,
-  pickup_by: Moment,
+  deadlines: Deadlines,
 ) {
   claim if succeeds { is_lawful(old state, state) }
   claim if succeeds {
-    does_no_harm(old state, state, :lend(barcode, patron), pickup_by)
+    does_no_harm(old state, state, :lend(barcode, patron), deadlines)
   }
 
   claim if succeeds and is_valid(old state) {
@@ -113,7 +114,7 @@ pub fn lend(
   slip = state.new_slip()
   state.books.put(barcode, Book { ..book, slip, status: :lent })
   spec lent = state.books.row(barcode)
-  if own_hold is some(id) { holds.end(edit state, id, pickup_by) }
+  if own_hold is some(id) { holds.end(edit state, id, deadlines) }
 
   // Ending the hold passes on the book that was set aside for it, and never this one.
   prove if is_valid(old state) { state.books.row(barcode) == lent }
@@ -132,7 +133,7 @@ pub fn lose(edit state: State, branch: Branch, barcode: Barcode) {
 pub fn give_up_pickups(edit state: State, branch: Branch) -> List<Pickup> {
   claim succeeds
   claim is_lawful(old state, state)
-  claim every pickup_by: Moment { does_no_harm(old state, state, :close(branch), pickup_by) }
+  claim every deadlines: Deadlines { does_no_harm(old state, state, :close(branch), deadlines) }
   claim gives_up_lowest_first(old state, state, branch)
   claim if succeeds { lists_changed_books(old state, state, result) }
 

@@ -1,4 +1,4 @@
-import ./helpers { Library, play }
+import ./helpers { Library, periods, play }
 
 test "a barcode names one book" {
   play("""
@@ -131,7 +131,7 @@ fn with_1001_pickups() -> Library {
   for number in 1_000..=2_000 {
     add(edit state, "north", "b{number}", "dune", "paper")
     _ = holds.place(edit state, "north", "p{number}", "dune", [])
-    receive(edit state, "north", "b{number}", Moment.epoch())
+    receive(edit state, "north", "b{number}", periods.starting(Moment.epoch()))
   }
 
   Library { state }

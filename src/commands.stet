@@ -4,16 +4,12 @@ import ./books
 import ./guarantees { is_valid }
 import ./holds
 import ./names { Branch }
-import ./outcomes { does_no_harm, is_acceptable, is_done }
+import ./outcomes { deadlines_from, does_no_harm, is_acceptable, is_done }
 import ./protocol { Command }
 import ./queries
 import ./searches
 import ./state { State }
-
-pub data Periods {
-  pickup: Duration,  // How long a patron has to collect a book.
-  search: Duration,  // How long a branch has to find one before another is asked.
-}
+import ./timing { Periods }
 
 pub fn run(
   edit state: State,
@@ -25,15 +21,15 @@ pub fn run(
   claim if is_valid(old state) { succeeds == is_acceptable(old state, branch, command) }
   claim if succeeds and is_valid(old state) { is_done(old state, state, branch, command) }
   claim if succeeds {
-    does_no_harm(old state, state, command, now + periods.pickup)
+    does_no_harm(old state, state, command, deadlines_from(now, periods))
   }
 
-  pickup_by = now + periods.pickup
+  deadlines = periods.starting(now)
   match command {
     :hold(patron, title, editions) =>
       "OK {holds.place(edit state, branch, patron, title, editions)}"
     :suspend(id) => {
-      holds.suspend(edit state, id, pickup_by)
+      holds.suspend(edit state, id, deadlines)
       queries.place(state, id)
     }
     :resume(id) => {
@@ -41,7 +37,7 @@ pub fn run(
       queries.place(state, id)
     }
     :cancel(id) => {
-      holds.end(edit state, id, pickup_by)
+      holds.end(edit state, id, deadlines)
       "OK"
     }
     :add(barcode, title, edition) => {
@@ -49,11 +45,11 @@ pub fn run(
       "OK"
     }
     :take_back(barcode) => {
-      books.receive(edit state, branch, barcode, pickup_by)
+      books.receive(edit state, branch, barcode, deadlines)
       queries.destination(state, barcode)
     }
     :lend(barcode, patron) => {
-      books.lend(edit state, branch, barcode, patron, pickup_by)
+      books.lend(edit state, branch, barcode, patron, deadlines)
       "OK"
     }
     :lost(barcode) => {
@@ -65,7 +61,7 @@ pub fn run(
       "OK"
     }
     :found(barcode, slip) => {
-      searches.report_found(edit state, branch, barcode, slip, pickup_by)
+      searches.report_found(edit state, branch, barcode, slip, deadlines)
       queries.destination(state, barcode)
     }
     :missing(barcode, slip) => {

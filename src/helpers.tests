@@ -5,8 +5,9 @@ import ./protocol
 import ./queries
 import ./searches
 import ./state { State }
+import ./timing { Periods }
 
-pub const periods = commands.Periods { pickup: 168h, search: 24h }
+pub const periods = Periods { pickup: 168h, search: 24h }
 
 pub data Library { state: State = State {}, now: Moment = Moment.epoch() }
 

@@ -9,6 +9,7 @@ import ./outcomes {
 }
 import ./refusal { Refusal }
 import ./state { Hold, State, max_holds, max_holds_per_patron }
+import ./timing { Deadlines, Periods }
 
 // Adds a hold to the end of the title's line, to be collected at this branch. If the patron has the
 // same hold already, as after a lost reply, this returns that one, which keeps its pickup branch
@@ -56,12 +57,12 @@ pub fn find_accepting(state: State, patron: Patron, title: Title, edition: Editi
   if hold.accepts(edition) { id } else { none }
 }
 
-pub fn suspend(edit state: State, id: HoldId, pickup_by: Moment) {
+pub fn suspend(edit state: State, id: HoldId, deadlines: Deadlines) {
   claim if succeeds { is_lawful(old state, state) }
-  claim if succeeds { does_no_harm(old state, state, :suspend(id), pickup_by) }
+  claim if succeeds { does_no_harm(old state, state, :suspend(id), deadlines) }
 
   _ = state.hold(id)
-  matching.step_aside(edit state, id, :suspended, pickup_by)
+  matching.step_aside(edit state, id, :suspended, deadlines)
 }
 
 pub fn resume(edit state: State, id: HoldId) {
@@ -71,7 +72,7 @@ pub fn resume(edit state: State, id: HoldId) {
 }
 
 // Ends a pickup that's overdue. The hold stops waiting, or the book would come straight back to it.
-pub fn expire_pickup(edit state: State, id: HoldId, now: Moment, pickup_time: Duration) {
+pub fn expire_pickup(edit state: State, id: HoldId, now: Moment, periods: Periods) {
   require state.holds.get(id) is some(hold) and hold.status is :ready(_, until) and until <= now
   claim if succeeds { is_lawful(old state, state) }
   claim every other: HoldId { state.holds.has(other) == (old state).holds.has(other) }
@@ -89,20 +90,20 @@ pub fn expire_pickup(edit state: State, id: HoldId, now: Moment, pickup_time: Du
       (old state).holds.row(other)?.status == some(:waiting)
         and state.holds.row(other)?.status is some(:ready(barcode, until))
         and is_promised(old state, id, barcode)
-        and until == now + pickup_time
+        and until == now + periods.pickup
     }
   }
 
-  matching.step_aside(edit state, id, :uncollected, now + pickup_time)
+  matching.step_aside(edit state, id, :uncollected, periods.starting(now))
 }
 
 // Nothing is kept of a hold that has ended, so there's no record of who read what.
-pub fn end(edit state: State, id: HoldId, pickup_by: Moment) {
+pub fn end(edit state: State, id: HoldId, deadlines: Deadlines) {
   claim if succeeds { is_lawful(old state, state) }
-  claim if succeeds { does_no_harm(old state, state, :cancel(id), pickup_by) }
+  claim if succeeds { does_no_harm(old state, state, :cancel(id), deadlines) }
   claim if succeeds { not state.holds.has(id) }
 
-  suspend(edit state, id, pickup_by)
+  suspend(edit state, id, deadlines)
   state.holds.remove(id)
 }
 

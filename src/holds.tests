@@ -18,7 +18,7 @@ fn after_a_missed_pickup() -> Library {
     north: RETURN n1 -> OK reserved 1 ann
     """)
   library.now += periods.pickup
-  expire_pickup(edit library.state, 1, library.now, periods.pickup)
+  expire_pickup(edit library.state, 1, library.now, periods)
   library
 }
 

@@ -7,12 +7,12 @@ import server/config
 import server/jobs
 import server/listener
 import server/saved_state
-import ./commands { Periods }
 import ./holds
 import ./names { Branch }
 import ./privacy
 import ./state { database }
 import ./talk
+import ./timing { Periods }
 
 type Period = Duration where 1s <= it <= 24h * 365, "must be from a second to a year"
 
@@ -66,6 +66,6 @@ fn expire_pickups(periods: Periods) {
     database,
     state => state.holds.times(it => it.pickup_ends),
     // allow(slow-guard): it only looks up one hold, to check that it's overdue.
-    (state, tx, id) => { holds.expire_pickup(edit state, id, tx.now, periods.pickup) },
+    (state, tx, id) => { holds.expire_pickup(edit state, id, tx.now, periods) },
   )
 }

@@ -2,6 +2,7 @@
 import ./guarantees { is_lawful, is_sought, is_waiting_for }
 import ./names { Barcode, Edition, HoldId, Title }
 import ./state { Book, HoldStatus, State }
+import ./timing { Deadlines }
 
 // Returns the oldest waiting hold that accepts this edition.
 pub fn first_in_line(state: State, title: Title, edition: Edition) -> HoldId? {
@@ -18,24 +19,24 @@ pub fn first_in_line(state: State, title: Title, edition: Edition) -> HoldId? {
 }
 
 // Sets a book aside for the first patron in line, or shelves it if nobody is waiting for it.
-pub fn pass_on(edit state: State, barcode: Barcode, pickup_by: Moment) {
+pub fn pass_on(edit state: State, barcode: Barcode, deadlines: Deadlines) {
   book = state.known_book(barcode)
   id = first_in_line(state, book.title, book.edition)
     else return state.set_book_status(barcode, :shelved)
   call_off_searches(edit state, id)
   state.set_book_status(barcode, :reserved(id))
-  state.set_hold_status(id, :ready(barcode, pickup_by))
+  state.set_hold_status(id, :ready(barcode, deadlines.pickup))
 }
 
-// Stops a hold from waiting. If it had a book, the next patron has until `pickup_by` to collect it.
-pub fn step_aside(edit state: State, id: HoldId, status: HoldStatus, pickup_by: Moment) {
+// Stops a hold from waiting. If it had a book, the next patron has the whole time to collect it.
+pub fn step_aside(edit state: State, id: HoldId, status: HoldStatus, deadlines: Deadlines) {
   require status is :suspended | :uncollected
   claim is_lawful(old state, state)
 
   hold = state.known_hold(id)
   call_off_searches(edit state, id)
   state.set_hold_status(id, status)
-  if hold.status is :ready(barcode, _) { pass_on(edit state, barcode, pickup_by) }
+  if hold.status is :ready(barcode, _) { pass_on(edit state, barcode, deadlines) }
 }
 
 fn call_off_searches(edit state: State, id: HoldId) {

@@ -263,7 +263,7 @@ fn pass_time(edit library: Library, edit model: Model, span: Duration) {
   model.now += span
   for promise in model.promises.filter(tie => tie.until <= model.now) {
     model.pause(promise.id, "uncollected") catch _ { panic("a promise has a request") }
-    holds.expire_pickup(edit library.state, promise.id, library.now, periods.pickup)
+    holds.expire_pickup(edit library.state, promise.id, library.now, periods)
   }
 }
 

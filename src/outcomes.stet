@@ -4,15 +4,25 @@ import ./guarantees { asks_for, is_not_wasted, is_promised, is_reserved, is_vali
 import ./names { Barcode, Branch, Edition, Editions, HoldId, Patron, Title }
 import ./protocol { Command }
 import ./state { Book, Hold, State }
+import ./timing { Deadlines, Periods }
+
+pub spec fn deadlines_from(now: Moment, periods: Periods) -> Deadlines {
+  Deadlines { pickup: now + periods.pickup }
+}
 
 // ## What it leaves alone
 
-pub spec fn does_no_harm(before: State, after: State, command: Command, pickup_by: Moment) -> Bool {
+pub spec fn does_no_harm(
+  before: State,
+  after: State,
+  command: Command,
+  deadlines: Deadlines,
+) -> Bool {
   adds_holds_with_cause(before, after, command)
     and ends_holds_with_cause(before, after, command)
-    and starts_pickups_until(before, after, pickup_by)
+    and starts_pickups_until(before, after, deadlines)
     and if is_valid(before) {
-      restarts_moved_pickups(before, after, pickup_by)
+      restarts_moved_pickups(before, after, deadlines)
         and ends_promises_with_cause(before, after, command)
         and changes_status_with_cause(before, after, command)
         and match command {
@@ -136,22 +146,22 @@ spec fn named_book(command: Command) -> Barcode? {
 }
 
 // Whenever a pickup's time starts, the patron gets all of it.
-spec fn starts_pickups_until(before: State, after: State, pickup_by: Moment) -> Bool {
+spec fn starts_pickups_until(before: State, after: State, deadlines: Deadlines) -> Bool {
   every id: HoldId {
     if after.holds.row(id) is some(hold)
         and hold.status is :ready(_, until)
         and before.holds.row(id) != some(hold) {
-      until == pickup_by
+      until == deadlines.pickup
     }
   }
 }
 
 // A patron whose book turns up at another branch gets the whole time to go there.
-spec fn restarts_moved_pickups(before: State, after: State, pickup_by: Moment) -> Bool {
+spec fn restarts_moved_pickups(before: State, after: State, deadlines: Deadlines) -> Bool {
   every id: HoldId, barcode: Barcode {
     if is_promised(after, id, barcode)
         and after.books.row(barcode)?.branch != before.books.row(barcode)?.branch {
-      after.holds.row(id)?.status == some(:ready(barcode, pickup_by))
+      after.holds.row(id)?.status == some(:ready(barcode, deadlines.pickup))
     }
   }
 }

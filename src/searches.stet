@@ -8,6 +8,7 @@ import ./names { Barcode, Branch, Edition, Editions, HoldId, Slip, Title }
 import ./outcomes { does_no_harm }
 import ./refusal { Refusal }
 import ./state { Book, State }
+import ./timing { Deadlines }
 
 const max_pull_list_size = 1_000
 
@@ -178,17 +179,17 @@ pub fn report_found(
   branch: Branch,
   barcode: Barcode,
   slip: Slip,
-  pickup_by: Moment,
+  deadlines: Deadlines,
 ) {
   claim if succeeds { is_lawful(old state, state) }
   claim if succeeds {
-    does_no_harm(old state, state, :found(barcode, slip), pickup_by)
+    does_no_harm(old state, state, :found(barcode, slip), deadlines)
   }
 
   claim if succeeds { is_not_wasted(old state, state, barcode) }
 
   check_slip(state, branch, barcode, slip)
-  books.receive(edit state, branch, barcode, pickup_by)
+  books.receive(edit state, branch, barcode, deadlines)
 }
 
 // The hold isn't touched, so it keeps its place, and the next branch with a copy is asked for it.

@@ -8,13 +8,14 @@ import server/config
 import server/listener
 import server/rules
 import server/slots
-import ./commands { Periods }
+import ./commands
 import ./names { Branch }
 import ./protocol
 import ./queries
 import ./refusal { Refusal }
 import ./searches { Search }
 import ./state { database }
+import ./timing { Periods }
 
 const max_line_size = 4_096  // This fits a HOLD with the most editions and the longest names.
 const max_pull_plans = 10    // After that many, what's left over waits for the branch's next PULL.
