@@ -23,6 +23,7 @@ pub fn add(edit state: State, branch: Branch, barcode: Barcode, title: Title, ed
   if state.books.get(barcode) is some(book) {
     if book.title != title or book.edition != edition { fail Refusal.exists }
     if book.branch != branch { fail Refusal.elsewhere }
+    if book.status is :transit(_, _) { fail Refusal.transit }
     if book.status is :lent { fail Refusal.lent }
     if book.status is :missing { fail Refusal.missing }
     return
@@ -49,11 +50,18 @@ pub fn receive(edit state: State, branch: Branch, barcode: Barcode, deadlines: D
 
   book = state.book(barcode)
   slip = state.new_slip()
-  state.books.put(barcode, Book { ..book, branch, slip })
-  :reserved(id) = book.status else return matching.pass_on(edit state, barcode, deadlines)
 
-  // The promise stands. If the book has moved, its patron needs time to get to the new branch.
-  if book.branch != branch { state.set_hold_status(id, :ready(barcode, deadlines.pickup)) }
+  // Scanning a book where it's ready already buys its patron no more time.
+  if book.status is :reserved(_) and book.branch == branch {
+    return state.books.put(barcode, Book { ..book, slip })
+  }
+
+  state.books.put(barcode, Book { ..book, branch, slip, status: :shelved })
+  id = book.promised_to() else return matching.pass_on(edit state, barcode, deadlines)
+
+  // The promise stands. An old hold's pickup branch is where the book was before this scan.
+  pickup = state.known_hold(id).pickup else book.branch
+  matching.set_aside(edit state, id, barcode, pickup, deadlines)
 }
 
 // Lends a book to the patron that it's set aside for, or to one who took it off the shelf and
@@ -99,16 +107,13 @@ pub fn lend(
 
   book = state.book_at(branch, barcode)
   own_hold = holds.find_accepting(state, patron, book.title, book.edition)
-  match book.status {
-    :lent => fail Refusal.lent
-    :reserved(id) => {
-      if own_hold != some(id) { fail Refusal.promised }
-      state.set_hold_status(id, :waiting)  // so that ending the hold doesn't pass this book on
-    }
-    :shelved | :sought(_, _) | :missing => {
-      first = matching.first_in_line(state, book.title, book.edition)
-      if first is not none and first != own_hold { fail Refusal.wanted }
-    }
+  if book.status is :lent { fail Refusal.lent }
+  if book.promised_to() is some(id) {
+    if own_hold != some(id) { fail Refusal.promised }
+    state.set_hold_status(id, :waiting)  // so that ending the hold doesn't pass this book on
+  } else {
+    first = matching.first_in_line(state, book.title, book.edition)
+    if first is not none and first != own_hold { fail Refusal.wanted }
   }
 
   slip = state.new_slip()
@@ -120,12 +125,13 @@ pub fn lend(
   prove if is_valid(old state) { state.books.row(barcode) == lent }
 }
 
-// Records that a book isn't where it should be. If it was on the pickup shelf, its patron waits
-// again at the same place.
+// Records that a book isn't where it should be. If it was promised, its patron waits again at
+// the same place.
 pub fn lose(edit state: State, branch: Branch, barcode: Barcode) {
   claim if succeeds { is_lawful(old state, state) }
 
-  if state.book_at(branch, barcode).status is :reserved(id) { state.set_hold_status(id, :waiting) }
+  book = state.book_at(branch, barcode)
+  if book.promised_to() is some(id) { state.set_hold_status(id, :waiting) }
   state.set_book_status(barcode, :missing)
 }
 

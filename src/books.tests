@@ -31,7 +31,7 @@ test "a returned book goes to the oldest waiting hold that accepts its edition" 
     north: HOLD ann emma -> OK 1
     north: HOLD bob dune large audio -> OK 2
     north: HOLD cat dune -> OK 3
-    north: HOLD dan dune large paper -> OK 4
+    south: HOLD dan dune large paper -> OK 4
     north: HOLD eve dune -> OK 5
     north: SUSPEND 3 -> OK suspended 2
     south: RETURN b1 -> OK reserved 4 dan
@@ -48,7 +48,7 @@ test "a promise stands when an older hold resumes, or the book is scanned again"
     north: RETURN b1 -> OK reserved 2 bob
     north: RESUME 1 -> OK waiting 1
     north: RETURN b1 -> OK reserved 2 bob
-    south: RETURN b1 -> OK reserved 2 bob
+    south: RETURN b1 -> OK transit 2 bob north
     south: LEND b1 ann -> ERR promised
     north: LEND b1 bob -> ERR elsewhere
     south: LEND b1 bob -> OK
@@ -156,7 +156,7 @@ test "a patron whose book vanishes from the pickup shelf gets the next one" {
     north: RETURN b2 -> OK reserved 1 ann
     north: REMOVE b2 -> OK
     north: BOOK b2 -> ERR unknown
-    south: RETURN b1 -> OK reserved 1 ann
+    south: RETURN b1 -> OK transit 1 ann north
     """)
 }
 
@@ -179,7 +179,7 @@ test "the patrons of a closed branch wait again, and get other copies or the sam
     south: CLOSE north -> OK 0
     south: ADD s1 dune paper -> OK
     south: PULL -> OK 1, s1 5 dune paper
-    south: FOUND s1 5 -> OK reserved 1 ann
+    south: FOUND s1 5 -> OK transit 1 ann north
     north: PULL -> OK 0
     """)
 
@@ -202,7 +202,7 @@ test "closing a branch touches only its pickup shelf" {
     north: LEND n3 zed -> OK
     north: HOLD ann emma -> OK 1
     north: HOLD bob kim -> OK 2
-    north: HOLD cat kim -> OK 3
+    south: HOLD cat kim -> OK 3
     north: RETURN n4 -> OK reserved 2 bob
     south: RETURN s1 -> OK reserved 3 cat
     north: PULL -> OK 1, n2 2 emma paper

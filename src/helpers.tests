@@ -7,7 +7,7 @@ import ./searches
 import ./state { State }
 import ./timing { Periods }
 
-pub const periods = Periods { pickup: 168h, search: 24h }
+pub const periods = Periods { pickup: 168h, search: 24h, transit: 120h }
 
 pub data Library { state: State = State {}, now: Moment = Moment.epoch() }
 

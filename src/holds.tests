@@ -31,16 +31,16 @@ test "a patron who missed a pickup and asks again waits at their old place" {
     north: PLACE 1 -> OK waiting 1
     north: BOOK n1 -> OK dune paper north reserved 2 bob
     south: ADD s1 dune paper -> OK
-    south: RETURN s1 -> OK reserved 1 ann
-    north: PLACE 1 -> OK ready 1 south 1970-01-15T00:00:00.000Z
+    north: RETURN s1 -> OK reserved 1 ann
+    north: PLACE 1 -> OK ready 1 north 1970-01-15T00:00:00.000Z
     """)
 
   // Asking once more buys no time.
   library.now += 1h
   library.play("""
     north: HOLD ann dune -> OK 1
-    north: PLACE 1 -> OK ready 1 south 1970-01-15T00:00:00.000Z
-    north: BOOK s1 -> OK dune paper south reserved 1 ann
+    north: PLACE 1 -> OK ready 1 north 1970-01-15T00:00:00.000Z
+    north: BOOK s1 -> OK dune paper north reserved 1 ann
     """)
 }
 

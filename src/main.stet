@@ -19,10 +19,11 @@ type Period = Duration where 1s <= it <= 24h * 365, "must be from a second to a 
 // Keeps a library's patrons in line for its books. Set BRANCHES to each branch's name and token,
 // as in north:TOKEN,south:TOKEN.
 data Options is cli.Cli {
-  listen: net.Address,         // where clients connect
-  data: cli.File,              // the folder that holds the saved data
-  pickup_time: Period = 168h,  // how long a patron has to collect a book
-  search_time: Period = 24h,   // how long a branch has to find a book before another is asked
+  listen: net.Address,          // where clients connect
+  data: cli.File,               // the folder that holds the saved data
+  pickup_time: Period = 168h,   // how long a patron has to collect a book
+  search_time: Period = 24h,    // how long a branch has to find a book before another is asked
+  transit_time: Period = 120h,  // how long a book may be on its way before it's marked missing
 }
 
 fn main() { run(talk.options) }
@@ -30,7 +31,12 @@ fn main() { run(talk.options) }
 fn run(listening: listener.Options) {
   system.private_file_modes()  // What patrons read is nobody else's business.
   options = cli.read<Options>("holds")
-  periods = Periods { pickup: options.pickup_time, search: options.search_time }
+  periods = Periods {
+    pickup: options.pickup_time,
+    search: options.search_time,
+    transit: options.transit_time,
+  }
+
   max_strangers = listening.effective_max_connections() / 2
   settings = talk.Settings { tokens: read_tokens(), periods, max_strangers }
   with saved_state.Store = database.open_in(options.data.path(), saved_state.Options {}) {

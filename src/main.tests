@@ -89,7 +89,7 @@ test "a connection is closed after five idle minutes" {
 
 test "a connection acts for the branch that last signed in on it, and for no other" {
   with_server(() => {
-    line_up_for_dune()
+    line_up_for_dune(ann_at: "south")
     expect send("south", "RETURN s1") == "OK reserved 1 ann"
     expect send("south", "PICKUPS") == "OK 1\ns1 reserved 1 ann"
     expect send("north", "PICKUPS") == "OK 0"
@@ -121,17 +121,18 @@ test "a client that hasn't signed in can only ask for a place" {
 test "a stranger can't tell who is reading what" {
   (patron, book, barcode) = each(("ann", "dune paper", "b1"), ("bob", "emma large", "b2"))
   with_server(() => {
-    for (request, expected) in [
-      ("ADD {barcode} {book}", "ERR unknown"),
-      ("HOLD {patron} {book}", "OK waiting 1"),
-      ("SUSPEND 1", "OK suspended 1"),
-      ("RESUME 1", "OK waiting 1"),
-      ("PULL", "OK waiting 1"),
-      ("RETURN {barcode}", "OK ready 1 north DEADLINE"),
-      ("LEND {barcode} {patron}", "ERR ended"),
+    for (branch, request, expected) in [
+      ("north", "ADD {barcode} {book}", "ERR unknown"),
+      ("north", "HOLD {patron} {book}", "OK waiting 1"),
+      ("north", "SUSPEND 1", "OK suspended 1"),
+      ("north", "RESUME 1", "OK waiting 1"),
+      ("north", "PULL", "OK waiting 1"),
+      ("south", "RETURN {barcode}", "OK coming 1 north"),
+      ("north", "RETURN {barcode}", "OK ready 1 north DEADLINE"),
+      ("north", "LEND {barcode} {patron}", "ERR ended"),
     ] {
       sent = Clock.now()
-      expect send("north", request).starts_with("OK")
+      expect send(branch, request).starts_with("OK")
       answered = Clock.now()
 
       var reply = send("stranger", "PLACE 1")
@@ -237,16 +238,19 @@ test "the server doesn't start if a branch's name wouldn't fit in a reply" {
 
 test "the server doesn't start with a time of under a second or over a year" {
   since = checkpoint()
-  flags: List<Text> = [each("--pickup-time", "--search-time"), each("999ms", "8761h")]
+  flags: List<Text> = [
+    each("--pickup-time", "--search-time", "--transit-time"),
+    each("999ms", "8761h"),
+  ]
   scenarios.run(main, settings: usual_settings + flags, () => { expect since.exit_codes() == [2] })
 }
 
-// Ann and then Bob wait for a title, of which each branch has a copy.
-fn line_up_for_dune() {
+// Ann and then Bob wait for a title, of which north and south each have a copy.
+fn line_up_for_dune(ann_at: Str = "north", bob_at: Str = "north") {
   expect send("north", "ADD n1 dune paper") == "OK"
   expect send("south", "ADD s1 dune paper") == "OK"
-  expect send("north", "HOLD ann dune") == "OK 1"
-  expect send("south", "HOLD bob dune") == "OK 2"
+  expect send(ann_at, "HOLD ann dune") == "OK 1"
+  expect send(bob_at, "HOLD bob dune") == "OK 2"
 }
 
 // Asks on a new connection, as a patron would. The reply ends after the place's number.
@@ -294,7 +298,41 @@ test "a patron who asks again after a missed pickup gets the next copy, despite 
 
     restart_after_power_loss()
     expect send("south", "PULL") == "OK 1\ns1 2 dune paper"
-    expect send("south", "FOUND s1 2") == "OK reserved 1 ann"
+    expect send("south", "FOUND s1 2") == "OK transit 1 ann north"
+  })
+}
+
+// Sends a request that should make a hold ready, and checks that it gets the whole pickup time.
+fn expect_new_pickup(branch: Str, request: Str, reply: Str, id: Int, standing: Str) {
+  sent = Clock.now()
+  expect send(branch, request) == reply
+  answered = Clock.now()
+
+  place = send(branch, "PLACE {id}")
+  deadline = time.parse(place.trim_prefix("OK {standing} ")) else panic("PLACE gave {place}")
+  expect sent - 1ms < deadline - 168h <= answered
+}
+
+test "a pickup's time only starts when the book arrives, and starts afresh if it strays" {
+  with_flags(["--transit-time", "240h"], () => {
+    expect send("north", "ADD n1 dune paper") == "OK"
+    expect send("south", "HOLD ann dune") == "OK 1"
+    expect send("north", "PULL") == "OK 1\nn1 1 dune paper"
+    expect send("north", "FOUND n1 1") == "OK transit 1 ann south"
+
+    restart_after_power_loss()
+    skip(200h)
+    expect send("patron", "PLACE 1") == "OK coming 1 south"
+    expect send("east", "RETURN n1") == "OK transit 1 ann south"
+    expect_new_pickup("south", "RETURN n1", "OK reserved 1 ann", 1, "ready 1 south")
+
+    skip(24h)
+    expect send("east", "RETURN n1") == "OK transit 1 ann south"
+    skip(168h)
+    expect send("patron", "PLACE 1") == "OK coming 1 south"
+    expect_new_pickup("south", "RETURN n1", "OK reserved 1 ann", 1, "ready 1 south")
+    expect send("south", "LEND n1 ann") == "OK"
+    expect send("patron", "PLACE 1") == "ERR ended"
   })
 }
 
@@ -307,7 +345,7 @@ test "pickups that expire together each pass on, and one that isn't due is left 
     }
 
     expect send("north", "RETURN n1") == "OK reserved 1 ann"
-    expect send("south", "RETURN s1") == "OK reserved 2 bob"
+    expect send("north", "RETURN s1") == "OK reserved 2 bob"
     skip(24h)
     expect send("north", "RETURN n2") == "OK reserved 3 cat"
 
@@ -351,7 +389,7 @@ test "another branch is asked once the search time is up, even across a restart"
 
     skip(1m)
     expect send("south", "PULL") == "OK 1\ns1 2 dune paper"
-    expect send("south", "FOUND s1 2") == "OK reserved 1 ann"
+    expect send("south", "FOUND s1 2") == "OK transit 1 ann north"
     expect send("north", "PULL") == "OK 0"
   })
 }
@@ -532,7 +570,9 @@ test "when a return races a report, each patron gets a different book" {
         ((branch, request)) => send(branch, request),
       ),
     )
-    expect replies.sorted() == ["OK reserved 1 ann", "OK reserved 2 bob"]
+    was_report_first = replies == ["OK reserved 1 ann", "OK transit 2 bob north"]
+    was_return_first = replies == ["OK reserved 2 bob", "OK transit 1 ann north"]
+    expect was_report_first or was_return_first
   })
 }
 
@@ -667,5 +707,14 @@ test "an old hold keeps its first book's branch, however it loses the book" {
     restart_after_power_loss()
     expect place_of(1) != "OK ready 1"
     expect send("south", "ROUTE 1") == "OK north"
+  })
+}
+
+test "an old hold's book is sent back if it strays, and the next takes the book's branch" {
+  with_old_data(() => {
+    expect send("east", "RETURN n1") == "OK transit 1 ann north"
+    expect send("east", "CANCEL 1") == "OK"
+    expect send("east", "BOOK n1") == "OK dune paper east transit 2 bob east"
+    expect send("east", "ROUTE 2") == "OK east"
   })
 }

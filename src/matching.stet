@@ -1,7 +1,7 @@
-// Decides who gets a book. Every book that's set aside for a patron goes through `pass_on`.
+// Decides who gets a book, and where it has to go. Every promise is made by `pass_on`.
 import ./guarantees { is_lawful, is_sought, is_waiting_for }
-import ./names { Barcode, Edition, HoldId, Title }
-import ./state { Book, HoldStatus, State }
+import ./names { Barcode, Branch, Edition, HoldId, Title }
+import ./state { Book, BookStatus, Hold, HoldStatus, State }
 import ./timing { Deadlines }
 
 // Returns the oldest waiting hold that accepts this edition.
@@ -18,17 +18,58 @@ pub fn first_in_line(state: State, title: Title, edition: Edition) -> HoldId? {
   none
 }
 
-// Sets a book aside for the first patron in line, or shelves it if nobody is waiting for it.
+// Sets a book aside for the first patron in line. If nobody is waiting for it, it's shelved, unless
+// it's in a van.
 pub fn pass_on(edit state: State, barcode: Barcode, deadlines: Deadlines) {
   book = state.known_book(barcode)
-  id = first_in_line(state, book.title, book.edition)
-    else return state.set_book_status(barcode, :shelved)
+  id = first_in_line(state, book.title, book.edition) else {
+    unwanted: BookStatus = if book.status is :transit(_, until) {
+      :transit(none, until)
+    } else {
+      :shelved
+    }
+
+    return state.set_book_status(barcode, unwanted)
+  }
+
   call_off_searches(edit state, id)
-  state.set_book_status(barcode, :reserved(id))
-  state.set_hold_status(id, :ready(barcode, deadlines.pickup))
+  set_aside(edit state, id, barcode, state.known_hold(id).pickup else book.branch, deadlines)
 }
 
-// Stops a hold from waiting. If it had a book, the next patron has the whole time to collect it.
+// Records that this hold is to collect this book at `pickup`. If the book is there, the pickup time
+// starts.
+pub fn set_aside(
+  edit state: State,
+  id: HoldId,
+  barcode: Barcode,
+  pickup: Branch,
+  deadlines: Deadlines,
+) {
+  book_status = promised_status(state.known_book(barcode), id, pickup, deadlines)
+  status: HoldStatus = if book_status is :reserved(_) {
+    :ready(barcode, deadlines.pickup)
+  } else {
+    :coming(barcode)
+  }
+
+  state.holds.put(id, Hold { ..state.known_hold(id), pickup, status })
+  state.set_book_status(barcode, book_status)
+}
+
+// A book that's on its way already keeps its deadline, whoever it's for now and wherever it's
+// going.
+fn promised_status(book: Book, id: HoldId, pickup: Branch, deadlines: Deadlines) -> BookStatus {
+  match book.status {
+    :transit(_, until) => :transit(id, until)
+    _ if book.branch == pickup => :reserved(id)
+    :send(_, until) => :send(id, until)
+    :reserved(_) => :send(id, deadlines.transit)
+    // Any other book has just been scanned, so staff have it in hand.
+    :shelved | :sought(_, _) | :lent | :missing => :transit(id, deadlines.transit)
+  }
+}
+
+// Stops a hold from waiting. If it had a book, that passes to the next patron.
 pub fn step_aside(edit state: State, id: HoldId, status: HoldStatus, deadlines: Deadlines) {
   require status is :suspended | :uncollected
   claim is_lawful(old state, state)
@@ -36,7 +77,9 @@ pub fn step_aside(edit state: State, id: HoldId, status: HoldStatus, deadlines: 
   hold = state.known_hold(id)
   call_off_searches(edit state, id)
   state.set_hold_status(id, status)
-  if hold.status is :ready(barcode, _) { pass_on(edit state, barcode, deadlines) }
+  if hold.status is :ready(barcode, _) | :coming(barcode) {
+    pass_on(edit state, barcode, deadlines)
+  }
 }
 
 fn call_off_searches(edit state: State, id: HoldId) {

@@ -13,10 +13,14 @@ data Request {
   pause: Text? = none,
 }
 
+// `absence` is "lent", "missing" or "transit".
 data Item { code: Text, title: Text, edition: Text, branch: Text, slip: Int, absence: Text? = none }
 
-// A search or a promise, which ties a copy to a request.
-data Tie { id: Int, code: Text, until: Moment }
+// A search or a promise, which ties a copy to a request. A promise only has a time while it's
+// ready.
+data Tie { id: Int, code: Text, until: Moment? = none }
+
+fn Tie.is_up(self, now: Moment) -> Bool { @until is some(until) and until <= now }
 
 data Model {
   requests: List<Request> = [],
@@ -53,8 +57,26 @@ fn Model.waiting(self) -> List<Request> {
 
 fn Model.promised_to(self, code: Str) -> Int? { @promises.first_where(tie => tie.code == code)?.id }
 
+fn Model.is_ready(self, id: Int, code: Str) -> Bool {
+  item = @item(code)
+  item.absence is none and @request(id).pickup == item.branch
+}
+
+// Starts the clocks that should now be running, and stops the others.
+fn Model.wind_clocks(edit self) {
+  for at, tie in copy @promises {
+    until = tie.until else (@now + periods.pickup)
+    @promises[at].until = if @is_ready(tie.id, tie.code) { until } else { none }
+  }
+}
+
 fn Model.whereabouts(self, code: Str) -> Text {
-  if @promised_to(code) is some(id) { return "reserved {id} {@request(id).patron}" }
+  if @promised_to(code) is some(id) {
+    request = @request(id)
+    if @is_ready(id, code) { return "reserved {id} {request.patron}" }
+    return "{@item(code).absence else "send"} {id} {request.patron} {request.pickup else "?"}"
+  }
+
   if @searches.any(tie => tie.code == code) { "sought" } else { @item(code).absence else "shelved" }
 }
 
@@ -63,7 +85,8 @@ fn Model.standing(self, id: Int) -> Text {
   place = @requests.count(other => other.title == request.title and other.id <= id)
   promise =
     @promises.first_where(tie => tie.id == id) else return "{request.pause else "waiting"} {place}"
-  "ready {place} {@item(promise.code).branch} {promise.until}"
+  until = promise.until else return "coming {place} {request.pickup else "?"}"
+  "ready {place} {@item(promise.code).branch} {until}"
 }
 
 fn Model.save(edit self, take item: Item) {
@@ -82,7 +105,10 @@ fn Model.offer(edit self, code: Str) {
   item = @item(code)
   id = @waiting().first_where(request => request.wants(item))?.id else return
   @searches.retain(tie => tie.id != id)
-  @promises.push(Tie { id, code, until: @now + periods.pickup })
+  @promises.push(Tie { id, code })
+  for edit request in @requests {
+    if request.id == id and request.pickup is none { request.pickup = item.branch }
+  }
 }
 
 fn Model.pause(edit self, id: Int, pause: Text?) {
@@ -106,12 +132,11 @@ fn Model.finish(edit self, id: Int) {
 fn Model.take_in(edit self, branch: Str, code: Str) -> Text {
   item = @item(code)
   @scan(item, branch, none)
-  until = @now + periods.pickup
-  for edit tie in @promises {
-    if tie.code == code and item.branch != branch { tie.until = until }
+  if @promised_to(code) is none { @offer(code) }
+  if @promised_to(code) is some(id) and @request(id).pickup != some("{branch}") {
+    @save(Item { ..@item(code), absence: "transit" })
   }
 
-  if @promised_to(code) is none { @offer(code) }
   "OK {@whereabouts(code)}"
 }
 
@@ -119,7 +144,7 @@ fn Model.pull(edit self, branch: Str) -> Text {
   for request in @waiting() {
     var is_covered = false
     for tie in @searches.filter(tie => tie.id == request.id) {
-      if tie.until > @now or @item(tie.code).branch == branch { is_covered = true }
+      if not tie.is_up(@now) or @item(tie.code).branch == branch { is_covered = true }
     }
 
     for item in copy @items {
@@ -157,7 +182,7 @@ fn Model.close(edit self, branch: Str) -> Text {
   var lines = List<Text>()
   for item in copy @items {
     id = @promised_to(item.code) else continue
-    if item.branch != branch or lines.size == 1_000 { continue }
+    if item.branch != branch or not @is_ready(id, item.code) or lines.size == 1_000 { continue }
     lines.push("{item.code} {id} {@request(id).patron}")
     @promises.retain(tie => tie.id != id)
     @save(Item { ..item, absence: "missing" })
@@ -213,14 +238,17 @@ fn Model.respond(edit self, branch: Str, line: Str) -> Text {
       return listing(own.map(it => "{it.id} {it.title} {@standing(it.id)}"))
     }
     ["PICKUPS", ..] => {
-      shelf = @items.filter(item => item.branch == branch and @promised_to(item.code) is not none)
+      shelf = @items.filter(
+        item => item.branch == branch and @whereabouts(item.code).starts_with("reserved")
+      )
       page = shelf.filter(item => item.code > (words.get(1) else ""))
       return listing(page.map(item => "{item.code} {@whereabouts(item.code)}"))
     }
     ["CLOSE", closed] => return @close(closed)
     [verb, code, slip] => {
       item = @item(code)
-      is_taken = item.absence == "lent" or @promised_to(code) is not none
+      is_taken =
+        item.absence == "lent" or item.absence == "transit" or @promised_to(code) is not none
       refuse_if(is_taken or item.slip != number(slip), "stale")
       refuse_if(item.branch != branch, "elsewhere")
       if verb == "FOUND" { return @take_in(branch, code) }
@@ -254,6 +282,7 @@ const branches: List<Text> = ["north", "south", "east"]
 
 fn compare(edit library: Library, edit model: Model, branch: Str, line: Str) -> Text {
   expected = model.respond(branch, line) catch e { "ERR {e.why}" }
+  model.wind_clocks()
   expect "{branch}: {line} -> {library.send(branch, line)}" == "{branch}: {line} -> {expected}"
   expected
 }
@@ -261,8 +290,9 @@ fn compare(edit library: Library, edit model: Model, branch: Str, line: Str) -> 
 fn pass_time(edit library: Library, edit model: Model, span: Duration) {
   library.now += span
   model.now += span
-  for promise in model.promises.filter(tie => tie.until <= model.now) {
-    model.pause(promise.id, "uncollected") catch _ { panic("a promise has a request") }
+  for promise in model.promises.filter(tie => tie.is_up(model.now)) {
+    model.pause(promise.id, "uncollected")
+    model.wind_clocks()
     holds.expire_pickup(edit library.state, promise.id, library.now, periods)
   }
 }

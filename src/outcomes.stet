@@ -7,7 +7,7 @@ import ./state { Book, Hold, State }
 import ./timing { Deadlines, Periods }
 
 pub spec fn deadlines_from(now: Moment, periods: Periods) -> Deadlines {
-  Deadlines { pickup: now + periods.pickup }
+  Deadlines { pickup: now + periods.pickup, transit: now + periods.transit }
 }
 
 // ## What it leaves alone
@@ -229,7 +229,7 @@ pub spec fn is_in_line(
 pub spec fn can_expect_a_book(state: State, id: HoldId) -> Bool {
   state.holds.row(id) is some(hold) and match hold.status {
     :waiting => true
-    :ready(barcode, _) => is_reserved(state, id, barcode)
+    :ready(barcode, _) | :coming(barcode) => is_reserved(state, id, barcode)
     :suspended | :uncollected => false
   }
 }
@@ -322,8 +322,9 @@ spec fn is_hold_on(state: State, id: HoldId, patron: Patron, title: Title) -> Bo
 spec fn may_borrow(state: State, branch: Branch, barcode: Barcode, patron: Patron) -> Bool {
   state.books.row(barcode) is some(book) and book.branch == branch and match book.status {
     :lent => false
-    :reserved(id) => state.holds.row(id)?.patron == some(patron)
-    :shelved | :sought(_, _) | :missing => every other: HoldId {
+    :reserved(id) | :send(id, _) | :transit(some(id), _) =>
+      state.holds.row(id)?.patron == some(patron)
+    :shelved | :sought(_, _) | :transit(none, _) | :missing => every other: HoldId {
       if is_waiting_for(state, other, book.title, book.edition) {
         any own: HoldId {
           own <= other

@@ -29,8 +29,11 @@ fn standing(state: State, id: HoldId, hold: Hold) -> Text {
     :suspended => "suspended {number}"
     :uncollected => "uncollected {number}"
     :ready(barcode, until) => "ready {number} {state.known_book(barcode).branch} {until}"
+    :coming(_) => "coming {number} {bound_for(hold)}"
   }
 }
+
+fn bound_for(hold: Hold) -> Branch { hold.pickup else panic("a coming hold has no pickup branch") }
 
 // Tells staff where to put the book that they've just scanned.
 pub fn destination(state: State, barcode: Barcode) -> Text {
@@ -42,9 +45,18 @@ fn describe(state: State, status: BookStatus) -> Text {
     :shelved => "shelved"
     :sought(_, _) => "sought"
     :reserved(id) => "reserved {id} {state.known_hold(id).patron}"
+    :send(id, _) => "send {label(state, id)}"
+    :transit(some(id), _) => "transit {label(state, id)}"
+    :transit(none, _) => "transit"
     :lent => "lent"
     :missing => "missing"
   }
+}
+
+// Says whom a book is for, and where it has to go.
+fn label(state: State, id: HoldId) -> Text {
+  hold = state.known_hold(id)
+  "{id} {hold.patron} {bound_for(hold)}"
 }
 
 fn patron_holds(state: State, patron: Patron) -> List<Text> {

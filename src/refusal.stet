@@ -10,6 +10,7 @@ pub type Refusal =
   | exists     // The patron has a different hold on that title, or another book has that barcode.
   | suspended  // The patron has that hold already, and has to resume it.
   | elsewhere  // The book is at another branch.
+  | transit    // The book is in transit.
   | lent       // The book is on loan.
   | missing    // The book is marked missing.
   | promised   // The book is set aside for another patron.

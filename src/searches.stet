@@ -205,6 +205,7 @@ pub fn report_missing(edit state: State, branch: Branch, barcode: Barcode, slip:
 // scanned since the slip was printed.
 fn check_slip(state: State, branch: Branch, barcode: Barcode, slip: Slip) {
   book = state.book(barcode)
-  if slip != book.slip or book.status is :reserved(_) | :lent { fail Refusal.stale }
+  is_taken = book.status is :reserved(_) | :send(_, _) | :transit(_, _) | :lent
+  if slip != book.slip or is_taken { fail Refusal.stale }
   if book.branch != branch { fail Refusal.elsewhere }
 }

@@ -41,7 +41,7 @@ test "silent branches can't keep a request from the others" {
   library.play("""
     north: PULL -> OK 1, n1 1 dune paper
     east: PULL -> OK 1, e1 3 dune paper
-    east: FOUND e1 3 -> OK reserved 1 ann
+    east: FOUND e1 3 -> OK transit 1 ann north
     north: PULL -> OK 0
     south: PULL -> OK 0
     """)
@@ -55,7 +55,7 @@ test "when a book is missing, its patron gets the copy that was pulled for the n
     north: MISSING n1 1 -> OK
     north: PULL -> OK 0
     north: PLACE 1 -> OK waiting 1
-    south: FOUND s1 2 -> OK reserved 1 ann
+    south: FOUND s1 2 -> OK transit 1 ann north
     east: PULL -> OK 1, e1 3 dune paper
     north: FOUND n1 1 -> OK reserved 2 bob
     """)
@@ -64,10 +64,10 @@ test "when a book is missing, its patron gets the copy that was pulled for the n
 test "a returned book replaces a search, whose late report doesn't fill the hold again" {
   var library = searching_for_ann()
   library.play("""
-    south: RETURN s1 -> OK reserved 1 ann
+    south: RETURN s1 -> OK transit 1 ann north
     north: PULL -> OK 0
     north: FOUND n1 1 -> OK shelved
-    north: BOOK s1 -> OK dune paper south reserved 1 ann
+    north: BOOK s1 -> OK dune paper south transit 1 ann north
     """)
 }
 
@@ -75,7 +75,7 @@ test "a book that's found late goes to the next patron" {
   var library = searching_for_ann()
   library.play("""
     north: HOLD bob dune -> OK 2
-    south: RETURN s1 -> OK reserved 1 ann
+    south: RETURN s1 -> OK transit 1 ann north
     south: LEND s1 ann -> OK
     north: FOUND n1 1 -> OK reserved 2 bob
     """)

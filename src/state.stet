@@ -14,6 +14,7 @@ pub type HoldStatus =
   | suspended    // Books pass it by, but it keeps its place.
   | uncollected  // The same, because the patron missed a pickup.
   | ready(book: Barcode, until: Moment)
+  | coming(book: Barcode)  // Its book has yet to reach the pickup branch.
 
 // A patron's request for a title. Its place in line comes from its id, which never changes.
 pub data Hold {
@@ -48,7 +49,11 @@ pub type BookStatus =
   | shelved
   // It's on a pull list. After `until`, other branches are asked too.
   | sought(hold: HoldId, until: Moment)
-  | reserved(HoldId)  // It's on the pickup shelf.
+  | reserved(HoldId)  // It's on the pickup shelf, at its patron's pickup branch.
+  // It's on a pickup shelf, but is wanted at another branch. It counts as missing after `until`.
+  | send(hold: HoldId, until: Moment)
+  // It's in a van until it's scanned, whether or not it's still wanted. `until` is as for `send`.
+  | transit(hold: HoldId?, until: Moment)
   | lent
   | missing
 
@@ -59,6 +64,14 @@ pub data Book {
   branch: Branch,
   slip: Slip,
   status: BookStatus = :shelved,
+}
+
+pub fn Book.promised_to(self) -> HoldId? {
+  match @status {
+    :reserved(id) | :send(id, _) => id
+    :transit(id, _) => id
+    :shelved | :sought(_, _) | :lent | :missing => none
+  }
 }
 
 pub data BookIndexes {
@@ -77,7 +90,7 @@ pub BookIndexes is store.Indexes<Barcode, Book> {
         @sought_for.add(id)
       }
       :reserved(_) => @reserved.add(book.branch)
-      :lent | :missing => {}
+      :send(_, _) | :transit(_, _) | :lent | :missing => {}
     }
   }
 }

@@ -1,0 +1,98 @@
+import ./helpers { Library, periods, play }
+import ./holds
+
+test "a book that's found away from its patron's branch travels, and is theirs alone" {
+  play("""
+    north: ADD n1 dune paper -> OK
+    south: HOLD ann dune -> OK 1
+    south: ROUTE 1 -> OK south
+    north: PULL -> OK 1, n1 1 dune paper
+    north: FOUND n1 1 -> OK transit 1 ann south
+    north: PLACE 1 -> OK coming 1 south
+    north: PICKUPS -> OK 0
+    east: ADD e1 dune paper -> OK
+    east: PULL -> OK 0
+    east: RETURN e1 -> OK shelved
+    east: HOLD ann dune -> OK 1
+    east: ROUTE 1 -> OK south
+    east: HOLDS ann -> OK 1, 1 dune coming 1 south
+    south: LEND n1 ann -> ERR elsewhere
+    north: LEND n1 bob -> ERR promised
+    north: ADD n1 dune paper -> ERR transit
+    south: ADD n1 dune paper -> ERR elsewhere
+    north: FOUND n1 1 -> ERR stale
+    north: MISSING n1 2 -> ERR stale
+    north: LEND n1 ann -> OK
+    north: PLACE 1 -> ERR ended
+    """)
+}
+
+test "a book in a van passes down the line, and isn't promised again once nobody wants it" {
+  play("""
+    north: ADD n1 dune paper -> OK
+    south: HOLD ann dune -> OK 1
+    north: HOLD bob dune -> OK 2
+    north: RETURN n1 -> OK transit 1 ann south
+    north: SUSPEND 1 -> OK suspended 1
+    north: BOOK n1 -> OK dune paper north transit 2 bob north
+    north: PLACE 2 -> OK coming 2 north
+    north: CANCEL 2 -> OK
+    north: BOOK n1 -> OK dune paper north transit
+    north: RESUME 1 -> OK waiting 1
+    north: PULL -> OK 0
+    north: ADD n1 dune paper -> ERR transit
+    north: LEND n1 bob -> ERR wanted
+    south: RETURN n1 -> OK reserved 1 ann
+    """)
+}
+
+// Ann has missed her pickup at north, so n1 is to be sent to south for Bob. Cat is next, at north.
+fn with_a_book_to_send() -> Library {
+  var library = Library {}
+  library.play("""
+    north: ADD n1 dune paper -> OK
+    north: HOLD ann dune -> OK 1
+    south: HOLD bob dune -> OK 2
+    north: HOLD cat dune -> OK 3
+    north: RETURN n1 -> OK reserved 1 ann
+    """)
+  library.now += periods.pickup
+  holds.expire_pickup(edit library.state, 1, library.now, periods)
+  library
+}
+
+test "a book that's wanted at another branch is to be sent, until it's wanted here again" {
+  var library = with_a_book_to_send()
+  library.now += 24h
+  library.play("""
+    north: PLACE 2 -> OK coming 2 south
+    north: BOOK n1 -> OK dune paper north send 2 bob south
+    north: PICKUPS -> OK 0
+    north: ADD n1 dune paper -> OK
+    north: LEND n1 cat -> ERR promised
+    north: SUSPEND 2 -> OK suspended 2
+    north: BOOK n1 -> OK dune paper north reserved 3 cat
+    north: PLACE 3 -> OK ready 3 north 1970-01-16T00:00:00.000Z
+    """)
+}
+
+test "a book that's to be sent is shelved if nobody wants it" {
+  var library = with_a_book_to_send()
+  library.play("""
+    north: CANCEL 3 -> OK
+    north: CANCEL 2 -> OK
+    north: BOOK n1 -> OK dune paper north shelved
+    """)
+}
+
+test "a patron whose book is lost or removed on its way waits again" {
+  var library = with_a_book_to_send()
+  if each(false, true) { library.play("north: RETURN n1 -> OK transit 2 bob south") }
+  verb = each("LOST", "REMOVE")
+  library.play("""
+    south: {verb} n1 -> ERR elsewhere
+    north: {verb} n1 -> OK
+    north: PLACE 2 -> OK waiting 2
+    north: ROUTE 2 -> OK south
+    """)
+}
