@@ -45,7 +45,8 @@ None.
 - PLACE needs no secret, and holds are numbered in order. So a stranger can list them all, and see
   the pickup branch of every hold that has a book, and the deadline of every pickup.
 - A pickup's time and a transit's time run while the server is down. A restart with other periods
-  moves no deadline that's already set.
+  moves no deadline that's already set. After an outage, patrons whose books didn't arrive wait again
+  before any uncollected book passes on.
 - A place counts every older hold on the title, even one that's suspended, ready or for another
   edition. So it never gets worse, and a patron may be served sooner than it suggests.
 - A patron has one hold on a title, and its editions can't be changed. The limits on holds never

@@ -130,9 +130,28 @@ pub fn lend(
 pub fn lose(edit state: State, branch: Branch, barcode: Barcode) {
   claim if succeeds { is_lawful(old state, state) }
 
-  book = state.book_at(branch, barcode)
-  if book.promised_to() is some(id) { state.set_hold_status(id, :waiting) }
+  _ = state.book_at(branch, barcode)
+  mark_missing(edit state, barcode)
+}
+
+fn mark_missing(edit state: State, barcode: Barcode) {
+  if state.known_book(barcode).promised_to() is some(id) { state.set_hold_status(id, :waiting) }
   state.set_book_status(barcode, :missing)
+}
+
+pub fn has_overdue_transit(state: State, now: Moment) -> Bool {
+  var overdue = state.books.all_by(it => it.transit_ends.index).through(now)
+  overdue.next() is not none
+}
+
+// Gives up on a book that hasn't arrived in time.
+pub fn expire_transit(edit state: State, barcode: Barcode, now: Moment) {
+  require state.books.get(barcode) is some(book)
+    and book.status is :send(_, until) | :transit(_, until)
+    and until <= now
+  claim if succeeds { is_lawful(old state, state) }
+
+  mark_missing(edit state, barcode)
 }
 
 // Loses the first books on a closed branch's pickup shelf, and returns them in order of barcode.

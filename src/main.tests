@@ -407,6 +407,81 @@ test "--pickup-time is how long each patron has, whether the book was returned o
   })
 }
 
+test "a book that never arrives is marked missing, and its patron gets the next one" {
+  (flags, transit_time) = each<(List<Text>, Duration)>(([], 120h), (["--transit-time", "3h"], 3h))
+  with_flags(flags, () => {
+    expect send("north", "ADD n1 dune paper") == "OK"
+    expect send("east", "ADD e1 dune paper") == "OK"
+    expect send("south", "HOLD ann dune") == "OK 1"
+    expect send("south", "HOLD bob dune") == "OK 2"
+    expect send("north", "RETURN n1") == "OK transit 1 ann south"
+    skip(transit_time - 1m)
+    expect place_of(1) == "OK coming 1"
+
+    skip(1m)
+    expect send("north", "BOOK n1") == "OK dune paper north missing"
+    expect [place_of(1), place_of(2)] == ["OK waiting 1", "OK waiting 2"]
+    expect send("east", "PULL") == "OK 1\ne1 2 dune paper"
+    expect send("east", "FOUND e1 2") == "OK transit 1 ann south"
+    expect send("south", "RETURN n1") == "OK reserved 2 bob"
+    expect send("patron", "PLACE 1") == "OK coming 1 south"
+  })
+}
+
+test "the transit time starts again at a scan, and not for another patron or for none" {
+  with_server(() => {
+    line_up_for_dune(bob_at: "south")
+    expect send("east", "HOLD cat dune") == "OK 3"
+    expect send("north", "RETURN n1") == "OK reserved 1 ann"
+    skip(100h)
+    expect send("north", "CANCEL 1") == "OK"
+    var status = "send 3 cat east"
+    if each(false, true) {
+      skip(100h)
+      expect send("north", "RETURN n1") == "OK transit 2 bob south"
+      status = "transit"
+    }
+
+    skip(100h)
+    expect send("north", "CANCEL 2") == "OK"
+    if status == "transit" { expect send("north", "CANCEL 3") == "OK" }
+    skip(20h - 1m)
+    expect send("north", "BOOK n1") == "OK dune paper north {status}"
+    skip(1m)
+    expect send("north", "BOOK n1") == "OK dune paper north missing"
+  })
+}
+
+test "after an outage, a patron whose book didn't arrive is first for one that wasn't collected" {
+  with_server(() => {
+    line_up_for_dune()
+    expect send("north", "HOLD cat dune") == "OK 3"
+    expect send("south", "RETURN s1") == "OK transit 1 ann north"
+    expect send("north", "RETURN n1") == "OK reserved 2 bob"
+    kill()
+    move_clock(168h * 10)
+    simulate(only: [], () => {
+      start([])
+      wait(5s)
+    })
+
+    expect three_places() == ["OK ready 1", "OK uncollected 2", "OK waiting 3"]
+  })
+}
+
+test "when a book arrives just as its time ends, it's reserved once for the same patron" {
+  with_server(() => {
+    line_up_for_dune()
+    expect send("south", "RETURN s1") == "OK transit 1 ann north"
+    move_clock(120h - 5s)
+    wait(each(4s, 4.8s, 4.9s, 5s, 6s))
+    expect simulate(only: [], () => send("north", "RETURN s1")) == "OK reserved 1 ann"
+
+    skip(1m)
+    expect [place_of(1), place_of(2)] == ["OK ready 1", "OK waiting 2"]
+  })
+}
+
 // North has set n1 aside for Ann and n2 for Cat, and Bob is behind Ann.
 fn fill_north_pickup_shelf() {
   line_up_for_dune()
@@ -646,6 +721,20 @@ test "whatever fails, an expired pickup passes on once" {
     wait(2m)  // A step that failed is tried again within a minute.
     expect [place_of(1), place_of(2), place_of(3)]
       == ["OK uncollected 1", "OK ready 2", "OK waiting 3"]
+  })
+}
+
+test "whatever fails, a patron whose book doesn't arrive waits again" {
+  set_time_limit(120s)
+  with_server(() => {
+    line_up_for_dune()
+    expect send("south", "RETURN s1") == "OK transit 1 ann north"
+    simulate(() => skip(120h))
+
+    wait(2m)
+    expect [place_of(1), place_of(2)] == ["OK waiting 1", "OK waiting 2"]
+    expect send("again", "AUTH token-of-the-south") == "OK south"
+    expect send("again", "BOOK s1") == "OK dune paper south missing"
   })
 }
 

@@ -1,6 +1,7 @@
 // Compares the queue with a slow, plain model, which is written from SPEC.md and README.md and
 // shares no code with it. The model keeps lists, and works out each status when it's asked.
 import random
+import ./books
 import ./helpers { Library, periods }
 import ./holds
 
@@ -27,6 +28,7 @@ data Model {
   items: List<Item> = [],
   searches: List<Tie> = [],
   promises: List<Tie> = [],
+  journeys: Map<Text, Moment> = Map(),  // when each book that's on its way will be given up on
   ids: Int = 0,
   scans: Int = 0,
   now: Moment = Moment.epoch(),
@@ -68,6 +70,15 @@ fn Model.wind_clocks(edit self) {
     until = tie.until else (@now + periods.pickup)
     @promises[at].until = if @is_ready(tie.id, tie.code) { until } else { none }
   }
+
+  var journeys = Map<Text, Moment>()
+  for item in @items {
+    if @whereabouts(item.code).words().first() is some("send" | "transit") {
+      journeys[item.code] = @journeys.get(item.code) else (@now + periods.transit)
+    }
+  }
+
+  @journeys = journeys
 }
 
 fn Model.whereabouts(self, code: Str) -> Text {
@@ -98,6 +109,7 @@ fn Model.save(edit self, take item: Item) {
 
 fn Model.scan(edit self, item: Item, branch: Str, absence: Text?) {
   @scans += 1
+  @journeys.swap_remove(item.code)
   @save(Item { ..item, branch, absence, slip: @scans })
 }
 
@@ -178,14 +190,18 @@ fn Model.lend(edit self, branch: Str, code: Str, patron: Str) {
   }
 }
 
+fn Model.lose(edit self, item: Item) {
+  @promises.retain(tie => tie.code != item.code)
+  @save(Item { ..item, absence: "missing" })
+}
+
 fn Model.close(edit self, branch: Str) -> Text {
   var lines = List<Text>()
   for item in copy @items {
     id = @promised_to(item.code) else continue
     if item.branch != branch or not @is_ready(id, item.code) or lines.size == 1_000 { continue }
     lines.push("{item.code} {id} {@request(id).patron}")
-    @promises.retain(tie => tie.id != id)
-    @save(Item { ..item, absence: "missing" })
+    @lose(item)
   }
 
   listing(lines)
@@ -257,8 +273,7 @@ fn Model.respond(edit self, branch: Str, line: Str) -> Text {
     [verb, code] => {
       item = @item(code)
       refuse_if(item.branch != branch, "elsewhere")
-      @promises.retain(tie => tie.code != code)
-      @save(Item { ..item, absence: "missing" })
+      @lose(item)
       if verb == "REMOVE" { @items.retain(other => other.code != code) }
     }
     else => panic("the test wrote a bad request")
@@ -290,11 +305,25 @@ fn compare(edit library: Library, edit model: Model, branch: Str, line: Str) -> 
 fn pass_time(edit library: Library, edit model: Model, span: Duration) {
   library.now += span
   model.now += span
+  for item in copy model.items {
+    if model.journeys.get(item.code) is some(until) and until <= model.now {
+      model.lose(item)
+      model.wind_clocks()
+      books.expire_transit(edit library.state, item.code, library.now)
+    }
+  }
+
   for promise in model.promises.filter(tie => tie.is_up(model.now)) {
     model.pause(promise.id, "uncollected")
     model.wind_clocks()
     holds.expire_pickup(edit library.state, promise.id, library.now, periods)
   }
+}
+
+// No reply shows this.
+fn transit_deadline(library: Library, code: Str) -> Moment? {
+  status = library.state.known_book(code).status
+  if status is :send(_, until) | :transit(_, until) { until } else { none }
 }
 
 // Reports use any slip that was ever printed, so many of them are late or repeated.
@@ -330,7 +359,7 @@ test "the queue agrees with a plain model" (seed: u64) {
       }
       22 => "CLOSE {home else branch}"
       else => {
-        pass_time(edit library, edit model, [12h, 24h, 168h][rng.below(3)])
+        pass_time(edit library, edit model, [12h, 24h, 96h, 168h][rng.below(4)])
         "PULL"
       }
     }
@@ -349,6 +378,7 @@ test "the queue agrees with a plain model" (seed: u64) {
 
     for item in copy model.items {
       _ = compare(edit library, edit model, branch, "BOOK {item.code}")
+      expect transit_deadline(library, item.code) == model.journeys.get(item.code)
     }
 
     for query in ["HOLDS {patron}", "PICKUPS", "PICKUPS {code}"] {

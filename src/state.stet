@@ -79,6 +79,7 @@ pub data BookIndexes {
   pull_list: store.Index<Branch>,
   sought_for: store.Index<HoldId>,
   reserved: store.Index<Branch>,
+  transit_ends: store.Due,
 }
 
 pub BookIndexes is store.Indexes<Barcode, Book> {
@@ -90,7 +91,8 @@ pub BookIndexes is store.Indexes<Barcode, Book> {
         @sought_for.add(id)
       }
       :reserved(_) => @reserved.add(book.branch)
-      :send(_, _) | :transit(_, _) | :lent | :missing => {}
+      :send(_, until) | :transit(_, until) => @transit_ends.add(until)
+      :lent | :missing => {}
     }
   }
 }
