@@ -169,7 +169,7 @@ pub fn give_up_pickups(edit state: State, branch: Branch) -> List<Pickup> {
     }
   }
 
-  barcodes = state.books.all_with_key(it => it.reserved, branch).limit(max_given_up).keys()
+  barcodes = state.books.all_with_key(it => it.pickup_shelf, branch).limit(max_given_up).keys()
   pickups = barcodes.map(barcode => pickup_of(state, barcode))
   for done, barcode in barcodes {
     invariant is_lawful(old state, state)
@@ -199,7 +199,7 @@ spec fn lists_changed_books(before: State, after: State, pickups: [Pickup]) -> B
 }
 
 fn pickup_of(state: State, barcode: Barcode) -> Pickup {
-  :reserved(hold) = state.known_book(barcode).status else panic("the book isn't set aside")
+  hold = state.known_book(barcode).promised_to() else panic("the book isn't set aside")
   Pickup { barcode, hold, patron: state.known_hold(hold).patron }
 }
 

@@ -224,3 +224,49 @@ test "a CLOSE gives up the 1,000 lowest barcodes" {
     south: CLOSE north -> OK 0
     """)
 }
+
+// North has b1000 to b2000 on its pickup shelf, for holds 1,002 to 2,002. The first `count` of them
+// are to be sent to south, and the rest are reserved.
+fn with_sends(count: Int) -> Library {
+  var library = with_1001_pickups()
+  for at in 0..=1_000 {
+    branch: Branch = if at < count { "south" } else { "north" }
+    expect library.send(branch, "HOLD q{1_000 + at} dune") == "OK {1_002 + at}"
+    expect library.send("north", "CANCEL {1 + at}") == "OK"
+  }
+
+  library
+}
+
+test "a page of the books to send has 1,000" {
+  var library = with_sends(1_001)
+  page = library.send("north", "SENDS")
+  expect page.starts_with("OK 1000\nb1000 send 1002 q1000 south\n")
+  expect page.ends_with("\nb1999 send 2001 q1999 south")
+  library.play("north: SENDS b1999 -> OK 1, b2000 send 2002 q2000 south")
+}
+
+test "a CLOSE gives up the books to send in the same list and limit" {
+  var library = with_sends(each(500, 1_001))
+  lines = List.filled_by(1_000, at => "b{1_000 + at} {1_002 + at} q{1_000 + at}")
+  expect library.send("south", "CLOSE north") == "OK 1000\n{lines.join("\n")}"
+  library.play("""
+    south: CLOSE north -> OK 1, b2000 2002 q2000
+    south: PLACE 1002 -> OK waiting 1
+    south: ROUTE 1002 -> OK south
+    """)
+}
+
+test "a CLOSE leaves books in transit alone, to or from that branch" {
+  play("""
+    north: ADD n1 dune paper -> OK
+    south: ADD s1 dune paper -> OK
+    south: HOLD ann dune -> OK 1
+    north: HOLD bob dune -> OK 2
+    north: RETURN n1 -> OK transit 1 ann south
+    south: RETURN s1 -> OK transit 2 bob north
+    south: CLOSE north -> OK 0
+    south: BOOK n1 -> OK dune paper north transit 1 ann south
+    south: BOOK s1 -> OK dune paper south transit 2 bob north
+    """)
+}

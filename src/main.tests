@@ -105,7 +105,7 @@ test "a connection acts for the branch that last signed in on it, and for no oth
 const branch_requests: List<Text> = [
   "HOLD bob dune", "HOLDS ann", "SUSPEND 1", "RESUME 1", "CANCEL 1", "PULL", "FOUND b1 1",
   "MISSING b1 1", "RETURN b1", "LEND b1 ann", "PICKUPS", "ADD b1 dune paper", "LOST b1",
-  "REMOVE b1", "BOOK b1", "CLOSE north", "ROUTE 1",
+  "REMOVE b1", "BOOK b1", "CLOSE north", "ROUTE 1", "SENDS",
 ]
 
 test "a client that hasn't signed in can only ask for a place" {

@@ -10,6 +10,7 @@ test "a book that's found away from its patron's branch travels, and is theirs a
     north: FOUND n1 1 -> OK transit 1 ann south
     north: PLACE 1 -> OK coming 1 south
     north: PICKUPS -> OK 0
+    north: SENDS -> OK 0
     east: ADD e1 dune paper -> OK
     east: PULL -> OK 0
     east: RETURN e1 -> OK shelved
@@ -68,6 +69,8 @@ test "a book that's wanted at another branch is to be sent, until it's wanted he
     north: PLACE 2 -> OK coming 2 south
     north: BOOK n1 -> OK dune paper north send 2 bob south
     north: PICKUPS -> OK 0
+    north: SENDS -> OK 1, n1 send 2 bob south
+    south: SENDS -> OK 0
     north: ADD n1 dune paper -> OK
     north: LEND n1 cat -> ERR promised
     north: SUSPEND 2 -> OK suspended 2

@@ -199,7 +199,7 @@ fn Model.close(edit self, branch: Str) -> Text {
   var lines = List<Text>()
   for item in copy @items {
     id = @promised_to(item.code) else continue
-    if item.branch != branch or not @is_ready(id, item.code) or lines.size == 1_000 { continue }
+    if item.branch != branch or item.absence == "transit" or lines.size == 1_000 { continue }
     lines.push("{item.code} {id} {@request(id).patron}")
     @lose(item)
   }
@@ -253,10 +253,10 @@ fn Model.respond(edit self, branch: Str, line: Str) -> Text {
       own = @requests.filter(it => it.patron == patron).sorted_by(it => copy it.title)
       return listing(own.map(it => "{it.id} {it.title} {@standing(it.id)}"))
     }
-    ["PICKUPS", ..] => {
-      shelf = @items.filter(
-        item => item.branch == branch and @whereabouts(item.code).starts_with("reserved")
-      )
+    [verb, ..] if verb == "PICKUPS" or verb == "SENDS" => {
+      status = if verb == "SENDS" { "send" } else { "reserved" }
+      shelf =
+        @items.filter(item => item.branch == branch and @whereabouts(item.code).starts_with(status))
       page = shelf.filter(item => item.code > (words.get(1) else ""))
       return listing(page.map(item => "{item.code} {@whereabouts(item.code)}"))
     }
@@ -381,7 +381,7 @@ test "the queue agrees with a plain model" (seed: u64) {
       expect transit_deadline(library, item.code) == model.journeys.get(item.code)
     }
 
-    for query in ["HOLDS {patron}", "PICKUPS", "PICKUPS {code}"] {
+    for query in ["HOLDS {patron}", "PICKUPS", "PICKUPS {code}", "SENDS", "SENDS {code}"] {
       _ = compare(edit library, edit model, branch, query)
     }
   }

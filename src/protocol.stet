@@ -5,7 +5,12 @@ import ./refusal { Refusal }
 pub type Request = auth(token: Text) | place(HoldId) | query(Query) | command(Command) | pull
 
 // What a branch may look up.
-pub type Query = holds(Patron) | book(Barcode) | pickups(after: Barcode?) | route(HoldId)
+pub type Query =
+  | holds(Patron)
+  | book(Barcode)
+  | pickups(after: Barcode?)
+  | sends(after: Barcode?)
+  | route(HoldId)
 
 // What a branch may change.
 pub type Command =
@@ -24,7 +29,7 @@ pub type Command =
 
 const verbs: List<Text> = [
   "AUTH", "PLACE", "HOLDS", "HOLD", "SUSPEND", "RESUME", "CANCEL", "BOOK", "ADD", "RETURN", "LEND",
-  "LOST", "REMOVE", "PICKUPS", "PULL", "FOUND", "MISSING", "CLOSE", "ROUTE",
+  "LOST", "REMOVE", "PICKUPS", "PULL", "FOUND", "MISSING", "CLOSE", "ROUTE", "SENDS",
 ]
 
 pub fn parse(line: [u8]) -> Request {
@@ -48,6 +53,8 @@ pub fn parse(line: [u8]) -> Request {
     ["REMOVE", barcode] => :command(:remove(parse_name(barcode)))
     ["PICKUPS"] => :query(:pickups(none))
     ["PICKUPS", after] => :query(:pickups(parse_name(after)))
+    ["SENDS"] => :query(:sends(none))
+    ["SENDS", after] => :query(:sends(parse_name(after)))
     ["PULL"] => :pull
     ["FOUND", barcode, slip] => :command(:found(parse_name(barcode), parse_number(slip)))
     ["MISSING", barcode, slip] => :command(:missing(parse_name(barcode), parse_number(slip)))

@@ -11,6 +11,7 @@ pub fn run(state: State, branch: Branch, query: Query) -> Text {
   match query {
     :holds(patron) => listing(patron_holds(state, patron))
     :pickups(after) => listing(pickups(state, branch, after))
+    :sends(after) => listing(sends(state, branch, after))
     :route(id) => if state.pickup_branch(state.hold(id)) is some(name) { "OK {name}" } else { "OK" }
     :book(barcode) => {
       book = state.book(barcode)
@@ -70,9 +71,15 @@ pub fn pull_list(state: State, branch: Branch) -> Text {
   listing(rows.map(((barcode, book)) => "{barcode} {book.slip} {book.title} {book.edition}"))
 }
 
-// Lists what belongs on a branch's pickup shelf, in order of barcode.
+// Lists what's ready on a branch's pickup shelf, in order of barcode.
 fn pickups(state: State, branch: Branch, after: Barcode?) -> List<Text> {
   rows = state.books.all_with_key(it => it.reserved, branch).after(after).limit(max_page_size)
+  rows.to_list().map(((barcode, book)) => "{barcode} {describe(state, book.status)}")
+}
+
+// Lists what has to leave that shelf for another branch, in order of barcode.
+fn sends(state: State, branch: Branch, after: Barcode?) -> List<Text> {
+  rows = state.books.all_with_key(it => it.to_send, branch).after(after).limit(max_page_size)
   rows.to_list().map(((barcode, book)) => "{barcode} {describe(state, book.status)}")
 }
 

@@ -79,6 +79,8 @@ pub data BookIndexes {
   pull_list: store.Index<Branch>,
   sought_for: store.Index<HoldId>,
   reserved: store.Index<Branch>,
+  to_send: store.Index<Branch>,
+  pickup_shelf: store.Index<Branch>,  // both of those
   transit_ends: store.Due,
 }
 
@@ -90,8 +92,16 @@ pub BookIndexes is store.Indexes<Barcode, Book> {
         @pull_list.add(book.branch)
         @sought_for.add(id)
       }
-      :reserved(_) => @reserved.add(book.branch)
-      :send(_, until) | :transit(_, until) => @transit_ends.add(until)
+      :reserved(_) => {
+        @reserved.add(book.branch)
+        @pickup_shelf.add(book.branch)
+      }
+      :send(_, until) => {
+        @to_send.add(book.branch)
+        @pickup_shelf.add(book.branch)
+        @transit_ends.add(until)
+      }
+      :transit(_, until) => @transit_ends.add(until)
       :lent | :missing => {}
     }
   }
