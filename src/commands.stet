@@ -7,6 +7,7 @@ import ./names { Branch }
 import ./outcomes { deadlines_from, does_no_harm, is_acceptable, is_done }
 import ./protocol { Command }
 import ./queries
+import ./refusal { Refusal }
 import ./searches
 import ./state { State }
 import ./timing { Periods }
@@ -17,8 +18,12 @@ pub fn run(
   command: Command,
   now: Moment,
   periods: Periods,
+  branches: [Branch],
 ) -> Text {
-  claim if is_valid(old state) { succeeds == is_acceptable(old state, branch, command) }
+  claim if is_valid(old state) {
+    succeeds == is_acceptable(old state, branch, command, branches)
+  }
+
   claim if succeeds and is_valid(old state) { is_done(old state, state, branch, command) }
   claim if succeeds {
     does_no_harm(old state, state, command, deadlines_from(now, periods))
@@ -39,6 +44,11 @@ pub fn run(
     :cancel(id) => {
       holds.end(edit state, id, deadlines)
       "OK"
+    }
+    :route(id, pickup) => {
+      if not branches.has(pickup) { fail Refusal.branch }
+      holds.route(edit state, id, pickup, deadlines)
+      queries.place(state, id)
     }
     :add(barcode, title, edition) => {
       books.add(edit state, branch, barcode, title, edition)

@@ -1,5 +1,5 @@
 // The rules in NOTES.md, as terms for claims. Nothing here runs, or calls the code that it judges.
-import ./names { Barcode, Edition, HoldId, Title }
+import ./names { Barcode, Branch, Edition, HoldId, Title }
 import ./state { Hold, State }
 
 // ## One state
@@ -12,6 +12,16 @@ pub spec fn is_promised(state: State, id: HoldId, barcode: Barcode) -> Bool {
 // This is what the book's branch is told.
 pub spec fn is_reserved(state: State, id: HoldId, barcode: Barcode) -> Bool {
   state.books.row(barcode) is some(book) and book.status is :reserved(hold) and hold == id
+}
+
+// Where the patron collects. A hold from before there were pickup branches has that of its book.
+pub spec fn pickup_branch(state: State, id: HoldId) -> Branch? {
+  hold = try state.holds.row(id)
+  if hold.pickup is none and hold.status is :ready(barcode, _) {
+    state.books.row(barcode)?.branch
+  } else {
+    hold.pickup
+  }
 }
 
 pub spec fn asks_for(hold: Hold, title: Title, edition: Edition) -> Bool {

@@ -8,6 +8,7 @@ import ./state { State }
 import ./timing { Periods }
 
 pub const periods = Periods { pickup: 168h, search: 24h, transit: 120h }
+pub const branches: List<Branch> = ["north", "south", "east"]
 
 pub data Library { state: State = State {}, now: Moment = Moment.epoch() }
 
@@ -24,7 +25,7 @@ fn Library.respond(edit self, branch: Branch, line: Str) -> Text {
     :auth(_) => panic("signing in needs a server")
     :place(id) => queries.place(@state, id)
     :query(query) => queries.run(@state, branch, query)
-    :command(command) => commands.run(edit @state, branch, command, @now, periods)
+    :command(command) => commands.run(edit @state, branch, command, @now, periods, branches)
     :pull => {
       plan = searches.plan(@state, branch, @now)
       expect searches.start(edit @state, branch, plan, @now, periods.search)

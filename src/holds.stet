@@ -71,6 +71,19 @@ pub fn resume(edit state: State, id: HoldId) {
   if state.hold(id).status is :suspended | :uncollected { state.set_hold_status(id, :waiting) }
 }
 
+// Changes where a hold is collected. If it has a book, it keeps it.
+pub fn route(edit state: State, id: HoldId, pickup: Branch, deadlines: Deadlines) {
+  claim if succeeds { is_lawful(old state, state) }
+
+  hold = state.hold(id)
+  if state.pickup_branch(hold) == pickup { return }
+  if hold.status is :ready(barcode, _) | :coming(barcode) {
+    matching.set_aside(edit state, id, barcode, pickup, deadlines)
+  } else {
+    state.holds.put(id, Hold { ..hold, pickup })
+  }
+}
+
 // Ends a pickup that's overdue. The hold stops waiting, or the book would come straight back to it.
 pub fn expire_pickup(edit state: State, id: HoldId, now: Moment, periods: Periods) {
   require state.holds.get(id) is some(hold) and hold.status is :ready(_, until) and until <= now

@@ -146,3 +146,32 @@ test "a patron collects at the branch that first sent their HOLD" {
     east: ROUTE 4 -> ERR unknown
     """)
 }
+
+test "a hold without a book keeps its standing and its search when it's routed" {
+  var library = after_a_missed_pickup()
+  library.play("""
+    north: HOLD cat dune -> OK 3
+    north: HOLD dan dune -> OK 4
+    north: SUSPEND 4 -> OK suspended 4
+    east: ADD e1 dune paper -> OK
+    east: PULL -> OK 1, e1 3 dune paper
+    east: ROUTE 1 south -> OK uncollected 1
+    east: ROUTE 3 south -> OK waiting 3
+    east: ROUTE 4 south -> OK suspended 4
+    east: ROUTE 1 -> OK south
+    east: ROUTE 4 -> OK south
+    east: PULL -> OK 1, e1 3 dune paper
+    east: FOUND e1 3 -> OK transit 3 cat south
+    """)
+}
+
+test "ROUTE checks the branch before it looks for the hold" {
+  play("""
+    north: HOLD ann dune -> OK 1
+    north: ROUTE 1 west -> ERR branch
+    north: ROUTE 99 west -> ERR branch
+    north: ROUTE 99 south -> ERR unknown
+    north: CANCEL 1 -> OK
+    north: ROUTE 1 south -> ERR ended
+    """)
+}

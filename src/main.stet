@@ -39,19 +39,20 @@ fn run(listening: listener.Options) {
   }
 
   max_strangers = listening.effective_max_connections() / 2
-  settings = talk.Settings { tokens: read_tokens(), periods, max_strangers }
+  tokens = config.tokens_from_env("BRANCHES")
+  settings = talk.Settings { tokens, branches: check_names(tokens), periods, max_strangers }
   with saved_state.Store = database.open_in(options.data.path(), saved_state.Options {}) {
     database.upkeep().run(() => serve(options.listen, listening, settings))
   }
 }
 
-fn read_tokens() -> config.Tokens {
-  tokens = config.tokens_from_env("BRANCHES")
-  if tokens.names().any(name => Branch.of(name) is none) {
-    fail config.exit_error(2, "a name in BRANCHES must be 1 to 64 ASCII characters, with no spaces")
-  }
-
-  tokens
+fn check_names(tokens: config.Tokens) -> List<Branch> {
+  tokens.names().map(
+    name => Branch.of(name) else fail config.exit_error(
+      2,
+      "a name in BRANCHES must be 1 to 64 ASCII characters, with no spaces",
+    )
+  )
 }
 
 fn serve(address: net.Address, listening: listener.Options, settings: talk.Settings) {

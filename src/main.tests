@@ -105,7 +105,7 @@ test "a connection acts for the branch that last signed in on it, and for no oth
 const branch_requests: List<Text> = [
   "HOLD bob dune", "HOLDS ann", "SUSPEND 1", "RESUME 1", "CANCEL 1", "PULL", "FOUND b1 1",
   "MISSING b1 1", "RETURN b1", "LEND b1 ann", "PICKUPS", "ADD b1 dune paper", "LOST b1",
-  "REMOVE b1", "BOOK b1", "CLOSE north", "ROUTE 1", "SENDS",
+  "REMOVE b1", "BOOK b1", "CLOSE north", "ROUTE 1", "ROUTE 1 south", "SENDS",
 ]
 
 test "a client that hasn't signed in can only ask for a place" {
@@ -428,7 +428,7 @@ test "a book that never arrives is marked missing, and its patron gets the next 
   })
 }
 
-test "the transit time starts again at a scan, and not for another patron or for none" {
+test "the transit time starts again at a scan, and not for another patron or branch" {
   with_server(() => {
     line_up_for_dune(bob_at: "south")
     expect send("east", "HOLD cat dune") == "OK 3"
@@ -443,6 +443,7 @@ test "the transit time starts again at a scan, and not for another patron or for
     }
 
     skip(100h)
+    expect send("north", "ROUTE 2 east") == "OK coming 1 east"
     expect send("north", "CANCEL 2") == "OK"
     if status == "transit" { expect send("north", "CANCEL 3") == "OK" }
     skip(20h - 1m)
@@ -651,6 +652,27 @@ test "when a return races a report, each patron gets a different book" {
   })
 }
 
+test "when a ROUTE races the book's arrival, the patron isn't left ready at the old branch" {
+  with_server(() => {
+    line_up_for_dune()
+    expect send("south", "RETURN s1") == "OK transit 1 ann north"
+    replies = simulate(
+      only: [],
+      () => tasks.map(
+        [("north", "RETURN s1"), ("east", "ROUTE 1 east")],
+        ((branch, request)) => send(branch, request),
+      ),
+    )
+
+    outcome = replies + [send("north", "SENDS")]
+    was_scan_first =
+      outcome == ["OK reserved 1 ann", "OK coming 1 east", "OK 1\ns1 send 1 ann east"]
+    was_route_first = outcome == ["OK transit 1 ann east", "OK coming 1 east", "OK 0"]
+    expect was_scan_first or was_route_first
+    expect send("patron", "PLACE 1") == "OK coming 1 east"
+  })
+}
+
 test "when a patron collects just as their time ends, the book goes to one patron" {
   with_server(() => {
     line_up_for_dune()
@@ -783,6 +805,9 @@ test "old data opens with the same standings, and only a ready hold has a pickup
     expect send("south", "ROUTE 2") == "OK"
     expect send("east", "RETURN e1") == "OK reserved 2 bob"
     expect send("south", "ROUTE 2") == "OK east"
+    expect send("south", "ROUTE 3 south") == "OK waiting 3"
+    expect send("east", "RETURN e2") == "OK transit 3 cat south"
+    expect send("south", "ROUTE 1 north") == "OK ready 1 north 2027-03-08T19:19:08.675Z"
   })
 }
 

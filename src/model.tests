@@ -2,7 +2,7 @@
 // shares no code with it. The model keeps lists, and works out each status when it's asked.
 import random
 import ./books
-import ./helpers { Library, periods }
+import ./helpers { Library, branches, periods }
 import ./holds
 
 data Request {
@@ -207,6 +207,14 @@ fn Model.close(edit self, branch: Str) -> Text {
   listing(lines)
 }
 
+fn Model.route(edit self, id: Int, pickup: Str) {
+  for edit request in @requests {
+    if request.id == id { request.pickup = pickup }
+  }
+
+  @wind_clocks()
+}
+
 fn number(word: Str) -> Int { word.to_int() else panic("the test wrote a bad number") }
 
 fn Model.respond(edit self, branch: Str, line: Str) -> Text {
@@ -232,6 +240,11 @@ fn Model.respond(edit self, branch: Str, line: Str) -> Text {
       return "OK {@standing(number(id))}"
     }
     ["ROUTE", id] => if @request(number(id)).pickup is some(pickup) { return "OK {pickup}" }
+    ["ROUTE", id, pickup] => {
+      refuse_if(branches.all(name => name != pickup), "branch")
+      @route(number(id), pickup)
+      return "OK {@standing(number(id))}"
+    }
     ["CANCEL", id] => @finish(number(id))
     ["BOOK", code] => {
       item = @item(code)
@@ -293,7 +306,6 @@ const catalog: List<Text> = [
 ]
 
 const wishes: List<Text> = ["dune", "dune large", "dune paper large", "dune large paper", "emma"]
-const branches: List<Text> = ["north", "south", "east"]
 
 fn compare(edit library: Library, edit model: Model, branch: Str, line: Str) -> Text {
   expected = model.respond(branch, line) catch e { "ERR {e.why}" }
@@ -337,14 +349,15 @@ test "the queue agrees with a plain model" (seed: u64) {
     home = model.items.first_where(item => item.code == code)?.branch
     var branch = branches[rng.below(3)]
     patron = ["ann", "bob", "cat", "dan"][rng.below(4)]
+    pickup = ["north", "south", "east", "west"][rng.below(7) / 2]
     id = max(model.ids + 1 - rng.below(6), 1)
-    line = match rng.below(25) {
+    line = match rng.below(29) {
       0..=2 => "ADD {entry}"
       3..=5 => "HOLD {patron} {wishes[rng.below(wishes.size)]}"
       6 => "SUSPEND {id}"
       7 | 8 => "RESUME {id}"
       9 => "CANCEL {id}"
-      10 => "RETURN {code}"
+      10 | 25 | 26 => "RETURN {code}"
       11..=14 => "PULL"
       15..=17 => {
         (printer, slip) = slips[slips.size - 1 - rng.below(min(slips.size, [2, 99][rng.below(2)]))]
@@ -358,6 +371,7 @@ test "the queue agrees with a plain model" (seed: u64) {
         )]
       }
       22 => "CLOSE {home else branch}"
+      23 | 24 => "ROUTE {id} {pickup}"
       else => {
         pass_time(edit library, edit model, [12h, 24h, 96h, 168h][rng.below(4)])
         "PULL"

@@ -1,6 +1,8 @@
 // What a command has to do and to leave alone, as terms for the claims on `commands.run`. Nothing
 // here runs, or calls the code that it judges.
-import ./guarantees { asks_for, is_not_wasted, is_promised, is_reserved, is_valid, is_waiting_for }
+import ./guarantees {
+  asks_for, is_not_wasted, is_promised, is_reserved, is_valid, is_waiting_for, pickup_branch,
+}
 import ./names { Barcode, Branch, Edition, Editions, HoldId, Patron, Title }
 import ./protocol { Command }
 import ./state { Book, Hold, State }
@@ -139,7 +141,7 @@ pub spec fn is_on_pickup_shelf(state: State, branch: Branch, barcode: Barcode) -
 
 spec fn named_book(command: Command) -> Barcode? {
   match command {
-    :hold(_, _, _) | :suspend(_) | :resume(_) | :cancel(_) | :close(_) => none
+    :hold(_, _, _) | :suspend(_) | :resume(_) | :cancel(_) | :route(_, _) | :close(_) => none
     :add(barcode, _, _) | :lend(barcode, _) | :found(barcode, _) | :missing(barcode, _) => barcode
     :take_back(barcode) | :lost(barcode) | :remove(barcode) => barcode
   }
@@ -181,6 +183,7 @@ pub spec fn is_done(before: State, after: State, branch: Branch, command: Comman
       else => identical(after, before)
     }
     :cancel(id) => not after.holds.has(id)
+    :route(id, pickup) => pickup_branch(after, id) == some(pickup)
     :add(barcode, title, edition) => after.books.row(barcode) is some(book)
       and is_in_stock(book, branch, title, edition)
       and if before.books.has(barcode) { identical(after, before) } else { book.status is :shelved }
@@ -280,10 +283,16 @@ spec fn is_borrowed(state: State, barcode: Barcode, patron: Patron) -> Bool {
 // ## When it's accepted
 
 // The limits are README.md's, and not the code's constants.
-pub spec fn is_acceptable(state: State, branch: Branch, command: Command) -> Bool {
+pub spec fn is_acceptable(
+  state: State,
+  branch: Branch,
+  command: Command,
+  branches: [Branch],
+) -> Bool {
   match command {
     :hold(patron, title, editions) => may_hold(state, patron, title, editions)
     :suspend(id) | :resume(id) | :cancel(id) => state.holds.has(id)
+    :route(id, pickup) => state.holds.has(id) and branches.has(pickup)
     :add(barcode, title, edition) => match state.books.row(barcode) {
       some(book) => is_in_stock(book, branch, title, edition)
       none => state.books.size() < 2_000_000

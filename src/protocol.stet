@@ -18,6 +18,7 @@ pub type Command =
   | suspend(HoldId)
   | resume(HoldId)
   | cancel(HoldId)
+  | route(HoldId, Branch)
   | add(barcode: Barcode, title: Title, edition: Edition)
   | take_back(Barcode)
   | lend(barcode: Barcode, patron: Patron)
@@ -44,6 +45,7 @@ pub fn parse(line: [u8]) -> Request {
     ["RESUME", id] => :command(:resume(parse_number(id)))
     ["CANCEL", id] => :command(:cancel(parse_number(id)))
     ["ROUTE", id] => :query(:route(parse_number(id)))
+    ["ROUTE", id, branch] => :command(:route(parse_number(id), parse_name(branch)))
     ["BOOK", barcode] => :query(:book(parse_name(barcode)))
     ["ADD", barcode, title, edition] =>
       :command(:add(parse_name(barcode), parse_name(title), parse_name(edition)))

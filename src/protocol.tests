@@ -15,6 +15,7 @@ test "a malformed request is refused" {
     "CLOSE café",
     "ROUTE",
     "ROUTE north",
+    "ROUTE 1 north south",
     "SENDS b1 b2",
   ] {
     expect parse(line) fails :args

@@ -5,6 +5,7 @@ pub type Refusal =
   | token      // No branch has that token.
   | busy       // There are too many connections or wrong tokens, or the server is stopping.
   | auth       // Only a branch that has signed in may do that.
+  | branch     // There's no such branch in BRANCHES.
   | unknown    // There's no such hold or book.
   | ended      // The hold is over.
   | exists     // The patron has a different hold on that title, or another book has that barcode.

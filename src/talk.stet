@@ -26,7 +26,12 @@ pub const options: listener.Options = listener.Options {
   shutdown_timeout: 4s,
 }
 
-pub data Settings { tokens: config.Tokens, periods: Periods, max_strangers: Int }
+pub data Settings {
+  tokens: config.Tokens,
+  branches: List<Branch>,
+  periods: Periods,
+  max_strangers: Int,
+}
 
 // The listener never evicts a client that has sent a request. So only `max_strangers` may stay
 // after their first without signing in, or they could keep the branches out.
@@ -78,7 +83,7 @@ fn respond(line: [u8], edit branch: Branch?, socket: net.Conn, settings: Setting
     (_, none) => fail Refusal.auth
     (:query(query), some(name)) => queries.run(database.state(), name, query)
     (:command(command), some(name)) => database.change(rules.no_caller(), (state, tx) => {
-      commands.run(edit state, name, command, tx.now, settings.periods)
+      commands.run(edit state, name, command, tx.now, settings.periods, settings.branches)
     })
     (:pull, some(name)) => pull(name, settings.periods)
   }
