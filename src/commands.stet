@@ -50,6 +50,12 @@ pub fn run(
       holds.route(edit state, id, pickup, deadlines)
       queries.place(state, id)
     }
+    :reroute(from, to) => {
+      if from == to { fail Refusal.args }
+      if not branches.has(to) { fail Refusal.branch }
+      ids = holds.reroute(edit state, from, to, deadlines)
+      queries.rerouted(state, ids)
+    }
     :add(barcode, title, edition) => {
       books.add(edit state, branch, barcode, title, edition)
       "OK"

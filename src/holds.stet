@@ -11,6 +11,8 @@ import ./refusal { Refusal }
 import ./state { Hold, State, max_holds, max_holds_per_patron }
 import ./timing { Deadlines, Periods }
 
+const max_rerouted = 1_000  // in one REROUTE
+
 // Adds a hold to the end of the title's line, to be collected at this branch. If the patron has the
 // same hold already, as after a lost reply, this returns that one, which keeps its pickup branch
 // and waits again if it was uncollected.
@@ -82,6 +84,26 @@ pub fn route(edit state: State, id: HoldId, pickup: Branch, deadlines: Deadlines
   } else {
     state.holds.put(id, Hold { ..hold, pickup })
   }
+}
+
+// Routes a branch's oldest holds to another, and returns them in order.
+pub fn reroute(edit state: State, from: Branch, to: Branch, deadlines: Deadlines) -> List<HoldId> {
+  claim if succeeds { is_lawful(old state, state) }
+
+  ids = oldest_at(state, from)
+  for id in ids { route(edit state, id, to, deadlines) }
+  ids
+}
+
+fn oldest_at(state: State, pickup: Branch) -> List<HoldId> {
+  var ids = state.holds.all_with_key(it => it.bound_for, pickup).limit(max_rerouted).keys()
+  for row in state.books.all_with_key(it => it.reserved, pickup) {
+    ids.push(row.value().promised_to() else panic("the book isn't set aside"))
+  }
+
+  ids.sort()
+  ids.truncate(max_rerouted)
+  ids
 }
 
 // Ends a pickup that's overdue. The hold stops waiting, or the book would come straight back to it.

@@ -1,4 +1,5 @@
 import ./helpers { Library, periods, play }
+import ./queries
 
 test "a patron has one hold on a title, and placing it again is harmless" {
   var state = State {}
@@ -174,4 +175,45 @@ test "ROUTE checks the branch before it looks for the hold" {
     north: CANCEL 1 -> OK
     north: ROUTE 1 south -> ERR ended
     """)
+}
+
+fn standings(library: Library) -> List<Text> {
+  List.filled_by(1_001, at => queries.place(library.state, at + 1))
+}
+
+test "a REROUTE moves the 1,000 oldest holds, and changes no standing without a book" {
+  var library = Library {}
+  for id in 1..=1_001 { _ = place(edit library.state, "north", "p{id}", "dune", []) }
+  library.play("north: SUSPEND 1 -> OK suspended 1")
+  before = standings(library)
+
+  lines = List.filled_by(1_000, at => "{at + 1} p{at + 1}")
+  expect library.send("north", "REROUTE north east") == "OK 1000\n{lines.join("\n")}"
+  library.play("""
+    north: ROUTE 1000 -> OK east
+    north: ROUTE 1001 -> OK north
+    north: REROUTE north east -> OK 1, 1001 p1001
+    north: REROUTE north east -> OK 0
+    """)
+  expect standings(library) == before
+}
+
+// The barcodes run the other way from the holds.
+test "a REROUTE takes ready holds in their turn among the others" {
+  var library = Library {}
+  for id in 1..=2_002 {
+    _ = place(edit library.state, "north", "p{id}", "t{id}", [])
+    if id % 2 == 1 { continue }
+    library.play("""
+      north: ADD b{9_999 - id} t{id} paper -> OK
+      north: RETURN b{9_999 - id} -> OK reserved {id} p{id}
+      """)
+  }
+
+  for (first, count) in [(1, 1_000), (1_001, 1_000), (2_001, 2)] {
+    lines = List.filled_by(count, at => "{first + at} p{first + at}")
+    expect library.send("east", "REROUTE north east") == "OK {count}\n{lines.join("\n")}"
+  }
+
+  library.play("north: PICKUPS -> OK 0")
 }

@@ -103,9 +103,26 @@ test "a connection acts for the branch that last signed in on it, and for no oth
 
 // One of each request that needs an AUTH.
 const branch_requests: List<Text> = [
-  "HOLD bob dune", "HOLDS ann", "SUSPEND 1", "RESUME 1", "CANCEL 1", "PULL", "FOUND b1 1",
-  "MISSING b1 1", "RETURN b1", "LEND b1 ann", "PICKUPS", "ADD b1 dune paper", "LOST b1",
-  "REMOVE b1", "BOOK b1", "CLOSE north", "ROUTE 1", "ROUTE 1 south", "SENDS",
+  "HOLD bob dune",
+  "HOLDS ann",
+  "SUSPEND 1",
+  "RESUME 1",
+  "CANCEL 1",
+  "PULL",
+  "FOUND b1 1",
+  "MISSING b1 1",
+  "RETURN b1",
+  "LEND b1 ann",
+  "PICKUPS",
+  "ADD b1 dune paper",
+  "LOST b1",
+  "REMOVE b1",
+  "BOOK b1",
+  "CLOSE north",
+  "ROUTE 1",
+  "ROUTE 1 south",
+  "REROUTE north south",
+  "SENDS",
 ]
 
 test "a client that hasn't signed in can only ask for a place" {
@@ -493,6 +510,7 @@ fn fill_north_pickup_shelf() {
 }
 
 const north_given_up = "OK 2\nn1 1 ann\nn2 3 cat"
+const north_rerouted = "OK 3\n1 ann\n2 bob\n3 cat"
 const all_waiting: List<Text> = ["OK waiting 1", "OK waiting 2", "OK waiting 1"]
 
 fn three_places() -> List<Text> { List.filled_by(3, at => place_of(at + 1)) }
@@ -520,6 +538,58 @@ test "a branch can be closed after it's taken out of BRANCHES" {
     expect send("again", "AUTH token-of-the-south") == "OK south"
     expect send("again", "CLOSE north") == north_given_up
     expect send("again", "PULL") == "OK 1\ns1 2 dune paper"
+  })
+}
+
+test "a branch that's out of BRANCHES can be closed and rerouted, but not routed to" {
+  with_server(() => {
+    for barcode in ["n1", "n2", "n3"] { expect send("north", "ADD {barcode} dune paper") == "OK" }
+    for (branch, request, reply) in [
+      ("south", "ADD s1 dune paper", "OK"),
+      ("north", "HOLD ann dune", "OK 1"),
+      ("north", "HOLD bob dune", "OK 2"),
+      ("south", "HOLD cat dune", "OK 3"),
+      ("north", "HOLD dan dune", "OK 4"),
+      ("north", "RETURN n1", "OK reserved 1 ann"),
+      ("north", "RETURN n2", "OK reserved 2 bob"),
+      ("north", "RETURN n3", "OK transit 3 cat south"),
+      ("south", "RETURN s1", "OK transit 4 dan north"),
+      ("south", "ROUTE 2 east", "OK coming 2 east"),
+    ] {
+      expect send(branch, request) == reply
+    }
+
+    kill()
+    start(["BRANCHES=south:token-of-the-south,east:token-of-the-east"])
+    for (request, reply) in [
+      ("AUTH token-of-the-south", "OK south"),
+      ("CLOSE north", "OK 2\nn1 1 ann\nn2 2 bob"),
+      ("BOOK n3", "OK dune paper north transit 3 cat south"),
+      ("REROUTE north south", "OK 2\n1 ann\n4 dan"),
+      ("REROUTE north south", "OK 0"),
+      ("PLACE 4", "OK coming 4 south"),
+      ("RETURN s1", "OK reserved 4 dan"),
+      ("ROUTE 1 north", "ERR branch"),
+      ("ROUTE 99 north", "ERR branch"),
+      ("REROUTE south north", "ERR branch"),
+      ("ROUTE 99 south", "ERR unknown"),
+      ("REROUTE south south", "ERR args"),
+      ("REROUTE north north", "ERR args"),
+    ] {
+      expect send("again", request) == reply
+    }
+  })
+}
+
+test "when two branches send REROUTE at once, each hold goes where its reply says" {
+  with_server(() => {
+    fill_north_pickup_shelf()
+    names = ["south", "east"]
+    replies = simulate(only: [], () => tasks.map(names, name => send(name, "REROUTE north {name}")))
+    expect replies.sorted() == ["OK 0", north_rerouted]
+
+    winner = if replies[0] == north_rerouted { "south" } else { "east" }
+    for id in 1..=3 { expect send("north", "ROUTE {id}") == "OK {winner}" }
   })
 }
 
@@ -781,6 +851,27 @@ test "whatever fails, a CLOSE gives up all of its books or none" {
   })
 }
 
+test "whatever fails, a REROUTE moves all of its holds or none" {
+  set_time_limit(120s)
+  with_server(() => {
+    fill_north_pickup_shelf()
+    first = simulate(() => send("south", "REROUTE north south"))
+
+    expect send("again", "AUTH token-of-the-south") == "OK south"
+    second = send("again", "REROUTE north south")
+    if first == north_rerouted {
+      expect second == "OK 0"
+    } else if first == "ERR unsaved" {
+      expect second == north_rerouted
+    } else {
+      expect first is "" | "ERR unsure"
+      expect second == "OK 0" or second == north_rerouted
+    }
+
+    expect three_places() == ["OK coming 1", "OK waiting 2", "OK coming 1"]
+  })
+}
+
 // The last release without pickup branches saved these files. Ann's hold is ready at north with n1,
 // Bob's and Cat's are waiting, and e1 and e2 are shelved at east.
 const old_start: [u8] = embed "../test/support/before-pickup-branches/state.0"
@@ -830,5 +921,13 @@ test "an old hold's book is sent back if it strays, and the next takes the book'
     expect send("east", "CANCEL 1") == "OK"
     expect send("east", "BOOK n1") == "OK dune paper east transit 2 bob east"
     expect send("east", "ROUTE 2") == "OK east"
+  })
+}
+
+test "a REROUTE moves an old hold that's ready, and not those that have no pickup branch" {
+  with_old_data(() => {
+    expect send("south", "REROUTE north south") == "OK 1\n1 ann"
+    expect send("north", "SENDS") == "OK 1\nn1 send 1 ann south"
+    expect send("south", "ROUTE 2") == "OK"
   })
 }

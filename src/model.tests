@@ -245,6 +245,13 @@ fn Model.respond(edit self, branch: Str, line: Str) -> Text {
       @route(number(id), pickup)
       return "OK {@standing(number(id))}"
     }
+    ["REROUTE", from, to] => {
+      refuse_if(from == to, "args")
+      refuse_if(branches.all(name => name != to), "branch")
+      moved = @requests.filter(request => request.pickup == some("{from}"))
+      for request in moved.first_items(1_000) { @route(request.id, to) }
+      return listing(moved.first_items(1_000).map(request => "{request.id} {request.patron}"))
+    }
     ["CANCEL", id] => @finish(number(id))
     ["BOOK", code] => {
       item = @item(code)
@@ -351,13 +358,13 @@ test "the queue agrees with a plain model" (seed: u64) {
     patron = ["ann", "bob", "cat", "dan"][rng.below(4)]
     pickup = ["north", "south", "east", "west"][rng.below(7) / 2]
     id = max(model.ids + 1 - rng.below(6), 1)
-    line = match rng.below(29) {
+    line = match rng.below(30) {
       0..=2 => "ADD {entry}"
       3..=5 => "HOLD {patron} {wishes[rng.below(wishes.size)]}"
       6 => "SUSPEND {id}"
       7 | 8 => "RESUME {id}"
       9 => "CANCEL {id}"
-      10 | 25 | 26 => "RETURN {code}"
+      10 | 26 | 27 => "RETURN {code}"
       11..=14 => "PULL"
       15..=17 => {
         (printer, slip) = slips[slips.size - 1 - rng.below(min(slips.size, [2, 99][rng.below(2)]))]
@@ -372,6 +379,7 @@ test "the queue agrees with a plain model" (seed: u64) {
       }
       22 => "CLOSE {home else branch}"
       23 | 24 => "ROUTE {id} {pickup}"
+      25 => "REROUTE {branches[rng.below(3)]} {pickup}"
       else => {
         pass_time(edit library, edit model, [12h, 24h, 96h, 168h][rng.below(4)])
         "PULL"

@@ -141,7 +141,8 @@ pub spec fn is_on_pickup_shelf(state: State, branch: Branch, barcode: Barcode) -
 
 spec fn named_book(command: Command) -> Barcode? {
   match command {
-    :hold(_, _, _) | :suspend(_) | :resume(_) | :cancel(_) | :route(_, _) | :close(_) => none
+    :hold(_, _, _) | :suspend(_) | :resume(_) | :cancel(_) => none
+    :route(_, _) | :reroute(_, _) | :close(_) => none
     :add(barcode, _, _) | :lend(barcode, _) | :found(barcode, _) | :missing(barcode, _) => barcode
     :take_back(barcode) | :lost(barcode) | :remove(barcode) => barcode
   }
@@ -184,6 +185,7 @@ pub spec fn is_done(before: State, after: State, branch: Branch, command: Comman
     }
     :cancel(id) => not after.holds.has(id)
     :route(id, pickup) => pickup_branch(after, id) == some(pickup)
+    :reroute(from, to) => reroutes_oldest_first(before, after, from, to)
     :add(barcode, title, edition) => after.books.row(barcode) is some(book)
       and is_in_stock(book, branch, title, edition)
       and if before.books.has(barcode) { identical(after, before) } else { book.status is :shelved }
@@ -263,6 +265,18 @@ pub spec fn gives_up_lowest_first(before: State, after: State, branch: Branch) -
   }
 }
 
+// If a hold isn't moved, then some were, and they're all older.
+pub spec fn reroutes_oldest_first(before: State, after: State, from: Branch, to: Branch) -> Bool {
+  every left: HoldId {
+    if pickup_branch(before, left) == some(from) and pickup_branch(after, left) != some(to) {
+      any moved: HoldId { pickup_branch(after, moved) != pickup_branch(before, moved) }
+        and every moved: HoldId {
+          if pickup_branch(after, moved) != pickup_branch(before, moved) { moved < left }
+        }
+    }
+  }
+}
+
 // The book is at this branch, and has a slip that has never been printed.
 spec fn is_scanned(before: State, after: State, branch: Branch, barcode: Barcode) -> Bool {
   before.books.row(barcode) is some(was)
@@ -293,6 +307,7 @@ pub spec fn is_acceptable(
     :hold(patron, title, editions) => may_hold(state, patron, title, editions)
     :suspend(id) | :resume(id) | :cancel(id) => state.holds.has(id)
     :route(id, pickup) => state.holds.has(id) and branches.has(pickup)
+    :reroute(from, to) => from != to and branches.has(to)
     :add(barcode, title, edition) => match state.books.row(barcode) {
       some(book) => is_in_stock(book, branch, title, edition)
       none => state.books.size() < 2_000_000

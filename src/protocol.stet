@@ -19,6 +19,7 @@ pub type Command =
   | resume(HoldId)
   | cancel(HoldId)
   | route(HoldId, Branch)
+  | reroute(from: Branch, to: Branch)
   | add(barcode: Barcode, title: Title, edition: Edition)
   | take_back(Barcode)
   | lend(barcode: Barcode, patron: Patron)
@@ -30,7 +31,7 @@ pub type Command =
 
 const verbs: List<Text> = [
   "AUTH", "PLACE", "HOLDS", "HOLD", "SUSPEND", "RESUME", "CANCEL", "BOOK", "ADD", "RETURN", "LEND",
-  "LOST", "REMOVE", "PICKUPS", "PULL", "FOUND", "MISSING", "CLOSE", "ROUTE", "SENDS",
+  "LOST", "REMOVE", "PICKUPS", "PULL", "FOUND", "MISSING", "CLOSE", "ROUTE", "REROUTE", "SENDS",
 ]
 
 pub fn parse(line: [u8]) -> Request {
@@ -46,6 +47,7 @@ pub fn parse(line: [u8]) -> Request {
     ["CANCEL", id] => :command(:cancel(parse_number(id)))
     ["ROUTE", id] => :query(:route(parse_number(id)))
     ["ROUTE", id, branch] => :command(:route(parse_number(id), parse_name(branch)))
+    ["REROUTE", from, to] => :command(:reroute(parse_name(from), parse_name(to)))
     ["BOOK", barcode] => :query(:book(parse_name(barcode)))
     ["ADD", barcode, title, edition] =>
       :command(:add(parse_name(barcode), parse_name(title), parse_name(edition)))

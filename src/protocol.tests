@@ -16,6 +16,7 @@ test "a malformed request is refused" {
     "ROUTE",
     "ROUTE north",
     "ROUTE 1 north south",
+    "REROUTE north",
     "SENDS b1 b2",
   ] {
     expect parse(line) fails :args

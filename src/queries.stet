@@ -88,6 +88,11 @@ pub fn given_up(lost: [Pickup]) -> Text {
   listing(lost.map(pickup => "{pickup.barcode} {pickup.hold} {pickup.patron}"))
 }
 
+// Tells staff whose holds a REROUTE moved.
+pub fn rerouted(state: State, ids: [HoldId]) -> Text {
+  listing(ids.map(id => "{id} {state.known_hold(id).patron}"))
+}
+
 fn listing(lines: [Text]) -> Text {
   var reply = "OK {lines.size}"
   for line in lines { reply.add("\n{line}") }

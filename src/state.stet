@@ -34,6 +34,8 @@ pub data HoldIndexes {
   line: store.Index<Title>,
   waiting: store.Index<Title>,
   pickup_ends: store.Due,
+  // A ready hold is found by its book instead, since an old one has no `pickup`.
+  bound_for: store.Index<Branch>,
 }
 
 pub HoldIndexes is store.Indexes<HoldId, Hold> {
@@ -42,6 +44,7 @@ pub HoldIndexes is store.Indexes<HoldId, Hold> {
     @line.add(hold.title)
     if hold.status is :waiting { @waiting.add(hold.title) }
     if hold.status is :ready(_, until) { @pickup_ends.add(until) }
+    if hold.status is not :ready(_, _) and hold.pickup is some(branch) { @bound_for.add(branch) }
   }
 }
 
