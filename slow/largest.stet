@@ -46,6 +46,13 @@ fn main() {
   server.send_all(100_000, number => "RETURN b{2 + 2 * number}")
   time_request("south", "CLOSE north", "OK 1000")
 
+  // Every hold is north's, so a REROUTE has that whole shelf to look through.
+  time_request("south", "ROUTE {max_holds}", "OK north")
+  time_request("south", "ROUTE {max_holds} south", "OK")
+  for _ in 0..10 { time_request("south", "REROUTE north south", "OK 1000") }
+  time_request("north", "SENDS", "OK 1000")
+  time_request("south", "CLOSE north", "OK 1000")
+
   time_request("north", "CANCEL 1", "OK")
   time_request("north", "HOLD ann emma", "OK {max_holds + 1}")
 

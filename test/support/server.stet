@@ -15,6 +15,7 @@ pub fn start(
   pickup_time: Str,
   max_files: Int? = none,
   branches: Setting = "north:token-of-the-north,south:token-of-the-south",
+  transit_time: Str = "120h",
 ) -> exec.Child {
   program = Env.get("PROGRAM") else panic("PROGRAM isn't set")
   set_limit = if max_files is some(count) { "ulimit -n {count} && " } else { "" }
@@ -28,6 +29,8 @@ pub fn start(
     "data",
     "--pickup-time",
     pickup_time,
+    "--transit-time",
+    transit_time,
   ])
   options = exec.Start {
     output: :pipe,
