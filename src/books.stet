@@ -1,10 +1,13 @@
 // What a branch does with a book at its desk.
-import ./guarantees { is_lawful, is_not_wasted, is_promised, is_reserved, is_valid, is_waiting_for }
+import ./guarantees {
+  holder, is_lawful, is_not_wasted, is_promised, is_set_aside, is_valid, is_waiting_for,
+}
 import ./holds
 import ./matching
 import ./names { Barcode, Branch, Edition, HoldId, Patron, Title }
 import ./outcomes {
   does_no_harm, gives_up_lowest_first, is_done, is_lost, is_on_pickup_shelf, only_gives_up_pickups,
+  requeues_for_lost_books,
 }
 import ./refusal { Refusal }
 import ./state { Book, State, max_books }
@@ -95,7 +98,7 @@ pub fn lend(
   claim every other: HoldId {
     if succeeds
         and (old state).books.row(barcode) is some(lent)
-        and lent.status is not :reserved(_)
+        and holder(lent) is none
         and is_waiting_for(old state, other, lent.title, lent.edition) {
       any own: HoldId {
         own <= other
@@ -149,7 +152,10 @@ pub fn expire_transit(edit state: State, barcode: Barcode, now: Moment) {
   require state.books.get(barcode) is some(book)
     and book.status is :send(_, until) | :transit(_, until)
     and until <= now
-  claim if succeeds { is_lawful(old state, state) }
+  claim is_lawful(old state, state)
+  claim is_lost(old state, state, barcode)
+  claim state.books.differs_only_at((old state).books, barcode)
+  claim if is_valid(old state) { requeues_for_lost_books(old state, state) }
 
   mark_missing(edit state, barcode)
 }
@@ -192,7 +198,7 @@ spec fn lists_changed_books(before: State, after: State, pickups: [Pickup]) -> B
       == any pickup in pickups { pickup.barcode == barcode }
   }
     and every pickup in pickups {
-      is_reserved(before, pickup.hold, pickup.barcode)
+      is_set_aside(before, pickup.hold, pickup.barcode)
         and before.holds.row(pickup.hold)?.patron == some(pickup.patron)
     }
     and every at in 1..pickups.size { pickups[at - 1].barcode < pickups[at].barcode }

@@ -1,17 +1,23 @@
 // The rules in NOTES.md, as terms for claims. Nothing here runs, or calls the code that it judges.
 import ./names { Barcode, Branch, Edition, HoldId, Title }
-import ./state { Hold, State }
+import ./state { Book, Hold, State }
 
 // ## One state
 
 // This is what the hold's patron is told.
 pub spec fn is_promised(state: State, id: HoldId, barcode: Barcode) -> Bool {
-  state.holds.row(id) is some(hold) and hold.status is :ready(book, _) and book == barcode
+  state.holds.row(id) is some(hold)
+    and hold.status is :ready(book, _) | :coming(book)
+    and book == barcode
 }
 
 // This is what the book's branch is told.
-pub spec fn is_reserved(state: State, id: HoldId, barcode: Barcode) -> Bool {
-  state.books.row(barcode) is some(book) and book.status is :reserved(hold) and hold == id
+pub spec fn is_set_aside(state: State, id: HoldId, barcode: Barcode) -> Bool {
+  state.books.row(barcode) is some(book) and holder(book) == some(id)
+}
+
+pub spec fn holder(book: Book) -> HoldId? {
+  if book.status is :reserved(id) | :send(id, _) | :transit(some(id), _) { id } else { none }
 }
 
 // Where the patron collects. A hold from before there were pickup branches has that of its book.
@@ -47,18 +53,38 @@ pub spec fn holds_ahead(state: State, title: Title, id: HoldId) -> SpecMap<HoldI
 }
 
 pub spec fn is_valid(state: State) -> Bool {
-  has_valid_promises(state) and has_valid_searches(state) and has_valid_numbers(state)
+  has_valid_promises(state)
+    and has_valid_routes(state)
+    and has_valid_searches(state)
+    and has_valid_numbers(state)
 }
 
 // A hold and its book name each other, and the book is one that was asked for.
 spec fn has_valid_promises(state: State) -> Bool {
   every id: HoldId, barcode: Barcode {
-    is_promised(state, id, barcode) == is_reserved(state, id, barcode)
+    is_promised(state, id, barcode) == is_set_aside(state, id, barcode)
       and if is_promised(state, id, barcode) {
         state.holds.row(id) is some(hold)
           and state.books.row(barcode) is some(book)
           and asks_for(hold, book.title, book.edition)
       }
+  }
+}
+
+// A hold that has a book has a pickup branch. It's ready exactly when the book is there, and isn't
+// in a van.
+spec fn has_valid_routes(state: State) -> Bool {
+  every id: HoldId, barcode: Barcode {
+    if is_promised(state, id, barcode)
+        and state.holds.row(id) is some(hold)
+        and state.books.row(barcode) is some(book) {
+      match (hold.status, book.status) {
+        (:ready(_, _), :reserved(_)) => hold.pickup is none or hold.pickup == some(book.branch)
+        (:coming(_), :send(_, _)) => hold.pickup is some(pickup) and pickup != book.branch
+        (:coming(_), :transit(_, _)) => hold.pickup is not none
+        else => false
+      }
+    }
   }
 }
 
@@ -107,8 +133,15 @@ pub proof fn a_hold_is_filled_by_one_copy(
   first: Barcode,
   second: Barcode,
 ) {
-  require is_valid(state), is_reserved(state, id, first), is_reserved(state, id, second)
+  require is_valid(state), is_set_aside(state, id, first), is_set_aside(state, id, second)
   claim first == second
+}
+
+pub proof fn a_ready_book_can_be_collected(state: State, id: HoldId, barcode: Barcode) {
+  require is_valid(state), state.holds.row(id)?.status is some(:ready(book, _)) and book == barcode
+  claim state.books.row(barcode) is some(book)
+    and pickup_branch(state, id) == some(book.branch)
+    and book.status == :reserved(id)
 }
 
 // ## One change
@@ -186,7 +219,7 @@ pub spec fn passes_freed_books_on(before: State, after: State) -> Bool {
 // If anyone was waiting for this book, it's now promised, and isn't left on the shelf.
 pub spec fn is_not_wasted(before: State, after: State, barcode: Barcode) -> Bool {
   after.books.row(barcode) is some(book) and every id: HoldId {
-    if is_waiting_for(before, id, book.title, book.edition) { book.status is :reserved(_) }
+    if is_waiting_for(before, id, book.title, book.edition) { holder(book) is not none }
   }
 }
 

@@ -1,7 +1,8 @@
 // What a command has to do and to leave alone, as terms for the claims on `commands.run`. Nothing
 // here runs, or calls the code that it judges.
 import ./guarantees {
-  asks_for, is_not_wasted, is_promised, is_reserved, is_valid, is_waiting_for, pickup_branch,
+  asks_for, holder, is_not_wasted, is_promised, is_set_aside, is_valid, is_waiting_for,
+  pickup_branch,
 }
 import ./names { Barcode, Branch, Edition, Editions, HoldId, Patron, Title }
 import ./protocol { Command }
@@ -25,6 +26,8 @@ pub spec fn does_no_harm(
     and starts_pickups_until(before, after, deadlines)
     and if is_valid(before) {
       restarts_moved_pickups(before, after, deadlines)
+        and times_journeys(before, after, scanned_book(command), deadlines)
+        and changes_branches_with_cause(before, after, command)
         and ends_promises_with_cause(before, after, command)
         and changes_status_with_cause(before, after, command)
         and match command {
@@ -85,21 +88,49 @@ spec fn changes_status_with_cause(before: State, after: State, command: Command)
         (:suspended, :waiting) => command == :resume(id)
         (:uncollected, :waiting) => command == :resume(id)
           or (command is :hold(patron, title, _) and is_hold_on(before, id, patron, title))
-        (:waiting, :ready(_, _)) => true
-        (:ready(book, _), :waiting) => command == :lost(book)
+        (:waiting, :ready(_, _) | :coming(_)) => true
+        (:ready(book, _) | :coming(book), :waiting) => command == :lost(book)
           or command == :remove(book)
           or (command is :close(closed) and is_on_pickup_shelf(before, closed, book))
-        // A pickup's time only starts again if its book has moved.
-        (:ready(book, _), :ready(_, _)) => command == :take_back(book)
-          and after.books.row(book)?.branch != before.books.row(book)?.branch
+        // A pickup's time only stops or starts again if its book or its pickup branch has moved.
+        (:ready(book, _), :coming(_)) => pickup_branch(after, id) != pickup_branch(before, id)
+          or (command == :take_back(book)
+            and after.books.row(book)?.branch != before.books.row(book)?.branch)
+        (:coming(book), :ready(_, _)) =>
+          pickup_branch(after, id) != pickup_branch(before, id) or command == :take_back(book)
         else => false
       }
     }
   }
 }
 
-// A book that the command doesn't name is at most passed on, or taken off a pull list because its
-// hold has stopped waiting. So it isn't lent, lost or removed instead of going to the next patron.
+// Only ROUTE and REROUTE change a pickup branch.
+spec fn changes_branches_with_cause(before: State, after: State, command: Command) -> Bool {
+  every id: HoldId {
+    if before.holds.has(id) and after.holds.has(id) and not keeps_branch(before, after, id) {
+      match command {
+        :route(named, _) => named == id
+        :reroute(from, to) =>
+          pickup_branch(before, id) == some(from) and pickup_branch(after, id) == some(to)
+        else => false
+      }
+    }
+  }
+}
+
+// The pickup branch is as it was, unless an old hold that had none has taken its new book's.
+pub spec fn keeps_branch(before: State, after: State, id: HoldId) -> Bool {
+  if pickup_branch(before, id) is none
+      and after.holds.row(id)?.status is some(:ready(barcode, _) | :coming(barcode)) {
+    pickup_branch(after, id) == after.books.row(barcode)?.branch
+  } else {
+    pickup_branch(after, id) == pickup_branch(before, id)
+  }
+}
+
+// A book that the command doesn't name is at most passed on, readdressed, or taken off a pull list
+// because its hold has stopped waiting. So it isn't lent, lost or removed instead of going to the
+// next patron, and it neither gets into a van nor out of one.
 pub spec fn leaves_other_books_alone(before: State, after: State, named: Barcode?) -> Bool {
   every barcode: Barcode {
     if named != some(barcode) and after.books.row(barcode) != before.books.row(barcode) {
@@ -107,7 +138,8 @@ pub spec fn leaves_other_books_alone(before: State, after: State, named: Barcode
         and after.books.row(barcode) is some(book)
         and book == Book { ..was, status: book.status }
         and match (was.status, book.status) {
-          (:reserved(_), :reserved(_) | :shelved) => true
+          (:reserved(_) | :send(_, _), :reserved(_) | :send(_, _) | :shelved) => true
+          (:transit(some(_), _), :transit(_, _)) => true
           (:sought(id, _), :shelved) => after.holds.row(id)?.status != some(:waiting)
           else => false
         }
@@ -124,19 +156,27 @@ pub spec fn only_gives_up_pickups(before: State, after: State, branch: Branch) -
         is_on_pickup_shelf(before, branch, barcode) and is_lost(before, after, barcode)
       }
     }
-    and every id: HoldId {
-      if before.holds.row(id) is some(was)
-          and was.status is :ready(barcode, _)
-          and is_lost(before, after, barcode) {
-        after.holds.row(id) == some(Hold { ..was, status: :waiting })
-      } else {
-        after.holds.row(id) == before.holds.row(id)
-      }
+    and requeues_for_lost_books(before, after)
+}
+
+// Whoever's book is now missing waits again, at the same pickup branch. No other hold changes.
+pub spec fn requeues_for_lost_books(before: State, after: State) -> Bool {
+  every id: HoldId {
+    if before.holds.row(id) is some(was)
+        and was.status is :ready(barcode, _) | :coming(barcode)
+        and is_lost(before, after, barcode) {
+      after.holds.row(id)
+        == some(Hold { ..was, status: :waiting, pickup: pickup_branch(before, id) })
+    } else {
+      after.holds.row(id) == before.holds.row(id)
     }
+  }
 }
 
 pub spec fn is_on_pickup_shelf(state: State, branch: Branch, barcode: Barcode) -> Bool {
-  state.books.row(barcode) is some(book) and book.branch == branch and book.status is :reserved(_)
+  state.books.row(barcode) is some(book)
+    and book.branch == branch
+    and book.status is :reserved(_) | :send(_, _)
 }
 
 spec fn named_book(command: Command) -> Barcode? {
@@ -148,8 +188,31 @@ spec fn named_book(command: Command) -> Barcode? {
   }
 }
 
+spec fn scanned_book(command: Command) -> Barcode? {
+  if command is :take_back(barcode) | :found(barcode, _) { barcode } else { none }
+}
+
+// A book gets the whole transit time when it sets out or is scanned, and nothing else moves that.
+pub spec fn times_journeys(
+  before: State,
+  after: State,
+  scanned: Barcode?,
+  deadlines: Deadlines,
+) -> Bool {
+  every barcode: Barcode {
+    if after.books.row(barcode)?.status is some(:send(_, until) | :transit(_, until)) {
+      if scanned != some(barcode)
+          and before.books.row(barcode)?.status is some(:send(_, was) | :transit(_, was)) {
+        until == was
+      } else {
+        until == deadlines.transit
+      }
+    }
+  }
+}
+
 // Whenever a pickup's time starts, the patron gets all of it.
-spec fn starts_pickups_until(before: State, after: State, deadlines: Deadlines) -> Bool {
+pub spec fn starts_pickups_until(before: State, after: State, deadlines: Deadlines) -> Bool {
   every id: HoldId {
     if after.holds.row(id) is some(hold)
         and hold.status is :ready(_, until)
@@ -159,12 +222,39 @@ spec fn starts_pickups_until(before: State, after: State, deadlines: Deadlines) 
   }
 }
 
-// A patron whose book turns up at another branch gets the whole time to go there.
+// A patron whose book has just reached their branch gets the whole time to go there.
 spec fn restarts_moved_pickups(before: State, after: State, deadlines: Deadlines) -> Bool {
   every id: HoldId, barcode: Barcode {
     if is_promised(after, id, barcode)
+        and after.books.row(barcode)?.branch == pickup_branch(after, id)
         and after.books.row(barcode)?.branch != before.books.row(barcode)?.branch {
       after.holds.row(id)?.status == some(:ready(barcode, deadlines.pickup))
+    }
+  }
+}
+
+// A change of branch takes nobody's hold or book, and leaves nobody uncollected.
+pub proof fn a_change_of_branch_costs_nothing(
+  before: State,
+  after: State,
+  command: Command,
+  deadlines: Deadlines,
+  id: HoldId,
+) {
+  require is_valid(before), is_valid(after), does_no_harm(before, after, command, deadlines)
+  require command is :route(_, _) | :reroute(_, _), before.holds.has(id)
+  claim after.holds.has(id)
+  claim every barcode: Barcode {
+    is_promised(after, id, barcode) == is_promised(before, id, barcode)
+  }
+
+  claim if before.holds.row(id)?.status is some(:waiting | :suspended | :uncollected) {
+    after.holds.row(id)?.status == before.holds.row(id)?.status
+  }
+
+  prove every barcode: Barcode {
+    if before.books.row(barcode) is some(book) and holder(book) is some(owner) {
+      is_promised(before, owner, barcode) and is_promised(after, owner, barcode)
     }
   }
 }
@@ -185,12 +275,13 @@ pub spec fn is_done(before: State, after: State, branch: Branch, command: Comman
     }
     :cancel(id) => not after.holds.has(id)
     :route(id, pickup) => pickup_branch(after, id) == some(pickup)
+      and if pickup_branch(before, id) == some(pickup) { identical(after, before) }
     :reroute(from, to) => reroutes_oldest_first(before, after, from, to)
     :add(barcode, title, edition) => after.books.row(barcode) is some(book)
       and is_in_stock(book, branch, title, edition)
       and if before.books.has(barcode) { identical(after, before) } else { book.status is :shelved }
     :take_back(barcode) | :found(barcode, _) => is_scanned(before, after, branch, barcode)
-      and after.books.row(barcode)?.status is some(:reserved(_) | :shelved)
+      and is_dispatched(after, branch, barcode)
       and is_not_wasted(before, after, barcode)
     :lend(barcode, patron) =>
       is_scanned(before, after, branch, barcode) and is_borrowed(after, barcode, patron)
@@ -234,7 +325,7 @@ pub spec fn is_in_line(
 pub spec fn can_expect_a_book(state: State, id: HoldId) -> Bool {
   state.holds.row(id) is some(hold) and match hold.status {
     :waiting => true
-    :ready(barcode, _) | :coming(barcode) => is_reserved(state, id, barcode)
+    :ready(barcode, _) | :coming(barcode) => is_set_aside(state, id, barcode)
     :suspended | :uncollected => false
   }
 }
@@ -244,7 +335,7 @@ spec fn is_in_stock(book: Book, branch: Branch, title: Title, edition: Edition) 
   book.branch == branch
     and book.title == title
     and book.edition == edition
-    and book.status is :shelved | :sought(_, _) | :reserved(_)
+    and book.status is :shelved | :sought(_, _) | :reserved(_) | :send(_, _)
 }
 
 // The book is marked missing, and nothing else about it changes.
@@ -283,6 +374,16 @@ spec fn is_scanned(before: State, after: State, branch: Branch, barcode: Barcode
     and after.books.row(barcode) is some(book)
     and book == Book { ..was, branch, slip: book.slip, status: book.status }
     and book.slip > before.last_slip
+}
+
+// A scanned book is reserved if its patron collects here, and in transit if they collect elsewhere.
+spec fn is_dispatched(state: State, branch: Branch, barcode: Barcode) -> Bool {
+  match state.books.row(barcode)?.status {
+    some(:shelved) => true
+    some(:reserved(id)) => pickup_branch(state, id) == some(branch)
+    some(:transit(some(id), _)) => pickup_branch(state, id) != some(branch)
+    else => false
+  }
 }
 
 // The patron has the book, and no hold left that it would fill, so they aren't given a second.

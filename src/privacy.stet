@@ -13,7 +13,7 @@ fn outcome_of(state: State, id: HoldId) -> Outcome {
 }
 
 // All that a stranger may learn from a hold's number: whether it has been used or has ended, the
-// hold's status and place, and where and by when to collect its book.
+// hold's status and place, and if it has a book, where and by when to collect it.
 spec fn look_alike(one: State, other: State, id: HoldId) -> Bool {
   match (one.holds.row(id), other.holds.row(id)) {
     (none, none) => (id <= one.last_hold) == (id <= other.last_hold)
@@ -21,6 +21,7 @@ spec fn look_alike(one: State, other: State, id: HoldId) -> Bool {
       and match (a.status, b.status) {
         (:ready(a_book, a_until), :ready(b_book, b_until)) =>
           a_until == b_until and one.books.row(a_book)?.branch == other.books.row(b_book)?.branch
+        (:coming(_), :coming(_)) => a.pickup == b.pickup
         else => a.status == b.status
       }
     else => false
