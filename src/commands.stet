@@ -11,6 +11,7 @@ import ./refusal { Refusal }
 import ./searches
 import ./state { State }
 import ./timing { Periods }
+import ./routing
 
 pub fn run(
   edit state: State,
@@ -47,13 +48,13 @@ pub fn run(
     }
     :route(id, pickup) => {
       if not branches.has(pickup) { fail Refusal.branch }
-      holds.route(edit state, id, pickup, deadlines)
+      routing.route(edit state, id, pickup, deadlines)
       queries.place(state, id)
     }
     :reroute(from, to) => {
       if from == to { fail Refusal.args }
       if not branches.has(to) { fail Refusal.branch }
-      ids = holds.reroute(edit state, from, to, deadlines)
+      ids = routing.reroute(edit state, from, to, deadlines)
       queries.rerouted(state, ids)
     }
     :add(barcode, title, edition) => {

@@ -1,19 +1,16 @@
 // What patrons do with their holds.
 import ./guarantees {
-  asks_for, holds_ahead, is_lawful, is_not_wasted, is_promised, is_set_aside, is_valid,
-  pickup_branch, place_of,
+  asks_for, holds_ahead, is_lawful, is_not_wasted, is_promised, is_valid, place_of,
 }
 import ./matching
 import ./names { Barcode, Branch, Edition, Editions, HoldId, Patron, Title }
 import ./outcomes {
-  can_expect_a_book, does_no_harm, deadlines_from, is_in_line, keeps_branch,
-  leaves_other_books_alone, may_hold, reroutes_oldest_first, times_journeys,
+  can_expect_a_book, deadlines_from, does_no_harm, is_in_line, keeps_branch,
+  leaves_other_books_alone, may_hold, times_journeys,
 }
 import ./refusal { Refusal }
 import ./state { Hold, State, max_holds, max_holds_per_patron }
 import ./timing { Deadlines, Periods }
-
-const max_rerouted = 1_000  // in one REROUTE
 
 // Adds a hold to the end of the title's line, to be collected at this branch. If the patron has the
 // same hold already, as after a lost reply, this returns that one, which keeps its pickup branch
@@ -73,187 +70,6 @@ pub fn resume(edit state: State, id: HoldId) {
   claim if succeeds { is_lawful(old state, state) }
 
   if state.hold(id).status is :suspended | :uncollected { state.set_hold_status(id, :waiting) }
-}
-
-// Changes where a hold is collected. If it has a book, it keeps it.
-pub fn route(edit state: State, id: HoldId, pickup: Branch, deadlines: Deadlines) {
-  claim if succeeds { is_lawful(old state, state) }
-  claim if succeeds {
-    does_no_harm(old state, state, :route(id, pickup), deadlines)
-  }
-
-  hold = state.hold(id)
-  if state.pickup_branch(hold) == pickup { return }
-  if hold.status is :ready(barcode, _) | :coming(barcode) {
-    matching.set_aside(edit state, id, barcode, pickup, deadlines)
-  } else {
-    state.holds.put(id, Hold { ..hold, pickup })
-  }
-}
-
-// Routes a branch's oldest holds to another, and returns them in order.
-pub fn reroute(edit state: State, from: Branch, to: Branch, deadlines: Deadlines) -> List<HoldId> {
-  claim if is_valid(old state) { succeeds }
-  claim if succeeds { is_lawful(old state, state) }
-  claim if succeeds {
-    does_no_harm(old state, state, :reroute(from, to), deadlines)
-  }
-
-  // The list has just the holds that moved.
-  claim if succeeds and is_valid(old state) and from != to {
-    are_oldest_at(old state, from, result)
-      and reroutes_oldest_first(old state, state, from, to)
-      and every id: HoldId {
-        pickup_branch(state, id)
-          == if result.has(id) { some(to) } else { pickup_branch(old state, id) }
-      }
-  }
-
-  ids = oldest_at(state, from)
-  for done, id in ids {
-    invariant is_lawful(old state, state)
-    invariant does_no_harm(old state, state, :reroute(from, to), deadlines)
-    invariant if is_valid(old state) { has_only_routed(old state, state, ids[..done], to) }
-
-    route(edit state, id, to, deadlines)
-  }
-
-  ids
-}
-
-// These holds are now for `to`, and the others are as they were. So are the other holds' books.
-spec fn has_only_routed(before: State, after: State, ids: [HoldId], to: Branch) -> Bool {
-  every id: HoldId {
-    if ids.has(id) {
-      pickup_branch(after, id) == some(to)
-    } else {
-      after.holds.row(id) == before.holds.row(id) and every barcode: Barcode {
-        if is_promised(before, id, barcode) {
-          after.books.row(barcode) == before.books.row(barcode)
-        }
-      }
-    }
-  }
-}
-
-// These are the branch's oldest holds, in order. One is only left out at README.md's limit.
-spec fn are_oldest_at(state: State, pickup: Branch, ids: [HoldId]) -> Bool {
-  ids.size <= 1_000
-    and every at in 1..ids.size { ids[at - 1] < ids[at] }
-    and every id in ids { pickup_branch(state, id) == some(pickup) }
-    and every left: HoldId {
-      if pickup_branch(state, left) == some(pickup) and not ids.has(left) {
-        ids.size == 1_000 and every id in ids { id < left }
-      }
-    }
-}
-
-fn oldest_at(state: State, pickup: Branch) -> List<HoldId> {
-  claim if is_valid(state) { are_oldest_at(state, pickup, result) }
-
-  unready = state.holds.all_with_key(it => it.bound_for, pickup).limit(max_rerouted).keys()
-  ready = ready_at(state, pickup)
-  prove every at in 1..unready.size { unready[at - 1] < unready[at] }
-  prove every id in unready { pickup_branch(state, id) == some(pickup) }
-  prove if is_valid(state) {
-    every left: HoldId {
-      if pickup_branch(state, left) == some(pickup)
-          and not unready.has(left)
-          and not ready.has(left) {
-        unready.size == max_rerouted and unready[max_rerouted - 1] < left
-      }
-    }
-  }
-
-  lowest_of(unready, ready)
-}
-
-// Returns the holds whose books are reserved at this branch.
-fn ready_at(state: State, branch: Branch) -> List<HoldId> {
-  claim if is_valid(state) {
-    every id: HoldId {
-      result.has(id)
-        == (pickup_branch(state, id) == some(branch)
-          and state.holds.row(id)?.status is some(:ready(_, _)))
-    }
-  }
-
-  shelf = state.books.all_with_key(it => it.reserved, branch).values()
-  ids = shelf.map(book => book.promised_to() else panic("the book isn't set aside"))
-  prove every book in shelf { book.branch == branch and book.status is :reserved(_) }
-  prove every book in shelf {
-    any barcode: Barcode { state.books.row(barcode) == some(book) }
-  }
-
-  prove if is_valid(state) {
-    every id: HoldId, barcode: Barcode {
-      if is_set_aside(state, id, barcode) { is_promised(state, id, barcode) }
-    }
-  }
-
-  prove if is_valid(state) {
-    every book in shelf {
-      book.status is :reserved(id)
-        and pickup_branch(state, id) == some(branch)
-        and state.holds.row(id)?.status is some(:ready(_, _))
-    }
-  }
-
-  ids
-}
-
-// Returns as many of the lowest numbers in the two lists as a REROUTE takes.
-fn lowest_of(rising: [HoldId], others: [HoldId]) -> List<HoldId> {
-  proved require every at in 1..rising.size { rising[at - 1] < rising[at] }
-  claim result.size <= max_rerouted
-  claim every at in 1..result.size { result[at - 1] < result[at] }
-  claim every id in result { rising.has(id) or others.has(id) }
-  claim every left: HoldId {
-    if (rising.has(left) or others.has(left)) and not result.has(left) {
-      result.size == max_rerouted and every id in result { id < left }
-    }
-  }
-
-  claim if rising.size == max_rerouted {
-    result.size == max_rerouted and every id in result { id <= rising[max_rerouted - 1] }
-  }
-
-  var ids = rising + others
-  ids.sort()
-  ids.dedup()
-  prove if rising.size == max_rerouted {
-    ids.size >= max_rerouted and ids[max_rerouted - 1] <= rising[max_rerouted - 1]
-  } by {
-    whole_is_no_higher(ids, rising, max_rerouted - 1)
-  }
-
-  prove every i in 0..ids.size, j in 0..ids.size {
-    if i < j { ids[i] < ids[j] }
-  }
-
-  spec all = ids
-  prove every left: HoldId {
-    if rising.has(left) or others.has(left) { all.has(left) }
-  }
-
-  ids.truncate(max_rerouted)
-  prove every j in 0..all.size {
-    if not ids.has(all[j]) {
-      j >= max_rerouted and every id in ids { id < all[j] }
-    }
-  }
-
-  ids
-}
-
-// Adding numbers to a rising list never raises the one at a given position.
-proof fn whole_is_no_higher(whole: [HoldId], some_of: [HoldId], at: Int) {
-  require every i in 1..whole.size { whole[i - 1] < whole[i] }
-  require every i in 1..some_of.size { some_of[i - 1] < some_of[i] }
-  require every id in some_of { whole.has(id) }, 0 <= at < some_of.size
-  claim at < whole.size and whole[at] <= some_of[at]
-
-  if at > 0 { whole_is_no_higher(whole, some_of, at - 1) }
 }
 
 // Ends a pickup that's overdue. The hold stops waiting, or the book would come straight back to it.
