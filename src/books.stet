@@ -180,6 +180,10 @@ pub fn give_up_pickups(edit state: State, branch: Branch) -> List<Pickup> {
   for done, barcode in barcodes {
     invariant is_lawful(old state, state)
     invariant if is_valid(old state) { only_gives_up_pickups(old state, state, branch) }
+    invariant every deadlines: Deadlines {
+      does_no_harm(old state, state, :close(branch), deadlines)
+    }
+
     invariant every at in 0..done { is_lost(old state, state, barcodes[at]) }
     invariant every other: Barcode {
       if not barcodes[..done].has(other) { state.books.row(other) == (old state).books.row(other) }

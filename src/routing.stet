@@ -1,5 +1,5 @@
 // Changes where patrons collect their books.
-import ./guarantees { is_lawful, is_promised, is_set_aside, is_valid, pickup_branch }
+import ./guarantees { is_lawful, is_promised, is_valid, pickup_branch }
 import ./matching
 import ./names { Barcode, Branch, HoldId }
 import ./outcomes { does_no_harm, reroutes_oldest_first }
@@ -81,23 +81,13 @@ spec fn are_oldest_at(state: State, pickup: Branch, ids: [HoldId]) -> Bool {
     }
 }
 
+// Ready holds are found by their books, so this goes through all of the branch's pickups.
 fn oldest_at(state: State, pickup: Branch) -> List<HoldId> {
   claim if is_valid(state) { are_oldest_at(state, pickup, result) }
 
   unready = state.holds.all_with_key(it => it.bound_for, pickup).limit(max_rerouted).keys()
   ready = ready_at(state, pickup)
-  prove every at in 1..unready.size { unready[at - 1] < unready[at] }
   prove every id in unready { pickup_branch(state, id) == some(pickup) }
-  prove if is_valid(state) {
-    every left: HoldId {
-      if pickup_branch(state, left) == some(pickup)
-          and not unready.has(left)
-          and not ready.has(left) {
-        unready.size == max_rerouted and unready[max_rerouted - 1] < left
-      }
-    }
-  }
-
   lowest_of(unready, ready)
 }
 
@@ -112,16 +102,8 @@ fn ready_at(state: State, branch: Branch) -> List<HoldId> {
   }
 
   shelf = state.books.all_with_key(it => it.reserved, branch).values()
-  ids = shelf.map(book => book.promised_to() else panic("the book isn't set aside"))
-  prove every book in shelf { book.branch == branch and book.status is :reserved(_) }
   prove every book in shelf {
-    any barcode: Barcode { state.books.row(barcode) == some(book) }
-  }
-
-  prove if is_valid(state) {
-    every id: HoldId, barcode: Barcode {
-      if is_set_aside(state, id, barcode) { is_promised(state, id, barcode) }
-    }
+    book.branch == branch and any barcode: Barcode { state.books.row(barcode) == some(book) }
   }
 
   prove if is_valid(state) {
@@ -132,7 +114,7 @@ fn ready_at(state: State, branch: Branch) -> List<HoldId> {
     }
   }
 
-  ids
+  shelf.map(book => book.promised_to() else panic("the book isn't set aside"))
 }
 
 // Returns as many of the lowest numbers in the two lists as a REROUTE takes.
@@ -170,12 +152,6 @@ fn lowest_of(rising: [HoldId], others: [HoldId]) -> List<HoldId> {
   }
 
   ids.truncate(max_rerouted)
-  prove every j in 0..all.size {
-    if not ids.has(all[j]) {
-      j >= max_rerouted and every id in ids { id < all[j] }
-    }
-  }
-
   ids
 }
 
