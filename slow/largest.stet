@@ -1,18 +1,10 @@
 // Fills the built server to its limits, restarts it, and times the commands that have the most to
 // look through. It takes a few minutes. Run it in an empty folder, with PROGRAM and PORT set.
 import exec
-import ../test/support/server { Terminal }
+import ../test/support/server { time_request }
 
 const max_books = 2_000_000
 const max_holds = 500_000
-
-// Uses a new connection, so the rest of a listing needn't be read.
-fn time_request(branch: Str, request: Str, expected: Str) {
-  var terminal = Terminal(branch)
-  began = Clock.monotonic()
-  terminal.check(request, expected)
-  Console.print("{branch}: {request} took {Clock.monotonic() - began}")
-}
 
 // Half of the holds have a title each. The others all want an edition of "dune" that nobody has.
 fn title(number: Int) -> Text {

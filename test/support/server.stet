@@ -87,3 +87,11 @@ pub fn send_all(count: Size, request: concurrent fn(Int) -> Text) {
     }
   })
 }
+
+// Uses a new connection, so the rest of a listing needn't be read.
+pub fn time_request(branch: Str, request: Str, expected: Str) {
+  var terminal = Terminal(branch)
+  began = Clock.monotonic()
+  terminal.check(request, expected)
+  Console.print("{branch}: {request} took {Clock.monotonic() - began}")
+}
