@@ -101,20 +101,27 @@ fn ready_at(state: State, branch: Branch) -> List<HoldId> {
     }
   }
 
-  shelf = state.books.all_with_key(it => it.reserved, branch).values()
-  prove every book in shelf {
-    book.branch == branch and any barcode: Barcode { state.books.row(barcode) == some(book) }
-  }
-
-  prove if is_valid(state) {
-    every book in shelf {
-      book.status is :reserved(id)
-        and pickup_branch(state, id) == some(branch)
-        and state.holds.row(id)?.status is some(:ready(_, _))
+  var ids = List<HoldId>()
+  for row in state.books.all_with_key(it => it.reserved, branch) {
+    invariant if is_valid(state) {
+      every id in ids {
+        pickup_branch(state, id) == some(branch)
+          and state.holds.row(id)?.status is some(:ready(_, _))
+      }
     }
+
+    invariant every barcode: Barcode {
+      if state.books.row(barcode) is some(book)
+          and book.branch == branch
+          and book.status is :reserved(id) {
+        ids.has(id) or _rest.rows_left().has(barcode)
+      }
+    }
+
+    ids.push(row.value().promised_to() else panic("the book isn't set aside"))
   }
 
-  shelf.map(book => book.promised_to() else panic("the book isn't set aside"))
+  ids
 }
 
 // Returns as many of the lowest numbers in the two lists as a REROUTE takes.
