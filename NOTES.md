@@ -34,10 +34,9 @@ None.
   REROUTE change that branch. It has no say in who is asked to search, or who gets a copy.
 - A hold that was saved before there were pickup branches takes the branch of its first book, even
   one that it had already or that's in transit from there. It keeps that branch if it loses the book.
-- A book in transit stays so until it's scanned. It passes to the next patron when its own steps
-  aside, but if nobody is waiting just then, it isn't promised again until it's scanned.
-- A book that's to be sent or in transit is marked missing when the transit time is up, and its
-  patron waits again. That time starts again at each scan, but not for a new patron or pickup branch.
+- A book in transit that nobody wanted isn't promised again until it's scanned, even if a patron
+  starts waiting for it meanwhile.
+- A book that's to be sent is marked missing after the transit time, even if it never left its shelf.
 - REROUTE takes up to 1,000 holds, oldest first, and all of those or none. Equal names get
   `ERR args`, even if they aren't in BRANCHES.
 - Everything but PLACE needs a branch's token, so patrons make and change their holds through a

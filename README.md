@@ -2,7 +2,8 @@
 
 A TCP server that keeps a library's patrons in line for titles. Branch terminals call in for lists
 of books to pull, and report each as found or missing. A copy that's found or returned is set aside
-for the oldest waiting hold that accepts its edition, and passes to the next if it isn't collected.
+for the oldest waiting hold that accepts its edition, travels to that patron's branch, and passes to
+the next if it isn't collected.
 
 ## Running it
 
@@ -11,10 +12,15 @@ for the oldest waiting hold that accepts its edition, and passes to the next if 
     tmp/main --listen 127.0.0.1:7000 --data data
 
 BRANCHES has each branch's name and token. `--pickup-time` is how long a patron has to collect a
-book (168h by default), and `--search-time` is how long a branch has to find one before another is
-asked too (24h). Nothing is encrypted, so use a private network or a TLS proxy.
+book (168h by default), `--search-time` is how long a branch has to find one before another is asked
+too (24h), and `--transit-time` is how long one may be on its way before it's marked missing (120h).
+Each may be from a second to a year. Nothing is encrypted, so use a private network or a TLS proxy.
 
-Here the north branch's terminal is on the left, and the replies are on the right. TOKEN is its token.
+Data from before there were pickup branches opens as it is. Back it up first, since the earlier
+release refuses it once this one has saved a pickup branch.
+
+Here the north branch's terminal is on the left, and the replies are on the right. TOKEN is its
+token.
 
     AUTH TOKEN            OK north
     ADD n1 dune paper     OK
@@ -41,28 +47,34 @@ lines. A change is on disk before its OK. Every request but PLACE needs an AUTH 
 |-|-|-|
 | `AUTH token` | Signs in as a branch | its name |
 | `PLACE hold` | Asks where a hold stands | standing |
-| `HOLD patron title [edition…]` | Joins the line, for those editions or for any | the hold's number |
+| `HOLD patron title [edition…]` | Joins the line, for those editions or for any, to collect at this branch | the hold's number |
 | `SUSPEND hold`, `RESUME hold` | Lets books pass a hold by, or stops that | standing |
 | `CANCEL hold` | Leaves the line | |
+| `ROUTE hold` | Asks for a hold's pickup branch | its name, if it has one |
+| `ROUTE hold branch` | Changes that branch | standing |
+| `REROUTE old new` | Routes the oldest 1,000 of old's holds to new | list of `hold patron` |
 | `HOLDS patron` | Lists a patron's holds | list of `hold title standing` |
 | `PULL` | Lists the books that this branch should look for | list of `barcode slip title edition` |
 | `FOUND barcode slip` | Reports that a listed book was found | status |
 | `MISSING barcode slip` | Reports that it wasn't | |
 | `RETURN barcode` | Takes in a book that staff have in hand | status |
 | `LEND barcode patron` | Checks a book out, which ends the hold that it fills | |
-| `PICKUPS [barcode]` | Lists up to 1,000 books on this branch's pickup shelf, after that one | list of `barcode status` |
+| `PICKUPS [barcode]` | Lists up to 1,000 reserved books on this branch's pickup shelf, after that one | list of `barcode status` |
+| `SENDS [barcode]` | The same, for the books there that are to be sent | list of `barcode status` |
 | `ADD barcode title edition` | Records a copy on this branch's shelves | |
 | `LOST barcode`, `REMOVE barcode` | Marks a copy missing, or forgets it | |
 | `CLOSE branch` | Gives up the first 1,000 books on that branch's pickup shelf | list of `barcode hold patron` |
 | `BOOK barcode` | Looks up a copy | `title edition branch status` |
 
-- A **standing** is `waiting N`, `suspended N`, `uncollected N` or `ready N branch deadline`, where N
-  is the place in the title's line. An uncollected hold missed its pickup, and books pass it by until
-  it's resumed or placed again.
+- A **standing** is `waiting N`, `suspended N`, `uncollected N`, `coming N branch` or
+  `ready N branch deadline`, where N is the place in the title's line, and the branch is the pickup
+  branch. An uncollected hold missed its pickup, and books pass it by until it's resumed or placed
+  again.
 - Placing a hold again, with the same editions, gives its number, and an uncollected one then waits
   at its old place. A suspended one gets `ERR suspended`, since only RESUME undoes that. Other
   editions get `ERR exists`.
-- A **status** is `shelved`, `sought`, `reserved hold patron`, `lent` or `missing`.
+- A **status** is `shelved`, `sought`, `reserved hold patron`, `send hold patron branch`,
+  `transit hold patron branch`, `transit`, `lent` or `missing`.
 - A **slip** is a number that changes whenever its book is scanned. A report counts however late it
   is, unless its slip is out of date. It then gets `ERR stale`, and BOOK says where the copy belongs.
 - A found book goes to whoever is first in line by then, as a returned one does. That calls off
@@ -79,7 +91,30 @@ server for seconds at a time, so a terminal that gets `ERR busy` should try agai
 There's room for 2,000,000 books and 500,000 holds, with 1,000 holds for a patron, 32 editions in a
 hold and 1,000 books on a pull list. At that size, with short names, the server takes about 250 MB,
 and a PULL takes up to about two seconds, during which other clients are still served. Branches that
-call in at once take turns to add to their lists, so the last may wait that long for each.
+call in at once take turns to add to their lists, so the last may wait that long for each. A REROUTE
+looks through the old branch's whole pickup shelf, which holds up other changes for up to about half
+a second if every hold is ready there.
+
+## A book's journey
+
+A hold's **pickup branch** is the one that first sent its HOLD, until a ROUTE or a REROUTE names
+another that's in BRANCHES. A hold from before there were pickup branches has none until it has a
+book, and then takes that book's branch.
+
+| Status | Where the book is | What staff do | Its hold is |
+|-|-|-|-|
+| `reserved` | At the pickup branch | Keep it on the pickup shelf | ready, and the pickup time starts |
+| `send` | On a pickup shelf, but it's now wanted at another branch | Find it with SENDS, and scan it with RETURN | coming |
+| `transit` | In a van, after a scan at any other branch | Send it to the branch that's named, and scan it with RETURN when it arrives | coming |
+
+If a coming hold is suspended or ends, its book passes to the next patron at once. A `send` book
+that's wanted where it is becomes reserved, and one that nobody wants is shelved. A book in transit
+stays so until it's scanned. If nobody wants it, its status is just `transit`, and it's on no pull
+list. It belongs to the branch that last scanned it, where LEND, LOST and REMOVE still work.
+
+The transit time counts from when a book became `send` or `transit`, or from its last scan if that's
+later. When it's up, the book is marked missing, and its patron waits again at the same place. If it
+turns up, scan it with RETURN.
 
 ## Closing and opening a branch
 
@@ -87,10 +122,15 @@ call in at once take turns to add to their lists, so the last may wait that long
 `OK 0`. That works even after the name has been taken out of BRANCHES. Otherwise each book on its
 pickup shelf is promised to its whole line in turn, and leaves them all uncollected.
 
-Each book that's given up is marked missing. Its patron waits again at the same place, and other
-branches can be asked for them at once. The reply lists those patrons, in order of barcode, so that
-staff can tell them. Keep it, since a repeat doesn't list them again, even if the first reply was
-lost.
+**Send `REROUTE branch other` too,** until it says `OK 0`, or copies will keep being sent to the
+closed branch. Its reply lists the patrons who now collect at the other one, and a repeat doesn't
+list them again.
+
+CLOSE gives up the books that are reserved or to be sent, and leaves books in transit and pickup
+branches alone. Each book that's given up is marked missing. Its patron waits again at the same
+place, and other branches can be asked for them at once. The reply lists those patrons, in order of
+barcode, so that staff can tell them. Keep it, since a repeat doesn't list them again, even if the
+first reply was lost.
 
 Nothing else changes, and the server keeps no mark that the branch is closed. So its terminals should
 stop sending PULL, FOUND and RETURN. A hold that's on its pull list goes to other branches when the
@@ -98,12 +138,14 @@ search time is up, and a patron who's uncollected already needs a HOLD or a RESU
 
 **When it opens again,** put its name back in BRANCHES if it was taken out, and scan each book on the
 pickup shelf with RETURN. The reply says whom the book is for now, or that it should be shelved.
+Holds that were rerouted stay so, until a ROUTE brings them back.
 
 ## What's proved
 
 **Of every change to the saved data,** including any that's added later (src/guarantees.stet):
 
-- A copy is promised to one patron at a time.
+- A copy is promised to one patron at a time, whether it's ready or coming.
+- A hold that has a book is ready exactly when that book is at its pickup branch and not in transit.
 - A hold that has a book is never given another, and a hold that has ended never comes back.
 - A promised book has the title that was asked for, in an edition that's accepted.
 - A book is only promised to a waiting hold, and never while an older one is waiting for it.
@@ -117,11 +159,12 @@ pickup shelf with RETURN. The reply says whom the book is for now, or that it sh
 **Of each command,** which is any request that changes something, but PULL (src/outcomes.stet):
 
 - It's accepted exactly when it's valid. So a report counts however late it is, unless its book has
-  been scanned since, is set aside or on loan, or is at another branch.
-- It does what it says. A new HOLD is waiting at the back of the line, SUSPEND suspends, RESUME makes
-  a suspended or uncollected hold wait again, and CANCEL ends it. After an ADD, the branch has that
-  copy, and it isn't on loan or missing. A book that's returned or found is set aside if anyone is
-  waiting for it, and a loan ends the hold that it fills.
+  been scanned since, is set aside, in transit or on loan, or is at another branch.
+- It does what it says. A new HOLD is waiting at the back of the line, SUSPEND suspends, RESUME
+  makes a suspended or uncollected hold wait again, and CANCEL ends it. After an ADD, the branch has
+  that copy, and it isn't in transit, on loan or missing. A book that's returned or found is set
+  aside if anyone is waiting for it: reserved if they collect there, and otherwise in transit. A
+  loan ends the hold that it fills.
 - After any HOLD that's accepted, its patron is waiting for that title or has a copy set aside. A
   repeat changes nothing, except that an uncollected hold waits again. Only RESUME makes a suspended
   hold wait again.
@@ -133,10 +176,19 @@ pickup shelf with RETURN. The reply says whom the book is for now, or that it sh
   suspension or a missing book costs nobody their place.
 - A promise only ends by its own patron's doing, or because its book is marked lost, removed or given
   up by a CLOSE, and then they wait again. No return or report takes a promised book away.
-- A patron gets the whole pickup time. It starts again when their book moves to another branch, and
-  only then.
-- Except in a CLOSE, a book that the command doesn't name is at most passed on, or taken off a pull
-  list because its hold has stopped waiting.
+- A patron gets the whole pickup time from when their hold becomes ready, and no command extends it
+  while it stays so. A ready hold only goes back to coming if its book is scanned at another branch,
+  or it's routed to one.
+- A book gets the whole transit time when it sets out or is scanned, and nothing else moves that
+  time.
+- A new hold is collected at the branch that sent it, and only ROUTE and REROUTE change that. An old
+  hold that has no pickup branch takes its book's.
+- ROUTE and REROUTE take away no hold and no promised book, and change no status of a hold that has
+  no book. Naming the present branch changes nothing.
+- A REROUTE moves the old branch's oldest 1,000 holds, or all if there are fewer, and no others. The
+  list for its reply has exactly their numbers, in order. Adding the patrons' names is only tested.
+- Except in a CLOSE, a book that the command doesn't name is at most passed on, readdressed, or taken
+  off a pull list because its hold has stopped waiting. It neither goes into transit nor leaves it.
 - A CLOSE only changes books on the named branch's pickup shelf, by marking them missing. Their
   patrons wait again at the same places, and no other hold changes. It takes the lowest 1,000
   barcodes, or all if there are fewer. The list for its reply has exactly those books, in order, each
@@ -145,37 +197,45 @@ pickup shelf with RETURN. The reply says whom the book is for now, or that it sh
 **Of the rest:**
 
 - An expired pickup leaves its hold in line, uncollected. The only other hold that changes is the one
-  that gets its book, with the whole pickup time. No book is lent, lost, moved or given a new slip.
+  that gets its book, with the whole pickup time, or the whole transit time if it has to be sent. No
+  book is lent, lost, moved or given a new slip.
+- A book that's out of transit time is marked missing, and its patron waits again, at the same place
+  and pickup branch. No other book or hold changes.
 - A PULL changes no hold. It only starts searches on its own branch's shelves, each with the search
   time, and not for a hold that another branch still has time to find a book for.
 - A place is one more than the number of older holds on the title.
-- PLACE's reply or refusal depends only on whether that number has been used or has ended, the hold's
-  status and place, and its pickup's branch and deadline. So it gives away no patron, title, edition
-  or barcode (src/privacy.stet). A stranger can still count the holds, and watch places move.
+- PLACE's reply or refusal depends only on whether that number has been used or has ended, the
+  hold's status and place, and if it has a book, its pickup branch and any deadline. So it gives
+  away no patron, title, edition or barcode (src/privacy.stet). A stranger can still count the
+  holds, and watch places move.
 
 **Where the proofs stop.** They're about the functions that change or read the data, given a parsed
-request, a branch, the time and the two periods. They say nothing of a call that panics, or of how
-long one takes. They take the store's word for what it keeps, and suppose that the data began empty
-and was only ever changed by these rules, which nothing checks as it's loaded. A new kind of change
-that isn't a command would only be held to the first list.
+request, a branch, the time, the periods and the names in BRANCHES. They say nothing of a call that
+panics, or of how long one takes. They take the store's word for what it keeps, and suppose that the
+data began empty and was only ever changed by these rules, which nothing checks as it's loaded. They
+suppose the same of data from before there were pickup branches. A new kind of change that isn't a
+command would only be held to the first list.
 
 ## What's checked at run time
 
-- A pickup is only expired if it's overdue.
+- A pickup or a transit is only expired if it's overdue.
 - The store refuses a second hold by one patron on one title.
 
 ## What's only tested
 
 - Which books are proposed for a pull list, and so that another branch is in fact asked when one is
   silent. That a list has at most 1,000 books, and that branches who call in at once all get theirs.
-- That an overdue pickup is noticed, and that the server passes on the right time and periods.
+- That an overdue pickup or transit is noticed, transits first after an outage, and that the server
+  passes on the right time, periods and branches.
+- That data from before there were pickup branches opens, with the same standings and deadlines.
 - Counting a patron's holds, for the limit of 1,000.
 - Parsing, signing in, that each request reaches the right function as the right branch, and the
   words and numbers in replies and lists.
 - That a stranger gets nothing but PLACE, that strangers can't keep every connection, that no token
   is logged, and that the files are private.
 - That clients who act at once get consistent answers, and that what was confirmed survives a crash,
-  a power failure or a full disk. That those leave a CLOSE wholly done or not done at all.
+  a power failure or a full disk. That those leave a CLOSE or a REROUTE wholly done or not done at
+  all.
 
 The tests compare the queue with a plain model, run the whole server under simulated faults, and run
-the built server with a hundred clients. slow/largest.stet fills it to its limits.
+the built server with a hundred clients. The scripts in slow/ fill it to its limits.
