@@ -44,6 +44,11 @@ pub fn reroute(edit state: State, from: Branch, to: Branch, deadlines: Deadlines
 
   ids = oldest_at(state, from)
   for done, id in ids {
+    // No promise is made or ended, which makes the next line quick to prove.
+    invariant every hold: HoldId, barcode: Barcode {
+      is_promised(state, hold, barcode) == is_promised(old state, hold, barcode)
+    }
+
     invariant is_lawful(old state, state)
     invariant does_no_harm(old state, state, :reroute(from, to), deadlines)
     invariant if is_valid(old state) { has_only_routed(old state, state, ids[..done], to) }
