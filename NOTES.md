@@ -26,6 +26,9 @@ None.
     the whole pickup time from then.
 14. Neither a change of branch nor a book that never arrives costs me my place, or leaves me
     uncollected.
+15. Changing my editions never costs me my place, or undoes my suspension.
+16. My editions only change by an ACCEPT that names my hold, and once it says OK, they're exactly
+    those that it gave.
 
 ## Other rules that a user would notice
 - A patron who misses a pickup keeps their place, uncollected, until they resume the hold, place it
@@ -48,8 +51,14 @@ None.
   before any uncollected book passes on.
 - A place counts every older hold on the title, even one that's suspended, ready or for another
   edition. So it never gets worse, and a patron may be served sooner than it suggests.
-- A patron has one hold on a title, and its editions can't be changed. The limits on holds never
-  refuse a repeat of it.
+- A patron has one hold on a title. A repeat of it is compared with the editions that it has now,
+  and the limits on holds never refuse one.
+- If an ACCEPT leaves out the edition of a hold's ready or coming book, that book passes to the next
+  patron (rule 5), and the hold waits again at the same place and pickup branch. Accepting that
+  edition again doesn't take the book back. A book that still suits stays, with its deadline.
+- An ACCEPT calls off the hold's searches for editions that it leaves out, so another copy can be
+  asked for at once. Its other searches go on, with the time that they had.
+- The limit of 32 editions in a HOLD or an ACCEPT counts an edition each time that it's named.
 - A hold may name a title or an edition that the library doesn't have yet.
 - Copies are matched strictly oldest hold first, so a patron who accepts any edition may get the only
   one that a later patron accepts.
