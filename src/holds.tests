@@ -217,3 +217,15 @@ test "a REROUTE takes ready holds in their turn among the others" {
 
   library.play("north: PICKUPS -> OK 0")
 }
+
+test "EDITIONS names each of a hold's editions once, in ASCII order" {
+  play("""
+    north: HOLD ann dune paper large e9 paper Vellum e10 -> OK 1
+    north: HOLD bob dune -> OK 2
+    south: EDITIONS 1 -> OK Vellum e10 e9 large paper
+    south: EDITIONS 2 -> OK
+    south: EDITIONS 9 -> ERR unknown
+    south: CANCEL 1 -> OK
+    south: EDITIONS 1 -> ERR ended
+    """)
+}

@@ -123,6 +123,7 @@ const branch_requests: List<Text> = [
   "ROUTE 1 south",
   "REROUTE north south",
   "SENDS",
+  "EDITIONS 1",
 ]
 
 test "a client that hasn't signed in can only ask for a place" {

@@ -217,13 +217,20 @@ fn Model.route(edit self, id: Int, pickup: Str) {
 
 fn number(word: Str) -> Int { word.to_int() else panic("the test wrote a bad number") }
 
+// Each once, in ASCII order.
+fn edition_set(words: [Str]) -> List<Text> {
+  var editions = List<Text>()
+  for word in words { editions.push_unique("{word}") }
+  editions.sorted()
+}
+
 fn Model.respond(edit self, branch: Str, line: Str) -> Text {
   words = line.words().list()
   match words[..] {
     ["HOLD", patron, title, ..] => {
-      editions = words[3..].map(word => "{word}")
+      editions = edition_set(words[3..])
       if @requests.first_where(it => it.patron == patron and it.title == title) is some(same) {
-        refuse_if(same.editions.sorted() != editions.sorted(), "exists")
+        refuse_if(same.editions != editions, "exists")
         refuse_if(same.pause == "suspended", "suspended")
         id = same.id
         @pause(id, none)
@@ -239,6 +246,7 @@ fn Model.respond(edit self, branch: Str, line: Str) -> Text {
       @pause(number(id), if verb == "SUSPEND" { "suspended" } else { none })
       return "OK {@standing(number(id))}"
     }
+    ["EDITIONS", id] => return "OK {@request(number(id)).editions.join(" ")}".trim_end()
     ["ROUTE", id] => if @request(number(id)).pickup is some(pickup) { return "OK {pickup}" }
     ["ROUTE", id, pickup] => {
       refuse_if(branches.all(name => name != pickup), "branch")
@@ -396,6 +404,7 @@ test "the queue agrees with a plain model" (seed: u64) {
     for request in copy model.requests {
       _ = compare(edit library, edit model, branch, "PLACE {request.id}")
       _ = compare(edit library, edit model, branch, "ROUTE {request.id}")
+      _ = compare(edit library, edit model, branch, "EDITIONS {request.id}")
     }
 
     for item in copy model.items {

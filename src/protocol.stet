@@ -11,6 +11,7 @@ pub type Query =
   | pickups(after: Barcode?)
   | sends(after: Barcode?)
   | route(HoldId)
+  | editions(HoldId)
 
 // What a branch may change.
 pub type Command =
@@ -32,6 +33,7 @@ pub type Command =
 const verbs: List<Text> = [
   "AUTH", "PLACE", "HOLDS", "HOLD", "SUSPEND", "RESUME", "CANCEL", "BOOK", "ADD", "RETURN", "LEND",
   "LOST", "REMOVE", "PICKUPS", "PULL", "FOUND", "MISSING", "CLOSE", "ROUTE", "REROUTE", "SENDS",
+  "EDITIONS",
 ]
 
 pub fn parse(line: [u8]) -> Request {
@@ -45,6 +47,7 @@ pub fn parse(line: [u8]) -> Request {
     ["SUSPEND", id] => :command(:suspend(parse_number(id)))
     ["RESUME", id] => :command(:resume(parse_number(id)))
     ["CANCEL", id] => :command(:cancel(parse_number(id)))
+    ["EDITIONS", id] => :query(:editions(parse_number(id)))
     ["ROUTE", id] => :query(:route(parse_number(id)))
     ["ROUTE", id, branch] => :command(:route(parse_number(id), parse_name(branch)))
     ["REROUTE", from, to] => :command(:reroute(parse_name(from), parse_name(to)))

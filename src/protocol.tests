@@ -18,6 +18,9 @@ test "a malformed request is refused" {
     "ROUTE 1 north south",
     "REROUTE north",
     "SENDS b1 b2",
+    "EDITIONS",
+    "EDITIONS x",
+    "EDITIONS 1 large",
   ] {
     expect parse(line) fails :args
   }

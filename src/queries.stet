@@ -13,6 +13,7 @@ pub fn run(state: State, branch: Branch, query: Query) -> Text {
     :pickups(after) => listing(pickups(state, branch, after))
     :sends(after) => listing(sends(state, branch, after))
     :route(id) => if state.pickup_branch(state.hold(id)) is some(name) { "OK {name}" } else { "OK" }
+    :editions(id) => editions(state.hold(id))
     :book(barcode) => {
       book = state.book(barcode)
       "OK {book.title} {book.edition} {book.branch} {describe(state, book.status)}"
@@ -35,6 +36,13 @@ fn standing(state: State, id: HoldId, hold: Hold) -> Text {
 }
 
 fn bound_for(hold: Hold) -> Branch { hold.pickup else panic("a coming hold has no pickup branch") }
+
+// A hold keeps its editions as they were typed, so they may be out of order or repeated.
+fn editions(hold: Hold) -> Text {
+  var reply = "OK"
+  for edition in Set.of(hold.editions).keys().sorted() { reply.add(" {edition}") }
+  reply
+}
 
 // Tells staff where to put the book that they've just scanned.
 pub fn destination(state: State, barcode: Barcode) -> Text {
