@@ -51,6 +51,7 @@ lines. A change is on disk before its OK. Every request but PLACE needs an AUTH 
 | `SUSPEND hold`, `RESUME hold` | Lets books pass a hold by, or stops that | standing |
 | `CANCEL hold` | Leaves the line | |
 | `EDITIONS hold` | Asks which editions a hold accepts | each once, in ASCII order, or nothing if it accepts any |
+| `ACCEPT hold [edition…]` | Replaces them with those, or with any | standing |
 | `ROUTE hold` | Asks for a hold's pickup branch | its name, if it has one |
 | `ROUTE hold branch` | Changes that branch | standing |
 | `REROUTE old new` | Routes the oldest 1,000 of old's holds to new | list of `hold patron` |

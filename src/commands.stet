@@ -46,6 +46,10 @@ pub fn run(
       holds.end(edit state, id, deadlines)
       "OK"
     }
+    :accept(id, editions) => {
+      holds.change_editions(edit state, id, editions, deadlines)
+      queries.place(state, id)
+    }
     :route(id, pickup) => {
       if not branches.has(pickup) { fail Refusal.branch }
       routing.route(edit state, id, pickup, deadlines)

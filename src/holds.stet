@@ -72,6 +72,14 @@ pub fn resume(edit state: State, id: HoldId) {
   if state.hold(id).status is :suspended | :uncollected { state.set_hold_status(id, :waiting) }
 }
 
+// Replaces the editions that a hold accepts. It keeps any book or search that still suits it.
+pub fn change_editions(edit state: State, id: HoldId, editions: Editions, deadlines: Deadlines) {
+  hold = state.hold(id)
+  if Set.of(hold.editions) == Set.of(editions) { return }
+  state.holds.put(id, Hold { ..hold, editions })
+  matching.release_unsuitable(edit state, id, deadlines)
+}
+
 // Ends a pickup that's overdue. The hold stops waiting, or the book would come straight back to it.
 pub fn expire_pickup(edit state: State, id: HoldId, now: Moment, periods: Periods) {
   require state.holds.get(id) is some(hold) and hold.status is :ready(_, until) and until <= now

@@ -229,3 +229,71 @@ test "EDITIONS names each of a hold's editions once, in ASCII order" {
     south: EDITIONS 1 -> ERR ended
     """)
 }
+
+test "a hold that drops an edition is passed by for it, and is still first for the others" {
+  play("""
+    north: HOLD ann dune -> OK 1
+    north: HOLD bob dune -> OK 2
+    north: ACCEPT 1 large -> OK waiting 1
+    north: ADD n1 dune paper -> OK
+    north: ADD n2 dune large -> OK
+    north: RETURN n1 -> OK reserved 2 bob
+    north: PLACE 1 -> OK waiting 1
+    north: RETURN n2 -> OK reserved 1 ann
+    """)
+}
+
+test "accepting more editions takes nobody's book, and a shelved copy waits for a PULL" {
+  play("""
+    north: ADD n1 dune paper -> OK
+    south: ADD s1 dune paper -> OK
+    north: HOLD ann dune large -> OK 1
+    north: HOLD bob dune -> OK 2
+    north: RETURN n1 -> OK reserved 2 bob
+    south: PULL -> OK 0
+    south: ACCEPT 1 -> OK waiting 1
+    north: EDITIONS 1 -> OK
+    north: BOOK n1 -> OK dune paper north reserved 2 bob
+    north: BOOK s1 -> OK dune paper south shelved
+    south: PULL -> OK 1, s1 2 dune paper
+    south: FOUND s1 2 -> OK transit 1 ann north
+    """)
+}
+
+test "ACCEPT leaves a hold suspended or uncollected, and a repeated HOLD needs the new editions" {
+  var library = Library {}
+  library.play("""
+    north: ADD n1 dune paper -> OK
+    north: HOLD ann dune paper -> OK 1
+    north: HOLD bob dune paper -> OK 2
+    north: SUSPEND 2 -> OK suspended 2
+    north: RETURN n1 -> OK reserved 1 ann
+    """)
+  library.now += periods.pickup
+  expire_pickup(edit library.state, 1, library.now, periods)
+  library.play("""
+    north: ACCEPT 1 large -> OK uncollected 1
+    north: ACCEPT 2 large -> OK suspended 2
+    north: HOLD ann dune paper -> ERR exists
+    north: HOLD bob dune large -> ERR suspended
+    north: HOLD ann dune large -> OK 1
+    north: PLACE 1 -> OK waiting 1
+    """)
+}
+
+test "a ready hold keeps a book that it still accepts, and gets no more time" {
+  var library = Library {}
+  library.play("""
+    north: ADD n1 dune paper -> OK
+    north: HOLD ann dune paper -> OK 1
+    north: RETURN n1 -> OK reserved 1 ann
+    north: PLACE 1 -> OK ready 1 north 1970-01-08T00:00:00.000Z
+    """)
+  library.now += 1h
+  library.play("""
+    north: ACCEPT 1 paper large -> OK ready 1 north 1970-01-08T00:00:00.000Z
+    north: LEND n1 ann -> OK
+    north: ACCEPT 1 large -> ERR ended
+    north: EDITIONS 1 -> ERR ended
+    """)
+}

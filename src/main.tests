@@ -124,6 +124,7 @@ const branch_requests: List<Text> = [
   "REROUTE north south",
   "SENDS",
   "EDITIONS 1",
+  "ACCEPT 1 large",
 ]
 
 test "a client that hasn't signed in can only ask for a place" {

@@ -82,6 +82,24 @@ pub fn step_aside(edit state: State, id: HoldId, status: HoldStatus, deadlines: 
   }
 }
 
+// Lets go of the books that a hold no longer accepts. If one was set aside for it, that passes to
+// the next patron, and the hold waits again.
+pub fn release_unsuitable(edit state: State, id: HoldId, deadlines: Deadlines) {
+  hold = state.known_hold(id)
+  barcodes = state.books.all_with_key(it => it.sought_for, id).keys()
+  for barcode in barcodes {
+    if not hold.accepts(state.known_book(barcode).edition) {
+      state.set_book_status(barcode, :shelved)
+    }
+  }
+
+  if hold.status is :ready(barcode, _) | :coming(barcode)
+      and not hold.accepts(state.known_book(barcode).edition) {
+    state.set_hold_status(id, :waiting)
+    pass_on(edit state, barcode, deadlines)
+  }
+}
+
 fn call_off_searches(edit state: State, id: HoldId) {
   claim has_only_shelved_searches(old state, state, id)
   claim every barcode: Barcode { not is_sought(state, id, barcode) }

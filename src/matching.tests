@@ -121,3 +121,42 @@ test "a patron whose book is lost or removed on its way waits again" {
     north: ROUTE 2 -> OK south
     """)
 }
+
+test "a ready book that's no longer accepted passes on, and its patron waits at the same place" {
+  var library = Library {}
+  library.play("""
+    north: ADD n1 dune paper -> OK
+    north: HOLD ann dune -> OK 1
+    north: HOLD bob dune -> OK 2
+    north: RETURN n1 -> OK reserved 1 ann
+    """)
+  library.now += 24h
+  library.play("""
+    south: ACCEPT 1 large -> OK waiting 1
+    north: PLACE 2 -> OK ready 2 north 1970-01-09T00:00:00.000Z
+    north: ACCEPT 1 -> OK waiting 1
+    north: LEND n1 ann -> ERR promised
+    north: ACCEPT 2 large -> OK waiting 2
+    north: BOOK n1 -> OK dune paper north reserved 1 ann
+    north: ACCEPT 1 large -> OK waiting 1
+    north: BOOK n1 -> OK dune paper north shelved
+    """)
+}
+
+test "a book that's on its way only passes on if it's no longer accepted" {
+  var library = with_a_book_to_send()
+  library.play("""
+    north: ACCEPT 2 paper -> OK coming 2 south
+    north: SENDS -> OK 1, n1 send 2 bob south
+    north: ACCEPT 2 large -> OK waiting 2
+    north: BOOK n1 -> OK dune paper north reserved 3 cat
+
+    north: ACCEPT 2 -> OK waiting 2
+    east: RETURN n1 -> OK transit 3 cat north
+    north: ACCEPT 3 paper -> OK coming 3 north
+    north: ACCEPT 3 large -> OK waiting 3
+    north: BOOK n1 -> OK dune paper east transit 2 bob south
+    north: ACCEPT 2 large -> OK waiting 2
+    north: BOOK n1 -> OK dune paper east transit
+    """)
+}

@@ -215,6 +215,21 @@ fn Model.route(edit self, id: Int, pickup: Str) {
   @wind_clocks()
 }
 
+fn Model.accept(edit self, id: Int, editions: List<Text>) {
+  for edit request in @requests {
+    if request.id == id { request.editions = editions }
+  }
+
+  for item in copy @items {
+    if @request(id).wants(item) { continue }
+    @searches.retain(tie => tie.id != id or tie.code != item.code)
+    if @promised_to(item.code) == id {
+      @promises.retain(tie => tie.id != id)
+      @offer(item.code)
+    }
+  }
+}
+
 fn number(word: Str) -> Int { word.to_int() else panic("the test wrote a bad number") }
 
 // Each once, in ASCII order.
@@ -247,6 +262,10 @@ fn Model.respond(edit self, branch: Str, line: Str) -> Text {
       return "OK {@standing(number(id))}"
     }
     ["EDITIONS", id] => return "OK {@request(number(id)).editions.join(" ")}".trim_end()
+    ["ACCEPT", id, ..] => {
+      @accept(number(id), edition_set(words[2..]))
+      return "OK {@standing(number(id))}"
+    }
     ["ROUTE", id] => if @request(number(id)).pickup is some(pickup) { return "OK {pickup}" }
     ["ROUTE", id, pickup] => {
       refuse_if(branches.all(name => name != pickup), "branch")
@@ -321,6 +340,7 @@ const catalog: List<Text> = [
 ]
 
 const wishes: List<Text> = ["dune", "dune large", "dune paper large", "dune large paper", "emma"]
+const new_editions: List<Text> = ["", "paper", "large", "audio large", "paper large paper"]
 
 fn compare(edit library: Library, edit model: Model, branch: Str, line: Str) -> Text {
   expected = model.respond(branch, line) catch e { "ERR {e.why}" }
@@ -358,7 +378,7 @@ test "the queue agrees with a plain model" (seed: u64) {
   set_time_limit(120s)
   var library = Library {}, model = Model {}, rng = random.new(seed)
   var slips: List<(Text, Text)> = [("north", "b1 0")]
-  for _ in 0..150 {
+  for _ in 0..170 {
     entry = catalog[rng.below(catalog.size)]
     (code, _) = entry.cut(' ')
     home = model.items.first_where(item => item.code == code)?.branch
@@ -366,7 +386,7 @@ test "the queue agrees with a plain model" (seed: u64) {
     patron = ["ann", "bob", "cat", "dan"][rng.below(4)]
     pickup = ["north", "south", "east", "west"][rng.below(7) / 2]
     id = max(model.ids + 1 - rng.below(6), 1)
-    line = match rng.below(30) {
+    line = match rng.below(34) {
       0..=2 => "ADD {entry}"
       3..=5 => "HOLD {patron} {wishes[rng.below(wishes.size)]}"
       6 => "SUSPEND {id}"
@@ -388,6 +408,7 @@ test "the queue agrees with a plain model" (seed: u64) {
       22 => "CLOSE {home else branch}"
       23 | 24 => "ROUTE {id} {pickup}"
       25 => "REROUTE {branches[rng.below(3)]} {pickup}"
+      28..=31 => "ACCEPT {id} {new_editions[rng.below(new_editions.size)]}"
       else => {
         pass_time(edit library, edit model, [12h, 24h, 96h, 168h][rng.below(4)])
         "PULL"

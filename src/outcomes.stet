@@ -181,7 +181,7 @@ pub spec fn is_on_pickup_shelf(state: State, branch: Branch, barcode: Barcode) -
 
 spec fn named_book(command: Command) -> Barcode? {
   match command {
-    :hold(_, _, _) | :suspend(_) | :resume(_) | :cancel(_) => none
+    :hold(_, _, _) | :suspend(_) | :resume(_) | :cancel(_) | :accept(_, _) => none
     :route(_, _) | :reroute(_, _) | :close(_) => none
     :add(barcode, _, _) | :lend(barcode, _) | :found(barcode, _) | :missing(barcode, _) => barcode
     :take_back(barcode) | :lost(barcode) | :remove(barcode) => barcode
@@ -274,6 +274,8 @@ pub spec fn is_done(before: State, after: State, branch: Branch, command: Comman
       else => identical(after, before)
     }
     :cancel(id) => not after.holds.has(id)
+    :accept(id, editions) =>
+      after.holds.row(id) is some(hold) and Set.of(hold.editions) == Set.of(editions)
     :route(id, pickup) => pickup_branch(after, id) == some(pickup)
       and if pickup_branch(before, id) == some(pickup) { identical(after, before) }
     :reroute(from, to) => reroutes_oldest_first(before, after, from, to)
@@ -406,7 +408,7 @@ pub spec fn is_acceptable(
 ) -> Bool {
   match command {
     :hold(patron, title, editions) => may_hold(state, patron, title, editions)
-    :suspend(id) | :resume(id) | :cancel(id) => state.holds.has(id)
+    :suspend(id) | :resume(id) | :cancel(id) | :accept(id, _) => state.holds.has(id)
     :route(id, pickup) => state.holds.has(id) and branches.has(pickup)
     :reroute(from, to) => from != to and branches.has(to)
     :add(barcode, title, edition) => match state.books.row(barcode) {

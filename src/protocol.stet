@@ -19,6 +19,7 @@ pub type Command =
   | suspend(HoldId)
   | resume(HoldId)
   | cancel(HoldId)
+  | accept(HoldId, Editions)
   | route(HoldId, Branch)
   | reroute(from: Branch, to: Branch)
   | add(barcode: Barcode, title: Title, edition: Edition)
@@ -33,7 +34,7 @@ pub type Command =
 const verbs: List<Text> = [
   "AUTH", "PLACE", "HOLDS", "HOLD", "SUSPEND", "RESUME", "CANCEL", "BOOK", "ADD", "RETURN", "LEND",
   "LOST", "REMOVE", "PICKUPS", "PULL", "FOUND", "MISSING", "CLOSE", "ROUTE", "REROUTE", "SENDS",
-  "EDITIONS",
+  "EDITIONS", "ACCEPT",
 ]
 
 pub fn parse(line: [u8]) -> Request {
@@ -48,6 +49,7 @@ pub fn parse(line: [u8]) -> Request {
     ["RESUME", id] => :command(:resume(parse_number(id)))
     ["CANCEL", id] => :command(:cancel(parse_number(id)))
     ["EDITIONS", id] => :query(:editions(parse_number(id)))
+    ["ACCEPT", id, ..] => :command(:accept(parse_number(id), parse_editions(words[2..])))
     ["ROUTE", id] => :query(:route(parse_number(id)))
     ["ROUTE", id, branch] => :command(:route(parse_number(id), parse_name(branch)))
     ["REROUTE", from, to] => :command(:reroute(parse_name(from), parse_name(to)))

@@ -21,6 +21,9 @@ test "a malformed request is refused" {
     "EDITIONS",
     "EDITIONS x",
     "EDITIONS 1 large",
+    "ACCEPT",
+    "ACCEPT x",
+    "ACCEPT 1 large café",
   ] {
     expect parse(line) fails :args
   }
@@ -31,6 +34,14 @@ test "a name has at most 64 bytes, and a hold at most 32 editions" {
   expect parse("HOLD ann {"t".repeat(65)}") fails :args
   expect parse("HOLD ann dune{" e".repeat(32)}") is :command(_)
   expect parse("HOLD ann dune{" e".repeat(33)}") fails :args
+}
+
+test "ACCEPT has the same limits on editions as HOLD" {
+  editions = List.filled_by(33, number => number.zero_pad(64))
+  expect parse("ACCEPT 1 {editions[..32].join(" ")}") is :command(_)
+  expect parse("ACCEPT 1 {editions.join(" ")}") fails :args
+  expect parse("ACCEPT 1{" e".repeat(33)}") fails :args
+  expect parse("ACCEPT 1 {"e".repeat(65)}") fails :args
 }
 
 test "no line makes the parser panic" (line: List<u8>) {

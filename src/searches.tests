@@ -155,6 +155,36 @@ test "a silent branch isn't asked for a second copy" {
     """)
 }
 
+test "ACCEPT calls off a search for an edition that it drops, and a late report fills nothing" {
+  var library = searching_for_ann()
+  library.play("""
+    south: ADD s2 dune large -> OK
+    north: ACCEPT 1 large -> OK waiting 1
+    north: PULL -> OK 0
+    south: PULL -> OK 1, s2 4 dune large
+    north: FOUND n1 1 -> OK shelved
+    """)
+}
+
+test "a search for an edition that's still accepted goes on, with the time that it had" {
+  var library = searching_for_ann()
+  library.now += 23h
+  library.play("""
+    south: ADD s0 dune large -> OK
+    north: ACCEPT 1 paper large -> OK waiting 1
+    south: PULL -> OK 0
+    north: PULL -> OK 1, n1 1 dune paper
+    """)
+  library.now += 1h
+  library.play("""
+    south: PULL -> OK 1, s0 4 dune large
+    north: ACCEPT 1 paper -> OK waiting 1
+    north: BOOK n1 -> OK dune paper north sought
+    north: BOOK s0 -> OK dune large south shelved
+    east: PULL -> OK 1, e1 3 dune paper
+    """)
+}
+
 test "a plan that has been overtaken starts no search" {
   var library = searching_for_ann()
   library.play("north: HOLD bob dune -> OK 2")
@@ -165,6 +195,7 @@ test "a plan that has been overtaken starts no search" {
     [("east", "PULL")],
     [("east", "SUSPEND 2")],
     [("east", "CANCEL 2")],
+    [("east", "ACCEPT 2 large")],
     [("east", "RETURN s1")],
     [("south", "LOST s1")],
     [("south", "REMOVE s1")],
