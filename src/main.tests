@@ -321,6 +321,46 @@ test "a patron who asks again after a missed pickup gets the next copy, despite 
   })
 }
 
+test "ACCEPT can be repeated, and its editions outlast a power failure" {
+  with_server(() => {
+    expect send("north", "ADD n1 dune paper") == "OK"
+    expect send("north", "HOLD ann dune large") == "OK 1"
+    expect send("north", "HOLD bob dune") == "OK 2"
+    expect send("north", "EDITIONS 1") == "OK large"
+    expect send("north", "EDITIONS 2") == "OK"
+    for _ in 0..2 {
+      expect send("north", "ACCEPT 1 paper large paper") == "OK waiting 1"
+    }
+
+    restart_after_power_loss()
+    expect send("north", "EDITIONS 1") == "OK large paper"
+    expect send("north", "RETURN n1") == "OK reserved 1 ann"
+  })
+}
+
+test "an ACCEPT that's refused changes nothing, and the longest is taken whole" {
+  editions = List.filled_by(33, number => number.zero_pad(64))
+  with_server(() => {
+    expect send("north", "HOLD ann dune paper") == "OK 1"
+    for request in ["ACCEPT 9 large", "EDITIONS 9"] {
+      expect send("north", request) == "ERR unknown"
+    }
+
+    for request in ["ACCEPT", "ACCEPT x", "EDITIONS", "EDITIONS 1 large"] {
+      expect send("north", request) == "ERR args"
+    }
+
+    expect send("north", "ACCEPT 1 {editions.join(" ")}") == "ERR args"
+    expect send("stranger", "ACCEPT 1 large") == "ERR auth"
+    expect send("stranger", "EDITIONS 1") == "ERR auth"
+    expect send("north", "EDITIONS 1") == "OK paper"
+
+    most = editions[..32].join(" ")
+    expect send("north", "ACCEPT 1 {most}") == "OK waiting 1"
+    expect send("north", "EDITIONS 1") == "OK {most}"
+  })
+}
+
 // Sends a request that should make a hold ready, and checks that it gets the whole pickup time.
 fn expect_new_pickup(branch: Str, request: Str, reply: Str, id: Int, standing: Str) {
   sent = Clock.now()
@@ -745,6 +785,38 @@ test "when a ROUTE races the book's arrival, the patron isn't left ready at the 
   })
 }
 
+test "when an ACCEPT races a report of the edition that it drops, the next patron gets the book" {
+  with_server(() => {
+    line_up_for_dune()
+    expect send("north", "PULL") == "OK 1\nn1 1 dune paper"
+    replies = simulate(
+      only: [],
+      () => tasks.map(
+        [("north", "FOUND n1 1"), ("south", "ACCEPT 1 large")],
+        ((branch, request)) => send(branch, request),
+      ),
+    )
+
+    expect replies[0] is "OK reserved 1 ann" | "OK reserved 2 bob"
+    expect replies[1] == "OK waiting 1"
+    expect send("north", "PICKUPS") == "OK 1\nn1 reserved 2 bob"
+  })
+}
+
+test "when a patron drops an edition just as their pickup's time ends, the book passes on once" {
+  with_server(() => {
+    line_up_for_dune()
+    expect send("north", "RETURN n1") == "OK reserved 1 ann"
+    move_clock(168h - 5s)
+    wait(each(4s, 4.8s, 4.9s, 5s, 6s))
+    reply = simulate(only: [], () => send("south", "ACCEPT 1 large"))
+
+    skip(1m)
+    expect reply is "OK waiting 1" | "OK uncollected 1"
+    expect [place_of(1), place_of(2)] == [reply, "OK ready 2"]
+  })
+}
+
 test "when a patron collects just as their time ends, the book goes to one patron" {
   with_server(() => {
     line_up_for_dune()
@@ -874,6 +946,31 @@ test "whatever fails, a REROUTE moves all of its holds or none" {
   })
 }
 
+test "whatever fails, an ACCEPT both changes the editions and passes the book on, or does neither" {
+  set_time_limit(120s)
+  with_server(() => {
+    line_up_for_dune()
+    expect send("north", "RETURN n1") == "OK reserved 1 ann"
+    first = simulate(() => send("south", "ACCEPT 1 large"))
+
+    expect send("again", "AUTH token-of-the-north") == "OK north"
+    outcome = [send("again", "EDITIONS 1"), send("again", "PICKUPS")]
+    is_done = outcome == ["OK large", "OK 1\nn1 reserved 2 bob"]
+    is_untouched = outcome == ["OK", "OK 1\nn1 reserved 1 ann"]
+    match first {
+      "OK waiting 1" => expect is_done
+      "ERR unsaved" => expect is_untouched
+      else => {
+        expect first is "" | "ERR unsure"
+        expect is_done or is_untouched
+      }
+    }
+
+    expect send("again", "ACCEPT 1 large") == "OK waiting 1"
+    expect place_of(2) == "OK ready 2"
+  })
+}
+
 // The last release without pickup branches saved these files. Ann's hold is ready at north with n1,
 // Bob's and Cat's are waiting, and e1 and e2 are shelved at east.
 const old_start: [u8] = embed "../test/support/before-pickup-branches/state.0"
@@ -906,7 +1003,7 @@ test "old data opens with the same standings, and only a ready hold has a pickup
 
 test "an old hold keeps its first book's branch, however it loses the book" {
   with_old_data(() => {
-    match each("expiry", "SUSPEND 1", "LOST n1", "REMOVE n1", "CLOSE north") {
+    match each("expiry", "SUSPEND 1", "LOST n1", "REMOVE n1", "CLOSE north", "ACCEPT 1 large") {
       "expiry" => skip(24h * 8)
       request => expect send("north", request).starts_with("OK")
     }
@@ -931,5 +1028,12 @@ test "a REROUTE moves an old hold that's ready, and not those that have no picku
     expect send("south", "REROUTE north south") == "OK 1\n1 ann"
     expect send("north", "SENDS") == "OK 1\nn1 send 1 ann south"
     expect send("south", "ROUTE 2") == "OK"
+  })
+}
+
+test "an old hold that still accepts its book keeps it, with the same deadline" {
+  with_old_data(() => {
+    expect send("south", "ACCEPT 1 paper large") == "OK ready 1 north 2027-03-08T19:19:08.675Z"
+    expect send("south", "EDITIONS 1") == "OK large paper"
   })
 }
