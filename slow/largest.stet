@@ -48,5 +48,14 @@ fn main() {
   time_request("north", "CANCEL 1", "OK")
   time_request("north", "HOLD ann emma", "OK {max_holds + 1}")
 
+  // A book that ACCEPT lets go of is offered to the longest line, where nobody wants it.
+  last = max_holds + 2
+  time_request("north", "CANCEL {max_holds + 1}", "OK")
+  time_request("north", "HOLD ann dune", "OK {last}")
+  time_request("north", "RETURN b1", "OK reserved {last} ann")
+  time_request("north", "ACCEPT {last} paper", "OK ready")
+  time_request("north", "ACCEPT {last} large", "OK waiting")
+  time_request("north", "EDITIONS {last}", "OK large")
+
   if exec.stop(second_run, :term, 60s) is not :exited(0) { panic("the server didn't stop cleanly") }
 }

@@ -63,7 +63,7 @@ pub fn Terminal.send(edit self, bytes: Str) {
   @connection.flush()
 }
 
-pub fn Terminal.read_line(edit self) -> Text { @connection.read_line(1_000).utf8_lossy() }
+pub fn Terminal.read_line(edit self) -> Text { @connection.read_line(4_096).utf8_lossy() }
 
 // Sends a request, and checks that the first line of its reply begins with these words.
 pub fn Terminal.check(edit self, request: Str, expected: Str) {
