@@ -165,14 +165,13 @@ pub spec fn fills_no_hold_twice(before: State, after: State) -> Bool {
   }
 }
 
-// A hold keeps its number and what it asks for. A new one gets a number above all those ever used,
+// A hold keeps its number, patron and title. A new one gets a number above all those ever used,
 // so it can't cut in, and one that has ended never comes back.
 pub spec fn keeps_order(before: State, after: State) -> Bool {
   before.last_hold <= after.last_hold and every id: HoldId {
     if after.holds.row(id) is some(hold) {
       match before.holds.row(id) {
-        some(was) =>
-          hold.patron == was.patron and hold.title == was.title and hold.editions == was.editions
+        some(was) => hold.patron == was.patron and hold.title == was.title
         none => before.last_hold < id <= after.last_hold
       }
     }

@@ -74,6 +74,11 @@ pub fn resume(edit state: State, id: HoldId) {
 
 // Replaces the editions that a hold accepts. It keeps any book or search that still suits it.
 pub fn change_editions(edit state: State, id: HoldId, editions: Editions, deadlines: Deadlines) {
+  claim if succeeds { is_lawful(old state, state) }
+  claim if succeeds {
+    does_no_harm(old state, state, :accept(id, editions), deadlines)
+  }
+
   hold = state.hold(id)
   if Set.of(hold.editions) == Set.of(editions) { return }
   state.holds.put(id, Hold { ..hold, editions })
@@ -85,6 +90,10 @@ pub fn expire_pickup(edit state: State, id: HoldId, now: Moment, periods: Period
   require state.holds.get(id) is some(hold) and hold.status is :ready(_, until) and until <= now
   claim if succeeds { is_lawful(old state, state) }
   claim every other: HoldId { state.holds.has(other) == (old state).holds.has(other) }
+  claim every other: HoldId {
+    state.holds.row(other)?.editions == (old state).holds.row(other)?.editions
+  }
+
   claim state.holds.row(id)?.status == some(:uncollected)
   claim if is_valid(old state) { leaves_other_books_alone(old state, state, named: none) }
   claim every barcode: Barcode {

@@ -86,13 +86,7 @@ pub fn step_aside(edit state: State, id: HoldId, status: HoldStatus, deadlines: 
 // the next patron, and the hold waits again.
 pub fn release_unsuitable(edit state: State, id: HoldId, deadlines: Deadlines) {
   hold = state.known_hold(id)
-  barcodes = state.books.all_with_key(it => it.sought_for, id).keys()
-  for barcode in barcodes {
-    if not hold.accepts(state.known_book(barcode).edition) {
-      state.set_book_status(barcode, :shelved)
-    }
-  }
-
+  call_off_unsuitable_searches(edit state, id, hold)
   if hold.status is :ready(barcode, _) | :coming(barcode)
       and not hold.accepts(state.known_book(barcode).edition) {
     state.set_hold_status(id, :waiting)
@@ -107,6 +101,26 @@ fn call_off_searches(edit state: State, id: HoldId) {
   barcodes = state.books.all_with_key(it => it.sought_for, id).keys()
   for done, barcode in barcodes {
     invariant every at in 0..done { not is_sought(state, id, barcodes[at]) }
+
+    state.set_book_status(barcode, :shelved)
+  }
+}
+
+fn call_off_unsuitable_searches(edit state: State, id: HoldId, hold: Hold) {
+  claim has_only_shelved_searches(old state, state, id)
+  claim every barcode: Barcode {
+    if is_sought(old state, id, barcode) and (old state).books.row(barcode) is some(book) {
+      is_sought(state, id, barcode) == hold.accepts(book.edition)
+    }
+  }
+
+  sought = state.books.all_with_key(it => it.sought_for, id).keys()
+  barcodes = sought.filter(barcode => not hold.accepts(state.known_book(barcode).edition))
+  for done, barcode in barcodes {
+    invariant every other: Barcode {
+      is_sought(state, id, other)
+        == (is_sought(old state, id, other) and not barcodes[..done].has(other))
+    }
 
     state.set_book_status(barcode, :shelved)
   }

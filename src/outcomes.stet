@@ -1,8 +1,8 @@
 // What a command has to do and to leave alone, as terms for the claims on `commands.run`. Nothing
 // here runs, or calls the code that it judges.
 import ./guarantees {
-  asks_for, holder, is_not_wasted, is_promised, is_set_aside, is_valid, is_waiting_for,
-  pickup_branch,
+  asks_for, holder, holds_ahead, is_lawful, is_not_wasted, is_promised, is_set_aside, is_valid,
+  is_waiting_for, pickup_branch, place_of,
 }
 import ./names { Barcode, Branch, Edition, Editions, HoldId, Patron, Title }
 import ./protocol { Command }
@@ -23,6 +23,7 @@ pub spec fn does_no_harm(
 ) -> Bool {
   adds_holds_with_cause(before, after, command)
     and ends_holds_with_cause(before, after, command)
+    and changes_editions_with_cause(before, after, command)
     and starts_pickups_until(before, after, deadlines)
     and if is_valid(before) {
       restarts_moved_pickups(before, after, deadlines)
@@ -59,12 +60,34 @@ spec fn ends_holds_with_cause(before: State, after: State, command: Command) -> 
   }
 }
 
+// A hold's editions only change by an ACCEPT that names it.
+spec fn changes_editions_with_cause(before: State, after: State, command: Command) -> Bool {
+  every id: HoldId {
+    if before.holds.row(id) is some(was)
+        and after.holds.row(id) is some(hold)
+        and hold.editions != was.editions {
+      command == :accept(id, hold.editions)
+    }
+  }
+}
+
+// This is an ACCEPT for the hold, whose editions leave out the book's.
+spec fn declines(state: State, command: Command, id: HoldId, barcode: Barcode) -> Bool {
+  command is :accept(named, editions)
+    and named == id
+    and state.books.row(barcode) is some(book)
+    and editions.size > 0
+    and not editions.has(book.edition)
+}
+
 // No return or report takes a promised book away, and nor does anything that another patron does.
 spec fn ends_promises_with_cause(before: State, after: State, command: Command) -> Bool {
   every id: HoldId, barcode: Barcode {
     if is_promised(before, id, barcode) and not is_promised(after, id, barcode) {
       match command {
         :suspend(named) | :cancel(named) => named == id
+        :accept(_, _) =>
+          declines(before, command, id, barcode) and after.holds.row(id)?.status == some(:waiting)
         :lend(_, patron) => before.holds.row(id)?.patron == patron
         :lost(named) | :remove(named) =>
           named == barcode and after.holds.row(id)?.status == some(:waiting)
@@ -91,6 +114,7 @@ spec fn changes_status_with_cause(before: State, after: State, command: Command)
         (:waiting, :ready(_, _) | :coming(_)) => true
         (:ready(book, _) | :coming(book), :waiting) => command == :lost(book)
           or command == :remove(book)
+          or declines(before, command, id, book)
           or (command is :close(closed) and is_on_pickup_shelf(before, closed, book))
         // A pickup's time only stops or starts again if its book or its pickup branch has moved.
         (:ready(book, _), :coming(_)) => pickup_branch(after, id) != pickup_branch(before, id)
@@ -129,8 +153,8 @@ pub spec fn keeps_branch(before: State, after: State, id: HoldId) -> Bool {
 }
 
 // A book that the command doesn't name is at most passed on, readdressed, or taken off a pull list
-// because its hold has stopped waiting. So it isn't lent, lost or removed instead of going to the
-// next patron, and it neither gets into a van nor out of one.
+// because its hold has stopped waiting for it. So it isn't lent, lost or removed instead of going
+// to the next patron, and it neither gets into a van nor out of one.
 pub spec fn leaves_other_books_alone(before: State, after: State, named: Barcode?) -> Bool {
   every barcode: Barcode {
     if named != some(barcode) and after.books.row(barcode) != before.books.row(barcode) {
@@ -140,7 +164,7 @@ pub spec fn leaves_other_books_alone(before: State, after: State, named: Barcode
         and match (was.status, book.status) {
           (:reserved(_) | :send(_, _), :reserved(_) | :send(_, _) | :shelved) => true
           (:transit(some(_), _), :transit(_, _)) => true
-          (:sought(id, _), :shelved) => after.holds.row(id)?.status != some(:waiting)
+          (:sought(id, _), :shelved) => not is_waiting_for(after, id, was.title, was.edition)
           else => false
         }
     }
@@ -216,7 +240,8 @@ pub spec fn starts_pickups_until(before: State, after: State, deadlines: Deadlin
   every id: HoldId {
     if after.holds.row(id) is some(hold)
         and hold.status is :ready(_, until)
-        and before.holds.row(id) != some(hold) {
+        and not (before.holds.row(id) is some(was)
+          and hold == Hold { ..was, editions: hold.editions }) {
       until == deadlines.pickup
     }
   }
@@ -259,6 +284,44 @@ pub proof fn a_change_of_branch_costs_nothing(
   }
 }
 
+// A change of editions moves nobody in line, wakes no hold that's suspended or uncollected, and
+// takes no book from a patron who still accepts it, nor changes their time to collect it.
+pub proof fn a_change_of_editions_costs_nothing(
+  before: State,
+  after: State,
+  branch: Branch,
+  command: Command,
+  deadlines: Deadlines,
+  id: HoldId,
+  title: Title,
+) {
+  require is_valid(before), is_lawful(before, after)
+  require is_done(before, after, branch, command), does_no_harm(before, after, command, deadlines)
+  require command is :accept(_, _), before.holds.has(id)
+  claim after.holds.has(id) and keeps_branch(before, after, id)
+  claim place_of(after, title, id) == place_of(before, title, id)
+  claim if before.holds.row(id)?.status is some(:suspended | :uncollected) {
+    after.holds.row(id)?.status == before.holds.row(id)?.status
+  }
+
+  claim if can_expect_a_book(before, id) { can_expect_a_book(after, id) }
+  claim every barcode: Barcode {
+    if is_promised(before, id, barcode)
+        and before.books.row(barcode) is some(book)
+        and after.holds.row(id) is some(hold)
+        and asks_for(hold, book.title, book.edition) {
+      some(hold.status) == before.holds.row(id)?.status
+    }
+  }
+
+  // The same holds are ahead as before, so there are as many.
+  was = holds_ahead(before, title, id)
+  now = holds_ahead(after, title, id)
+  prove every other: HoldId { now.has(other) == was.has(other) }
+  pigeonhole(now.keys(), other => other, was.keys())
+  pigeonhole(was.keys(), other => other, now.keys())
+}
+
 // ## What it does
 
 // What's true after a command has succeeded.
@@ -274,8 +337,8 @@ pub spec fn is_done(before: State, after: State, branch: Branch, command: Comman
       else => identical(after, before)
     }
     :cancel(id) => not after.holds.has(id)
-    :accept(id, editions) =>
-      after.holds.row(id) is some(hold) and Set.of(hold.editions) == Set.of(editions)
+    :accept(id, editions) => has_editions(after, id, editions)
+      and if has_editions(before, id, editions) { identical(after, before) }
     :route(id, pickup) => pickup_branch(after, id) == some(pickup)
       and if pickup_branch(before, id) == some(pickup) { identical(after, before) }
     :reroute(from, to) => reroutes_oldest_first(before, after, from, to)
@@ -330,6 +393,11 @@ pub spec fn can_expect_a_book(state: State, id: HoldId) -> Bool {
     :ready(barcode, _) | :coming(barcode) => is_set_aside(state, id, barcode)
     :suspended | :uncollected => false
   }
+}
+
+// Their order and any repeats don't matter.
+spec fn has_editions(state: State, id: HoldId, editions: Editions) -> Bool {
+  state.holds.row(id) is some(hold) and Set.of(hold.editions) == Set.of(editions)
 }
 
 // The branch has this copy, and patrons can get it: it's set aside, or it can go on a pull list.
