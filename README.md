@@ -74,7 +74,10 @@ lines. A change is on disk before its OK. Every request but PLACE needs an AUTH 
   again.
 - Placing a hold again, with the same editions, gives its number, and an uncollected one then waits
   at its old place. A suspended one gets `ERR suspended`, since only RESUME undoes that. Other
-  editions get `ERR exists`.
+  editions get `ERR exists`, since only ACCEPT changes those.
+- ACCEPT keeps a hold's place and pickup branch, and a suspended or uncollected hold stays so. If it
+  leaves out the edition of a book that's ready or coming, that book passes to the next patron, and
+  the reply is `waiting N`. A shelved copy that now suits the hold waits for a PULL or a scan.
 - A **status** is `shelved`, `sought`, `reserved hold patron`, `send hold patron branch`,
   `transit hold patron branch`, `transit`, `lent` or `missing`.
 - A **slip** is a number that changes whenever its book is scanned. A report counts however late it
@@ -109,10 +112,11 @@ book, and then takes that book's branch.
 | `send` | On a pickup shelf, but it's now wanted at another branch | Find it with SENDS, and scan it with RETURN | coming |
 | `transit` | In a van, after a scan at any other branch | Send it to the branch that's named, and scan it with RETURN when it arrives | coming |
 
-If a coming hold is suspended or ends, its book passes to the next patron at once. A `send` book
-that's wanted where it is becomes reserved, and one that nobody wants is shelved. A book in transit
-stays so until it's scanned. If nobody wants it, its status is just `transit`, and it's on no pull
-list. It belongs to the branch that last scanned it, where LEND, LOST and REMOVE still work.
+If a coming hold is suspended, ends or stops accepting that edition, its book passes to the next
+patron at once. A `send` book that's wanted where it is becomes reserved, and one that nobody wants
+is shelved. A book in transit stays so until it's scanned. If nobody wants it, its status is just
+`transit`, and it's on no pull list. It belongs to the branch that last scanned it, where LEND, LOST
+and REMOVE still work.
 
 The transit time counts from when a book became `send` or `transit`, or from its last scan if that's
 later. When it's up, the book is marked missing, and its patron waits again at the same place. If it
@@ -152,7 +156,8 @@ Holds that were rerouted stay so, until a ROUTE brings them back.
 - A promised book has the title that was asked for, in an edition that's accepted.
 - A book is only promised to a waiting hold, and never while an older one is waiting for it.
 - When a promise ends, its book is set aside for the next patron who's waiting for it, unless it's
-  lent, lost or removed. That covers suspending, canceling, expiry and borrowing another copy.
+  lent, lost or removed. That covers suspending, canceling, changing editions, expiry and borrowing
+  another copy.
 - A book is only sought for a hold that's still waiting and accepts it, and no branch is asked for
   two books for one hold.
 - Holds keep their order, and a new one joins at the back, so a place never gets worse.
@@ -189,8 +194,14 @@ Holds that were rerouted stay so, until a ROUTE brings them back.
   no book. Naming the present branch changes nothing.
 - A REROUTE moves the old branch's oldest 1,000 holds, or all if there are fewer, and no others. The
   list for its reply has exactly their numbers, in order. Adding the patrons' names is only tested.
+- A hold's editions only change by an ACCEPT that names it, and are then exactly those that it gave.
+  Naming the present editions changes nothing. EDITIONS' reply is only tested.
+- After an ACCEPT, every hold has the place and any pickup branch that it had, and a suspended or
+  uncollected one stays so. Whoever still accepts their book keeps it, with the same deadline, and a
+  patron who doesn't waits again.
 - Except in a CLOSE, a book that the command doesn't name is at most passed on, readdressed, or taken
-  off a pull list because its hold has stopped waiting. It neither goes into transit nor leaves it.
+  off a pull list because its hold has stopped waiting for it. It neither goes into transit nor
+  leaves it.
 - A CLOSE only changes books on the named branch's pickup shelf, by marking them missing. Their
   patrons wait again at the same places, and no other hold changes. It takes the lowest 1,000
   barcodes, or all if there are fewer. The list for its reply has exactly those books, in order, each
@@ -200,7 +211,7 @@ Holds that were rerouted stay so, until a ROUTE brings them back.
 
 - An expired pickup leaves its hold in line, uncollected. The only other hold that changes is the one
   that gets its book, with the whole pickup time, or the whole transit time if it has to be sent. No
-  book is lent, lost, moved or given a new slip.
+  book is lent, lost, moved or given a new slip, and no hold's editions change.
 - A book that's out of transit time is marked missing, and its patron waits again, at the same place
   and pickup branch. No other book or hold changes.
 - A PULL changes no hold. It only starts searches on its own branch's shelves, each with the search
@@ -216,7 +227,7 @@ request, a branch, the time, the periods and the names in BRANCHES. They say not
 panics, or of how long one takes. They take the store's word for what it keeps, and suppose that the
 data began empty and was only ever changed by these rules, which nothing checks as it's loaded. They
 suppose the same of data from before there were pickup branches. A new kind of change that isn't a
-command would only be held to the first list.
+command would only be held to the first list, which doesn't stop it changing a hold's editions.
 
 ## What's checked at run time
 
@@ -236,8 +247,8 @@ command would only be held to the first list.
 - That a stranger gets nothing but PLACE, that strangers can't keep every connection, that no token
   is logged, and that the files are private.
 - That clients who act at once get consistent answers, and that what was confirmed survives a crash,
-  a power failure or a full disk. That those leave a CLOSE or a REROUTE wholly done or not done at
-  all.
+  a power failure or a full disk. That those leave a CLOSE, a REROUTE or an ACCEPT wholly done or
+  not done at all.
 
 The tests compare the queue with a plain model, run the whole server under simulated faults, and run
 the built server with a hundred clients. The scripts in slow/ fill it to its limits.
