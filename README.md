@@ -165,8 +165,9 @@ Holds that were rerouted stay so, until a ROUTE brings them back.
 
 **Of each command,** which is any request that changes something, but PULL (src/outcomes.stet):
 
-- It's accepted exactly when it's valid. So a report counts however late it is, unless its book has
-  been scanned since, is set aside, in transit or on loan, or is at another branch.
+- It's accepted exactly when the rules allow it, which `is_acceptable` lists. So a FOUND or a MISSING
+  counts however late it is, unless its book has been scanned since, is set aside, in transit or on
+  loan, or is at another branch.
 - It does what it says. A new HOLD is waiting at the back of the line, SUSPEND suspends, RESUME
   makes a suspended or uncollected hold wait again, and CANCEL ends it. After an ADD, the branch has
   that copy, and it isn't in transit, on loan or missing. A book that's returned or found is set
@@ -181,8 +182,10 @@ Holds that were rerouted stay so, until a ROUTE brings them back.
 - A hold only leaves the line when it's canceled, or its patron borrows a book that it accepts. Until
   then a waiting hold goes on waiting, unless it's given a book or is itself suspended. So a
   suspension or a missing book costs nobody their place.
-- A promise only ends by its own patron's doing, or because its book is marked lost, removed or given
-  up by a CLOSE, and then they wait again. No return or report takes a promised book away.
+- A command only takes a promised book away if it suspends or ends that hold, drops the book's
+  edition from it, or is a LOST, REMOVE or CLOSE of that book. Unless the hold is suspended or
+  ended, its patron waits again. No RETURN, FOUND or MISSING takes one away. Any branch may change
+  any hold, so nothing shows that the patron asked for it.
 - A patron gets the whole pickup time from when their hold becomes ready, and no command extends it
   while it stays so. A ready hold only goes back to coming if its book is scanned at another branch,
   or it's routed to one.
@@ -190,18 +193,17 @@ Holds that were rerouted stay so, until a ROUTE brings them back.
   time.
 - A new hold is collected at the branch that sent it, and only ROUTE and REROUTE change that. An old
   hold that has no pickup branch takes its book's.
-- ROUTE and REROUTE take away no hold and no promised book, and change no status of a hold that has
-  no book. Naming the present branch changes nothing.
+- ROUTE and REROUTE take away no hold and no promised book, and a hold that's waiting, suspended or
+  uncollected stays so. A ROUTE to the present branch changes nothing.
 - A REROUTE moves the old branch's oldest 1,000 holds, or all if there are fewer, and no others. The
   list for its reply has exactly their numbers, in order. Adding the patrons' names is only tested.
 - A hold's editions only change by an ACCEPT that names it, and are then exactly those that it gave.
   Naming the present editions changes nothing. EDITIONS' reply is only tested.
 - After an ACCEPT, every hold has the place and any pickup branch that it had, and a suspended or
-  uncollected one stays so. Whoever still accepts their book keeps it, with the same deadline, and a
-  patron who doesn't waits again.
-- Except in a CLOSE, a book that the command doesn't name is at most passed on, readdressed, or taken
-  off a pull list because its hold has stopped waiting for it. It neither goes into transit nor
-  leaves it.
+  uncollected one stays so. Whoever still accepts their book keeps it, with the same deadline.
+- Except in a CLOSE, little can happen to a book that the command doesn't name. A promised one may
+  pass to another patron or to nobody, or be wanted at another branch. A sought one may leave its
+  pull list, if its hold has stopped waiting for it. Neither goes into transit or leaves it.
 - A CLOSE only changes books on the named branch's pickup shelf, by marking them missing. Their
   patrons wait again at the same places, and no other hold changes. It takes the lowest 1,000
   barcodes, or all if there are fewer. The list for its reply has exactly those books, in order, each
@@ -209,11 +211,11 @@ Holds that were rerouted stay so, until a ROUTE brings them back.
 
 **Of the rest:**
 
-- An expired pickup leaves its hold in line, uncollected. The only other hold that changes is the one
-  that gets its book, with the whole pickup time, or the whole transit time if it has to be sent. No
-  book is lent, lost, moved or given a new slip, and no hold's editions change.
-- A book that's out of transit time is marked missing, and its patron waits again, at the same place
-  and pickup branch. No other book or hold changes.
+- When the server expires a pickup, its hold stays in line, uncollected. The only other hold that
+  changes is the one that gets its book, with the whole pickup time, or the whole transit time if it
+  has to be sent. No book is lent, lost, moved or given a new slip, and no hold's editions change.
+- When the server expires a transit, the book is marked missing, and its patron waits again, at the
+  same place and pickup branch. No other book or hold changes.
 - A PULL changes no hold. It only starts searches on its own branch's shelves, each with the search
   time, and not for a hold that another branch still has time to find a book for.
 - A place is one more than the number of older holds on the title.
@@ -222,12 +224,19 @@ Holds that were rerouted stay so, until a ROUTE brings them back.
   away no patron, title, edition or barcode (src/privacy.stet). A stranger can still count the
   holds, and watch places move.
 
-**Where the proofs stop.** They're about the functions that change or read the data, given a parsed
-request, a branch, the time, the periods and the names in BRANCHES. They say nothing of a call that
-panics, or of how long one takes. They take the store's word for what it keeps, and suppose that the
-data began empty and was only ever changed by these rules, which nothing checks as it's loaded. They
-suppose the same of data from before there were pickup branches. A new kind of change that isn't a
-command would only be held to the first list, which doesn't stop it changing a hold's editions.
+**Where the proofs stop:**
+
+- They're about the functions that change or read the data, given a parsed request, a branch, the
+  time, the periods and the names in BRANCHES. They say nothing of a call that panics, or of how long
+  one takes.
+- They cover one change at a time, and not when or in what order pickups and transits are expired.
+  A patron whose book is overdue in transit doesn't count as waiting until that transit is expired,
+  so a later patron can be given a copy first (see REVIEWS.md).
+- They trust the store to keep what's saved, and to undo a command that's refused.
+- They suppose that the data began empty and was only ever changed by these rules, even if it's from
+  before there were pickup branches. Nothing checks that as it's loaded.
+- A new kind of change that isn't a command would only be held to the first list. That wouldn't stop
+  it ending a hold, undoing a suspension or changing a hold's editions.
 
 ## What's checked at run time
 
@@ -238,8 +247,8 @@ command would only be held to the first list, which doesn't stop it changing a h
 
 - Which books are proposed for a pull list, and so that another branch is in fact asked when one is
   silent. That a list has at most 1,000 books, and that branches who call in at once all get theirs.
-- That an overdue pickup or transit is noticed, transits first after an outage, and that the server
-  passes on the right time, periods and branches.
+- That an overdue pickup or transit is noticed, and that transits go first after a restart. That the
+  server passes on the right time, periods and branches.
 - That data from before there were pickup branches opens, with the same standings and deadlines.
 - Counting a patron's holds, for the limit of 1,000.
 - Parsing, signing in, that each request reaches the right function as the right branch, and the
