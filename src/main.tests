@@ -4,7 +4,8 @@ import sim
 import tasks
 import time
 import server/scenarios {
-  checkpoint, close, kill, move_clock, power_loss, set_disk_fault, start, wait, write_bytes,
+  becomes_true, checkpoint, close, kill, move_clock, power_loss, set_disk_fault, start, wait,
+  write_bytes,
 }
 
 with scenarios
@@ -526,6 +527,59 @@ test "after an outage, a patron whose book didn't arrive is first for one that w
     })
 
     expect three_places() == ["OK ready 1", "OK uncollected 2", "OK waiting 3"]
+  })
+}
+
+const short_times: List<Text> = ["--pickup-time", "4s", "--transit-time", "2s"]
+const ann_is_served: List<Text> = ["OK ready 1", "OK uncollected 2", "OK waiting 3"]
+
+// Ann's book is in transit, Bob's is ready, and Cat is waiting.
+fn start_a_transit_and_a_pickup() {
+  line_up_for_dune()
+  expect send("north", "HOLD cat dune") == "OK 3"
+  expect send("south", "RETURN s1") == "OK transit 1 ann north"
+  expect send("north", "RETURN n1") == "OK reserved 2 bob"
+}
+
+// To the server, a pause is a jump of the clock.
+test "after a pause, a patron whose book didn't arrive is first for one that wasn't collected" {
+  with_flags(short_times, () => {
+    start_a_transit_and_a_pickup()
+    simulate(only: [], () => {
+      move_clock(6s)
+      wait(2s)
+    })
+
+    expect three_places() == ann_is_served
+  })
+}
+
+test "after a full disk, a patron whose book didn't arrive is first for one that wasn't collected" {
+  with_flags(short_times, () => {
+    start_a_transit_and_a_pickup()
+    set_disk_fault(:full)
+    for _ in 0..each(5..10) {
+      expect send("north", "HOLD dan dune") == "ERR unsaved"
+      wait(1s)
+    }
+
+    set_disk_fault(:ok)
+    expect becomes_true(1m, () => place_of(2) != "OK ready 2")
+    expect three_places() == ann_is_served
+  })
+}
+
+test "a request doesn't pass a patron by before the server has noticed that their book is overdue" {
+  (request, reply, place) = each(
+    ("RETURN n1", "OK reserved 1 ann", "OK ready 1"),
+    ("LEND n1 bob", "ERR wanted", "OK waiting 1"),
+  )
+  with_server(() => {
+    line_up_for_dune()
+    expect send("south", "RETURN s1") == "OK transit 1 ann north"
+    move_clock(120h)
+    expect send("north", request) == reply
+    expect place_of(1) == place
   })
 }
 

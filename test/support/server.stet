@@ -72,11 +72,10 @@ pub fn Terminal.check(edit self, request: Str, expected: Str) {
   if not "{reply} ".starts_with("{expected} ") { panic("{request} gave {reply}") }
 }
 
-// Sends the requests from many of the north branch's terminals at once, and checks that each is
-// accepted.
-pub fn send_all(count: Size, request: concurrent fn(Int) -> Text) {
+// Sends the requests from many of a branch's terminals at once, and checks that each is accepted.
+pub fn send_all(count: Size, request: concurrent fn(Int) -> Text, branch: Str = "north") {
   tasks.each_index(client_count, client => {
-    var terminal = Terminal("north")
+    var terminal = Terminal(branch)
     for first in client * batch_size..count by client_count * batch_size {
       end = min(first + batch_size, count)
       for number in first..end { terminal.connection.send("{request(number)}\n") }
