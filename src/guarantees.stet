@@ -237,3 +237,43 @@ pub proof fn a_place_never_gets_worse(before: State, after: State, title: Title,
 
   pigeonhole(now.keys(), other => other, was.keys())
 }
+
+// ## One change, at a given time
+
+// The hold accepts this edition, and the book that it was promised hasn't arrived in time.
+spec fn is_overdue_for(
+  state: State,
+  id: HoldId,
+  title: Title,
+  edition: Edition,
+  now: Moment,
+) -> Bool {
+  state.holds.row(id) is some(hold)
+    and asks_for(hold, title, edition)
+    and hold.status is :coming(barcode)
+    and state.books.row(barcode)?.status is some(:send(_, until) | :transit(_, until))
+    and until <= now
+}
+
+// A patron whose book is overdue counts as waiting, even if the server has yet to notice. So no
+// copy that they'd accept is newly promised to a later hold, or lent out of turn.
+pub spec fn passes_nobody_overdue(before: State, after: State, now: Moment) -> Bool {
+  every late: HoldId, barcode: Barcode {
+    if after.books.row(barcode) is some(book)
+        and is_overdue_for(before, late, book.title, book.edition, now) {
+      every id: HoldId {
+        if is_promised(after, id, barcode) and not is_promised(before, id, barcode) { id <= late }
+      }
+        and if book.status is :lent and before.books.row(barcode)?.status != some(:lent) {
+          any filled: HoldId {
+            before.holds.row(filled) is some(hold)
+              and asks_for(hold, book.title, book.edition)
+              and not after.holds.has(filled)
+              and (filled <= late
+                or (is_promised(before, filled, barcode)
+                  and not is_overdue_for(before, filled, book.title, book.edition, now)))
+          }
+        }
+    }
+  }
+}

@@ -583,6 +583,59 @@ test "a request doesn't pass a patron by before the server has noticed that thei
   })
 }
 
+// Lets this much time pass, in which the server can expire nothing.
+fn have_any_outage(span: Duration) {
+  match each("pause", "full disk", "restart") {
+    "pause" => move_clock(span)
+    "full disk" => {
+      set_disk_fault(:full)
+      skip(span)
+      set_disk_fault(:ok)
+    }
+    else => {
+      kill()
+      move_clock(span)
+      start([])
+      for name in branch_names { close(name) }
+      sign_in_branches()
+    }
+  }
+}
+
+test "after any outage, however a copy comes free, it goes to the patron whose book is overdue" {
+  set_time_limit(120s)
+  with_server(() => {
+    start_a_transit_and_a_pickup()
+    expect send("north", "ADD n2 dune paper") == "OK"
+    expect send("north", "ADD n3 dune large") == "OK"
+    for id in [1, 3] { expect send("north", "ACCEPT {id} paper").starts_with("OK") }
+    if each("transit", "send") == "send" {
+      expect send("south", "ROUTE 1 south") == "OK coming 1 south"
+      expect send("south", "RETURN s1") == "OK reserved 1 ann"
+      expect send("south", "ROUTE 1 north") == "OK coming 1 north"
+    }
+
+    (cause, freed) = each(
+      ("RETURN n2", "n2"),
+      ("FOUND n2 5", "n2"),
+      ("CANCEL 2", "n1"),
+      ("SUSPEND 2", "n1"),
+      ("ACCEPT 2 large", "n1"),
+      ("LEND n3 bob", "n1"),
+      ("expiry", "n1"),
+    )
+    if cause == "expiry" {
+      have_any_outage(168h)
+      wait(1m)
+    } else {
+      have_any_outage(120h)
+      expect send("north", cause).starts_with("OK")
+    }
+
+    expect send("north", "BOOK {freed}") == "OK dune paper north reserved 1 ann"
+  })
+}
+
 test "when a book arrives just as its time ends, it's reserved once for the same patron" {
   with_server(() => {
     line_up_for_dune()

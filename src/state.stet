@@ -1,7 +1,7 @@
 // The stored data.
 import server/saved_state
 import server/store
-import ./guarantees { is_lawful }
+import ./guarantees { is_lawful, is_valid, passes_nobody_overdue }
 import ./names { Barcode, Branch, Edition, Editions, HoldId, Patron, Slip, Title }
 import ./refusal { Refusal }
 
@@ -122,9 +122,10 @@ pub State is store.Tables
 pub const database = saved_state.Database<State>.new()
 
 pub State is saved_state.Stored {
-  // Every change to the State is proved to meet this, so it needs no test at run time.
-  fn rules(before: State, after: State, edit _tx: saved_state.Tx) {
+  // Every change to the State is proved to meet these, so they need no test at run time.
+  fn rules(before: State, after: State, edit tx: saved_state.Tx) {
     proved require is_lawful(before, after)
+    proved require if is_valid(before) { passes_nobody_overdue(before, after, tx.now) }
   }
 }
 
