@@ -29,6 +29,8 @@ None.
 15. Changing my editions never costs me my place, or undoes my suspension.
 16. My editions only change by an ACCEPT that names my hold, and once it says OK, they're exactly
     those that it gave.
+17. Once my book is overdue on its way, nobody who asked after me gets a copy that I'd accept ahead
+    of me, whatever kind of outage there was.
 
 ## Other rules that a user would notice
 - A patron who misses a pickup keeps their place, uncollected, until they resume the hold, place it
@@ -47,8 +49,10 @@ None.
 - PLACE needs no secret, and holds are numbered in order. So a stranger can list them all, and see
   the pickup branch of every hold that has a book, and the deadline of every pickup.
 - A pickup's time and a transit's time run while the server is down. A restart with other periods
-  moves no deadline that's already set. After an outage, patrons whose books didn't arrive wait again
-  before any uncollected book passes on.
+  moves no deadline that's already set.
+- Every overdue transit is expired before any command runs or any uncollected book passes on. PULL
+  and the requests that only read don't wait for that, so they may still see the hold as coming.
+- A patron whose transit runs out doesn't take a copy that was set aside for a later one before then.
 - A place counts every older hold on the title, even one that's suspended, ready or for another
   edition. So it never gets worse, and a patron may be served sooner than it suggests.
 - A patron has one hold on a title. A repeat of it is compared with the editions that it has now,

@@ -1,6 +1,6 @@
 // What a branch does with a book at its desk.
 import ./guarantees {
-  holder, is_lawful, is_not_wasted, is_promised, is_set_aside, is_valid, is_waiting_for,
+  holder, is_lawful, is_not_wasted, is_overdue, is_promised, is_set_aside, is_valid, is_waiting_for,
 }
 import ./holds
 import ./matching
@@ -14,6 +14,9 @@ import ./state { Book, State, max_books }
 import ./timing { Deadlines }
 
 const max_given_up = 1_000  // in one CLOSE
+
+// How many transits one change expires. When memory is short, the store only takes a small change.
+const max_expired = 20
 
 // A book that was set aside, and whom it was for.
 pub data Pickup { barcode: Barcode, hold: HoldId, patron: Patron }
@@ -143,8 +146,34 @@ fn mark_missing(edit state: State, barcode: Barcode) {
 }
 
 pub fn has_overdue_transit(state: State, now: Moment) -> Bool {
+  claim result == any barcode: Barcode { is_overdue(state, barcode, now) }
+
   var overdue = state.books.all_by(it => it.transit_ends.index).through(now)
   overdue.next() is not none
+}
+
+// Expires the transits that are most overdue. If there are many, it leaves some for another call.
+pub fn expire_overdue_transits(edit state: State, now: Moment) {
+  claim is_lawful(old state, state)
+  claim if is_valid(old state) { only_gives_up_overdue(old state, state, now) }
+
+  overdue = state.books.all_by(it => it.transit_ends.index).through(now).limit(max_expired).keys()
+  for barcode in overdue {
+    invariant is_lawful(old state, state)
+    invariant if is_valid(old state) { only_gives_up_overdue(old state, state, now) }
+
+    // allow(slow-guard): it only looks up one book, to check that it's overdue.
+    expire_transit(edit state, barcode, now)
+  }
+}
+
+// The only books that change were overdue, and are now missing. Their patrons are waiting again.
+spec fn only_gives_up_overdue(before: State, after: State, now: Moment) -> Bool {
+  requeues_for_lost_books(before, after) and every barcode: Barcode {
+    if after.books.row(barcode) != before.books.row(barcode) {
+      is_overdue(before, barcode, now) and is_lost(before, after, barcode)
+    }
+  }
 }
 
 // Gives up on a book that hasn't arrived in time.

@@ -240,6 +240,10 @@ pub proof fn a_place_never_gets_worse(before: State, after: State, title: Title,
 
 // ## One change, at a given time
 
+pub spec fn is_overdue(state: State, barcode: Barcode, now: Moment) -> Bool {
+  state.books.row(barcode)?.status is some(:send(_, until) | :transit(_, until)) and until <= now
+}
+
 // The hold accepts this edition, and the book that it was promised hasn't arrived in time.
 spec fn is_overdue_for(
   state: State,
@@ -251,8 +255,7 @@ spec fn is_overdue_for(
   state.holds.row(id) is some(hold)
     and asks_for(hold, title, edition)
     and hold.status is :coming(barcode)
-    and state.books.row(barcode)?.status is some(:send(_, until) | :transit(_, until))
-    and until <= now
+    and is_overdue(state, barcode, now)
 }
 
 // A patron whose book is overdue counts as waiting, even if the server has yet to notice. So no

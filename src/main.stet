@@ -4,11 +4,9 @@ import net
 import system
 import tasks
 import server/config
-import server/jobs
 import server/listener
 import server/saved_state
-import ./books
-import ./holds
+import ./expiry
 import ./names { Branch }
 import ./privacy
 import ./state { database }
@@ -64,34 +62,8 @@ fn serve(address: net.Address, listening: listener.Options, settings: talk.Setti
     connection => talk.handle_connection(edit connection, settings),
     talk.send_goodbye,
     background: () => {
-      _ = tasks.all(expire_transits, () => expire_pickups(settings.periods))
+      _ = tasks.all(expiry.expire_transits, () => expiry.expire_pickups(settings.periods))
     },
   )
   if not has_listened { tasks.quit(1) }
-}
-
-fn expire_transits() {
-  jobs.when_due(
-    database,
-    state => state.books.times(it => it.transit_ends),
-    // allow(slow-guard): it only looks up one book, to check that it's overdue.
-    (state, tx, barcode) => { books.expire_transit(edit state, barcode, tx.now) },
-  )
-}
-
-// The next patron's time counts from now, so they lose none of it if the server has been down.
-fn expire_pickups(periods: Periods) {
-  // Patrons whose books didn't arrive during an outage have to be waiting again first, or the books
-  // that weren't collected would pass them by.
-  started = Clock.now()
-  while books.has_overdue_transit(database.state(), started) {
-    if tasks.sleep(10ms) is not :woke { return }
-  }
-
-  jobs.when_due(
-    database,
-    state => state.holds.times(it => it.pickup_ends),
-    // allow(slow-guard): it only looks up one hold, to check that it's overdue.
-    (state, tx, id) => { holds.expire_pickup(edit state, id, tx.now, periods) },
-  )
 }

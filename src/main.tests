@@ -636,6 +636,45 @@ test "after any outage, however a copy comes free, it goes to the patron whose b
   })
 }
 
+test "after any outage, the pickup that ran out first passes on first" {
+  with_server(() => {
+    start_a_transit_and_a_pickup()
+    expect send("north", "HOLD dan dune") == "OK 4"
+    expect send("north", "ADD n2 dune paper") == "OK"
+    expect send("north", "RETURN n2") == "OK reserved 3 cat"
+    have_any_outage(168h)
+    wait(2s)
+    expect send("north", "PICKUPS") == "OK 2\nn1 reserved 1 ann\nn2 reserved 4 dan"
+  })
+}
+
+// Ann's transit is the last to run out, behind more than the server expires in one change.
+test "requests and expiries that come at once all wait for a long catch-up" {
+  set_time_limit(120s)
+  count = 300
+  with_server(() => {
+    lines = List.filled_by(count, at => {
+      "ADD b{at} t{at} paper\nHOLD p{at} t{at}\nROUTE {at + 4} east\nRETURN b{at}\n"
+    })
+
+    start_a_transit_and_a_pickup()
+    _ = write_bytes("south", lines.join(""), 1m)
+    expect becomes_true(10m, () => place_of(count + 3) == "OK coming 1")
+    expect send("east", "RETURN s1") == "OK transit 1 ann north"
+    expect send("north", "ADD n2 t{count - 1} paper") == "OK"
+    expect send("east", "ADD e1 t{count - 2} paper") == "OK"
+
+    move_clock(168h)
+    replies = tasks.map(
+      [("north", "LEND n2 zed"), ("east", "RETURN e1")],
+      ((branch, request)) => send(branch, request),
+    )
+    expect replies == ["ERR wanted", "OK reserved {count + 2} p{count - 2}"]
+    wait(2s)
+    expect three_places() == ann_is_served
+  })
+}
+
 test "when a book arrives just as its time ends, it's reserved once for the same patron" {
   with_server(() => {
     line_up_for_dune()
@@ -1008,6 +1047,17 @@ test "whatever fails, a patron whose book doesn't arrive waits again" {
     expect [place_of(1), place_of(2)] == ["OK waiting 1", "OK waiting 2"]
     expect send("again", "AUTH token-of-the-south") == "OK south"
     expect send("again", "BOOK s1") == "OK dune paper south missing"
+  })
+}
+
+test "whatever fails as the server catches up, the patron whose book is overdue is served first" {
+  set_time_limit(120s)
+  with_server(() => {
+    start_a_transit_and_a_pickup()
+    simulate(() => skip(168h))
+
+    wait(2m)
+    expect three_places() == ann_is_served
   })
 }
 

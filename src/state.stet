@@ -33,7 +33,7 @@ pub data HoldIndexes {
   patron: store.Index<(Patron, Title)>,
   line: store.Index<Title>,
   waiting: store.Index<Title>,
-  pickup_ends: store.Due,
+  pickup_ends: store.Index<Moment>,
   // A ready hold is found by its book instead, since an old one has no `pickup`.
   bound_for: store.Index<Branch>,
 }

@@ -9,6 +9,7 @@ import server/listener
 import server/rules
 import server/slots
 import ./commands
+import ./expiry
 import ./names { Branch }
 import ./protocol
 import ./queries
@@ -82,8 +83,8 @@ fn respond(line: [u8], edit branch: Branch?, socket: net.Conn, settings: Setting
     (:place(id), _) => queries.place(database.state(), id)
     (_, none) => fail Refusal.auth
     (:query(query), some(name)) => queries.run(database.state(), name, query)
-    (:command(command), some(name)) => database.change(rules.no_caller(), (state, tx) => {
-      commands.run(edit state, name, command, tx.now, settings.periods, settings.branches)
+    (:command(command), some(name)) => expiry.change_when_caught_up((state, now) => {
+      commands.run(edit state, name, command, now, settings.periods, settings.branches)
     })
     (:pull, some(name)) => pull(name, settings.periods)
   }

@@ -16,12 +16,14 @@ pub fn start(
   max_files: Int? = none,
   branches: Setting = "north:token-of-the-north,south:token-of-the-south",
   transit_time: Str = "120h",
+  memory: Str? = none,
 ) -> exec.Child {
   program = Env.get("PROGRAM") else panic("PROGRAM isn't set")
   set_limit = if max_files is some(count) { "ulimit -n {count} && " } else { "" }
+  set_memory = if memory is some(size) { "export STET_MEMORY={size} && " } else { "" }
   command = exec.any_program("/bin/sh", [
     "-c",
-    "{set_limit}exec \"$0\" \"$@\"",
+    "{set_limit}{set_memory}exec \"$0\" \"$@\"",
     "{program}",
     "--listen",
     "127.0.0.1:{port()}",
