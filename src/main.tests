@@ -688,6 +688,64 @@ test "when a book arrives just as its time ends, it's reserved once for the same
   })
 }
 
+test "an uncollected book that nobody wants is listed to be reshelved, despite a crash" {
+  with_server(() => {
+    expect send("north", "ADD n1 dune paper") == "OK"
+    expect send("north", "HOLD ann dune") == "OK 1"
+    expect send("north", "RETURN n1") == "OK reserved 1 ann"
+    skip(168h)
+    if each(false, true) { restart_after_power_loss() }
+    expect send("north", "BOOK n1") == "OK dune paper north reshelve"
+    expect send("north", "PICKUPS") == "OK 0"
+    expect send("north", "SENDS") == "OK 1\nn1 reshelve"
+
+    expect send("north", "HOLD bob dune") == "OK 2"
+    expect send("north", "PULL") == "OK 0"
+    expect send("north", "PLACE 2") == "OK waiting 2"
+    expect send("north", "RETURN n1") == "OK reserved 2 bob"
+    expect send("north", "SENDS") == "OK 0"
+  })
+}
+
+// North has n1 on its pickup shelf, to be sent to south for Ann.
+fn have_a_book_to_send() {
+  expect send("north", "ADD n1 dune paper") == "OK"
+  expect send("north", "HOLD ann dune") == "OK 1"
+  expect send("north", "RETURN n1") == "OK reserved 1 ann"
+  expect send("north", "ROUTE 1 south") == "OK coming 1 south"
+}
+
+test "a book that isn't sent in time is missing but still listed, despite a crash" {
+  with_server(() => {
+    have_a_book_to_send()
+    skip(120h)
+    expect send("north", "PLACE 1") == "OK waiting 1"
+    expect send("north", "BOOK n1") == "OK dune paper north missing"
+    expect send("north", "CLOSE north") == "OK 0"
+    if each(false, true) { restart_after_power_loss() }
+    expect send("north", "SENDS") == "OK 1\nn1 missing"
+    expect send("north", "RETURN n1") == "OK transit 1 ann south"
+    expect send("north", "SENDS") == "OK 0"
+  })
+}
+
+test "a book that goes missing in a van isn't listed, and nor is one that's reported lost" {
+  with_server(() => {
+    have_a_book_to_send()
+    expect send("north", "ADD n2 dune paper") == "OK"
+    expect send("south", "HOLD bob dune") == "OK 2"
+    expect send("north", "RETURN n2") == "OK transit 2 bob south"
+    skip(120h)
+    for barcode in ["n1", "n2"] {
+      expect send("north", "BOOK {barcode}") == "OK dune paper north missing"
+    }
+
+    expect send("north", "SENDS") == "OK 1\nn1 missing"
+    expect send("north", "LOST n1") == "OK"
+    expect send("north", "SENDS") == "OK 0"
+  })
+}
+
 // North has set n1 aside for Ann and n2 for Cat, and Bob is behind Ann.
 fn fill_north_pickup_shelf() {
   line_up_for_dune()

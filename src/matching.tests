@@ -110,6 +110,32 @@ test "a book that's to be sent is shelved if nobody wants it" {
     """)
 }
 
+test "books to reshelve are listed with those to send, and are otherwise treated as shelved" {
+  play("""
+    north: ADD n1 dune paper -> OK
+    north: ADD n2 dune paper -> OK
+    north: ADD n3 dune paper -> OK
+    north: HOLD ann dune -> OK 1
+    north: HOLD bob dune -> OK 2
+    north: HOLD cat dune -> OK 3
+    north: RETURN n1 -> OK reserved 1 ann
+    north: RETURN n2 -> OK reserved 2 bob
+    north: RETURN n3 -> OK reserved 3 cat
+    north: CANCEL 1 -> OK
+    north: ROUTE 2 south -> OK coming 1 south
+    north: ROUTE 3 south -> OK coming 2 south
+    north: SUSPEND 3 -> OK suspended 2
+    north: SENDS -> OK 3, n1 reshelve, n2 send 2 bob south, n3 reshelve
+    north: SENDS n2 -> OK 1, n3 reshelve
+    north: CLOSE north -> OK 1, n2 2 bob
+    north: SENDS -> OK 2, n1 reshelve, n3 reshelve
+    north: LEND n1 dan -> ERR wanted
+    north: LEND n1 bob -> OK
+    north: RETURN n3 -> OK shelved
+    north: SENDS -> OK 0
+    """)
+}
+
 test "a patron whose book is lost or removed on its way waits again" {
   var library = with_a_book_to_send()
   if each(false, true) { library.play("north: RETURN n1 -> OK transit 2 bob south") }
