@@ -7,7 +7,7 @@ import ./matching
 import ./names { Barcode, Branch, Edition, HoldId, Patron, Title }
 import ./outcomes {
   does_no_harm, gives_up_lowest_first, is_done, is_lost, is_on_pickup_shelf, only_gives_up_pickups,
-  requeues_for_lost_books,
+  requeues_for_lost_books, unlists_books_with_cause,
 }
 import ./refusal { Refusal }
 import ./state { Book, State, max_books }
@@ -156,11 +156,13 @@ pub fn has_overdue_transit(state: State, now: Moment) -> Bool {
 pub fn expire_overdue_transits(edit state: State, now: Moment) {
   claim is_lawful(old state, state)
   claim if is_valid(old state) { only_gives_up_overdue(old state, state, now) }
+  claim unlists_books_with_cause(old state, state, command: none)
 
   overdue = state.books.all_by(it => it.transit_ends.index).through(now).limit(max_expired).keys()
   for barcode in overdue {
     invariant is_lawful(old state, state)
     invariant if is_valid(old state) { only_gives_up_overdue(old state, state, now) }
+    invariant unlists_books_with_cause(old state, state, command: none)
 
     // allow(slow-guard): it only looks up one book, to check that it's overdue.
     expire_transit(edit state, barcode, now)
@@ -185,6 +187,7 @@ pub fn expire_transit(edit state: State, barcode: Barcode, now: Moment) {
   claim is_lost(old state, state, barcode)
   claim state.books.differs_only_at((old state).books, barcode)
   claim if is_valid(old state) { requeues_for_lost_books(old state, state) }
+  claim unlists_books_with_cause(old state, state, command: none)
 
   mark_missing(edit state, barcode)
 }

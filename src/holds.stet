@@ -6,7 +6,7 @@ import ./matching
 import ./names { Barcode, Branch, Edition, Editions, HoldId, Patron, Title }
 import ./outcomes {
   can_expect_a_book, deadlines_from, does_no_harm, is_in_line, keeps_branch,
-  leaves_other_books_alone, may_hold, times_journeys,
+  leaves_other_books_alone, may_hold, times_journeys, unlists_books_with_cause,
 }
 import ./refusal { Refusal }
 import ./state { Hold, State, max_holds, max_holds_per_patron }
@@ -96,6 +96,7 @@ pub fn expire_pickup(edit state: State, id: HoldId, now: Moment, periods: Period
 
   claim state.holds.row(id)?.status == some(:uncollected)
   claim if is_valid(old state) { leaves_other_books_alone(old state, state, named: none) }
+  claim if is_valid(old state) { unlists_books_with_cause(old state, state, command: none) }
   claim every barcode: Barcode {
     if is_promised(old state, id, barcode) {
       not is_promised(state, id, barcode) and is_not_wasted(old state, state, barcode)

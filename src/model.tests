@@ -373,11 +373,34 @@ fn transit_deadline(library: Library, code: Str) -> Moment? {
   if status is :send(_, until) | :transit(_, until) { until } else { none }
 }
 
+// Returns each book in any branch's PICKUPS or SENDS, with that branch.
+fn listed_books(edit library: Library) -> List<(Text, Text)> {
+  var listed = List<(Text, Text)>()
+  for branch in branches {
+    for query in ["PICKUPS", "SENDS"] {
+      reply = library.send(branch, query)
+      for line in reply.lines()[1..] { listed.push((branch, line.cut(' ').0)) }
+    }
+  }
+
+  listed
+}
+
+fn may_unlist(line: Str, branch: Str, code: Str) -> Bool {
+  words = line.words().list()
+  match words[..] {
+    ["RETURN" | "FOUND" | "LEND" | "REMOVE" | "LOST" | "MISSING", named, ..] => named == code
+    ["CLOSE", closed] => closed == branch
+    else => false
+  }
+}
+
 // Reports use any slip that was ever printed, so many of them are late or repeated.
 test "the queue agrees with a plain model" (seed: u64) {
   set_time_limit(120s)
   var library = Library {}, model = Model {}, rng = random.new(seed)
   var slips: List<(Text, Text)> = [("north", "b1 0")]
+  var were_listed = List<(Text, Text)>()
   for _ in 0..170 {
     entry = catalog[rng.below(catalog.size)]
     (code, _) = entry.cut(' ')
@@ -422,6 +445,13 @@ test "the queue agrees with a plain model" (seed: u64) {
       }
     }
 
+    // Whatever the model says, a book only leaves its branch's lists when staff deal with it.
+    are_listed = listed_books(edit library)
+    for (owner, gone) in were_listed.filter(it => not are_listed.has(it)) {
+      expect reply.starts_with("OK") and may_unlist(line, owner, gone)
+    }
+
+    were_listed = are_listed
     for request in copy model.requests {
       _ = compare(edit library, edit model, branch, "PLACE {request.id}")
       _ = compare(edit library, edit model, branch, "ROUTE {request.id}")

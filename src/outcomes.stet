@@ -31,6 +31,7 @@ pub spec fn does_no_harm(
         and changes_branches_with_cause(before, after, command)
         and ends_promises_with_cause(before, after, command)
         and changes_status_with_cause(before, after, command)
+        and unlists_books_with_cause(before, after, command)
         and match command {
           :close(closed) => only_gives_up_pickups(before, after, closed)
           else => leaves_other_books_alone(before, after, named_book(command))
@@ -201,6 +202,27 @@ pub spec fn is_on_pickup_shelf(state: State, branch: Branch, barcode: Barcode) -
   state.books.row(barcode) is some(book)
     and book.branch == branch
     and book.status is :reserved(_) | :send(_, _)
+}
+
+// The book is in this branch's PICKUPS or SENDS.
+spec fn is_listed(state: State, branch: Branch, barcode: Barcode) -> Bool {
+  state.books.row(barcode) is some(book)
+    and book.branch == branch
+    and book.status is :reserved(_) | :send(_, _)
+}
+
+// A book only leaves those lists when staff deal with it. An expiry or a PULL has no command.
+pub spec fn unlists_books_with_cause(before: State, after: State, command: Command?) -> Bool {
+  every branch: Branch, barcode: Barcode {
+    if is_listed(before, branch, barcode) and not is_listed(after, branch, barcode) {
+      command is some(cause) and match cause {
+        :take_back(named) | :lost(named) | :remove(named) => named == barcode
+        :found(named, _) | :missing(named, _) | :lend(named, _) => named == barcode
+        :close(closed) => is_on_pickup_shelf(before, closed, barcode)
+        else => false
+      }
+    }
+  }
 }
 
 spec fn named_book(command: Command) -> Barcode? {

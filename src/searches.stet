@@ -5,7 +5,7 @@
 import ./books
 import ./guarantees { is_lawful, is_not_wasted }
 import ./names { Barcode, Branch, Edition, Editions, HoldId, Slip, Title }
-import ./outcomes { does_no_harm }
+import ./outcomes { does_no_harm, unlists_books_with_cause }
 import ./refusal { Refusal }
 import ./state { Book, State }
 import ./timing { Deadlines }
@@ -44,6 +44,7 @@ pub fn start(
   claim if succeeds { is_lawful(old state, state) }
   claim identical(state.holds, (old state).holds)
   claim has_only_started_searches(old state, state, branch, now, now + search_time)
+  claim unlists_books_with_cause(old state, state, command: none)
 
   var has_started_all = true
   for search in searches {
