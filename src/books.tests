@@ -67,7 +67,7 @@ test "a patron who suspends or cancels passes their book on" {
     north: SUSPEND 1 -> OK suspended 1
     north: BOOK b1 -> OK dune paper north reserved 2 bob
     north: CANCEL 2 -> OK
-    north: BOOK b1 -> OK dune paper north shelved
+    north: BOOK b1 -> OK dune paper north reshelve
     """)
 }
 
@@ -94,7 +94,7 @@ test "borrowing another copy ends a hold only if it accepts that edition" {
     north: BOOK b1 -> OK dune large north reserved 1 ann
     south: LEND b3 ann -> OK
     north: PLACE 1 -> ERR ended
-    north: BOOK b1 -> OK dune large north shelved
+    north: BOOK b1 -> OK dune large north reshelve
     """)
 }
 

@@ -304,7 +304,7 @@ test "an uncollected book passes to the next patron, and the first keeps their p
     expect place_of(1) == "OK ready 1"
 
     skip(168h)
-    expect send("north", "BOOK n1") == "OK dune paper north shelved"
+    expect send("north", "BOOK n1") == "OK dune paper north reshelve"
   })
 }
 

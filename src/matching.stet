@@ -18,15 +18,15 @@ pub fn first_in_line(state: State, title: Title, edition: Edition) -> HoldId? {
   none
 }
 
-// Sets a book aside for the first patron in line. If nobody is waiting for it, it's shelved, unless
-// it's in a van.
+// Sets a book aside for the first patron in line. If nobody is waiting for it, it stays on the
+// pickup shelf or in its van, unless staff have it in hand to shelve.
 pub fn pass_on(edit state: State, barcode: Barcode, deadlines: Deadlines) {
   book = state.known_book(barcode)
   id = first_in_line(state, book.title, book.edition) else {
-    unwanted: BookStatus = if book.status is :transit(_, until) {
-      :transit(none, until)
-    } else {
-      :shelved
+    unwanted: BookStatus = match book.status {
+      :transit(_, until) => :transit(none, until)
+      :reserved(_) | :send(_, _) => :reshelve
+      else => :shelved
     }
 
     return state.set_book_status(barcode, unwanted)
@@ -65,7 +65,7 @@ fn promised_status(book: Book, id: HoldId, pickup: Branch, deadlines: Deadlines)
     :send(_, until) => :send(id, until)
     :reserved(_) => :send(id, deadlines.transit)
     // Any other book has just been scanned, so staff have it in hand.
-    :shelved | :sought(_, _) | :lent | :missing => :transit(id, deadlines.transit)
+    :shelved | :sought(_, _) | :lent | :missing | :reshelve => :transit(id, deadlines.transit)
   }
 }
 

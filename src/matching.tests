@@ -101,12 +101,12 @@ test "a hold that's routed to where its book is gets it at once, unless it's in 
     """)
 }
 
-test "a book that's to be sent is shelved if nobody wants it" {
+test "a book that's to be sent is to be reshelved if nobody wants it" {
   var library = with_a_book_to_send()
   library.play("""
     north: CANCEL 3 -> OK
     north: CANCEL 2 -> OK
-    north: BOOK n1 -> OK dune paper north shelved
+    north: BOOK n1 -> OK dune paper north reshelve
     """)
 }
 
@@ -134,6 +134,47 @@ test "books to reshelve are listed with those to send, and are otherwise treated
     north: RETURN n3 -> OK shelved
     north: SENDS -> OK 0
     """)
+}
+
+// North's n1, whose slip is 2, is to be reshelved. Bob has started waiting since.
+fn with_a_book_to_reshelve() -> Library {
+  var library = Library {}
+  library.play("""
+    north: ADD n1 dune paper -> OK
+    north: HOLD ann dune -> OK 1
+    north: RETURN n1 -> OK reserved 1 ann
+    north: CANCEL 1 -> OK
+    north: HOLD bob dune -> OK 2
+    """)
+  library
+}
+
+test "a book to reshelve stays listed, while other copies are sought" {
+  var library = with_a_book_to_reshelve()
+  library.play("""
+    north: ADD n1 dune paper -> OK
+    north: ADD n2 dune paper -> OK
+    north: PULL -> OK 1, n2 3 dune paper
+    north: FOUND n1 1 -> ERR stale
+    north: MISSING n1 1 -> ERR stale
+    south: LOST n1 -> ERR elsewhere
+    south: SENDS -> OK 0
+    north: SENDS -> OK 1, n1 reshelve
+    """)
+}
+
+test "a book to reshelve leaves the list when staff deal with it" {
+  var library = with_a_book_to_reshelve()
+  library.play(
+    each(
+      "south: RETURN n1 -> OK transit 2 bob north",
+      "north: FOUND n1 2 -> OK reserved 2 bob",
+      "north: MISSING n1 2 -> OK",
+      "north: LOST n1 -> OK",
+      "north: REMOVE n1 -> OK",
+    )
+  )
+  library.play("north: SENDS -> OK 0")
 }
 
 test "a patron whose book is lost or removed on its way waits again" {
@@ -165,7 +206,7 @@ test "a ready book that's no longer accepted passes on, and its patron waits at 
     north: ACCEPT 2 large -> OK waiting 2
     north: BOOK n1 -> OK dune paper north reserved 1 ann
     north: ACCEPT 1 large -> OK waiting 1
-    north: BOOK n1 -> OK dune paper north shelved
+    north: BOOK n1 -> OK dune paper north reshelve
     """)
 }
 

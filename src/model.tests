@@ -14,8 +14,15 @@ data Request {
   pause: Text? = none,
 }
 
-// `absence` is "lent", "missing" or "transit".
-data Item { code: Text, title: Text, edition: Text, branch: Text, slip: Int, absence: Text? = none }
+data Item {
+  code: Text,
+  title: Text,
+  edition: Text,
+  branch: Text,
+  slip: Int,
+  absence: Text? = none,  // "lent", "missing" or "transit"
+  is_on_pickup_shelf: Bool = false,
+}
 
 // A search or a promise, which ties a copy to a request. A promise only has a time while it's
 // ready.
@@ -88,6 +95,7 @@ fn Model.whereabouts(self, code: Str) -> Text {
     return "{@item(code).absence else "send"} {id} {request.patron} {request.pickup else "?"}"
   }
 
+  if @item(code).is_on_pickup_shelf { return "reshelve" }
   if @searches.any(tie => tie.code == code) { "sought" } else { @item(code).absence else "shelved" }
 }
 
@@ -110,7 +118,7 @@ fn Model.save(edit self, take item: Item) {
 fn Model.scan(edit self, item: Item, branch: Str, absence: Text?) {
   @scans += 1
   @journeys.swap_remove(item.code)
-  @save(Item { ..item, branch, absence, slip: @scans })
+  @save(Item { ..item, branch, absence, slip: @scans, is_on_pickup_shelf: false })
 }
 
 fn Model.offer(edit self, code: Str) {
@@ -147,6 +155,8 @@ fn Model.take_in(edit self, branch: Str, code: Str) -> Text {
   if @promised_to(code) is none { @offer(code) }
   if @promised_to(code) is some(id) and @request(id).pickup != some("{branch}") {
     @save(Item { ..@item(code), absence: "transit" })
+  } else if @promised_to(code) is not none {
+    @save(Item { ..@item(code), is_on_pickup_shelf: true })
   }
 
   "OK {@whereabouts(code)}"
@@ -192,7 +202,7 @@ fn Model.lend(edit self, branch: Str, code: Str, patron: Str) {
 
 fn Model.lose(edit self, item: Item) {
   @promises.retain(tie => tie.code != item.code)
-  @save(Item { ..item, absence: "missing" })
+  @save(Item { ..item, absence: "missing", is_on_pickup_shelf: false })
 }
 
 fn Model.close(edit self, branch: Str) -> Text {
@@ -301,10 +311,10 @@ fn Model.respond(edit self, branch: Str, line: Str) -> Text {
       return listing(own.map(it => "{it.id} {it.title} {@standing(it.id)}"))
     }
     [verb, ..] if verb == "PICKUPS" or verb == "SENDS" => {
-      status = if verb == "SENDS" { "send" } else { "reserved" }
-      shelf =
-        @items.filter(item => item.branch == branch and @whereabouts(item.code).starts_with(status))
-      page = shelf.filter(item => item.code > (words.get(1) else ""))
+      shelf = @items.filter(item => item.branch == branch and item.is_on_pickup_shelf)
+      list =
+        shelf.filter(it => @whereabouts(it.code).starts_with("reserved") == (verb == "PICKUPS"))
+      page = list.filter(item => item.code > (words.get(1) else ""))
       return listing(page.map(item => "{item.code} {@whereabouts(item.code)}"))
     }
     ["CLOSE", closed] => return @close(closed)
@@ -315,7 +325,7 @@ fn Model.respond(edit self, branch: Str, line: Str) -> Text {
       refuse_if(is_taken or item.slip != number(slip), "stale")
       refuse_if(item.branch != branch, "elsewhere")
       if verb == "FOUND" { return @take_in(branch, code) }
-      @save(Item { ..item, absence: "missing" })
+      @save(Item { ..item, absence: "missing", is_on_pickup_shelf: false })
     }
     [verb, code] => {
       item = @item(code)

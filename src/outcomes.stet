@@ -163,7 +163,7 @@ pub spec fn leaves_other_books_alone(before: State, after: State, named: Barcode
         and after.books.row(barcode) is some(book)
         and book == Book { ..was, status: book.status }
         and match (was.status, book.status) {
-          (:reserved(_) | :send(_, _), :reserved(_) | :send(_, _) | :shelved) => true
+          (:reserved(_) | :send(_, _), :reserved(_) | :send(_, _) | :reshelve) => true
           (:transit(some(_), _), :transit(_, _)) => true
           (:sought(id, _), :shelved) => not is_waiting_for(after, id, was.title, was.edition)
           else => false
@@ -198,6 +198,7 @@ pub spec fn requeues_for_lost_books(before: State, after: State) -> Bool {
   }
 }
 
+// This only counts the books that are promised.
 pub spec fn is_on_pickup_shelf(state: State, branch: Branch, barcode: Barcode) -> Bool {
   state.books.row(barcode) is some(book)
     and book.branch == branch
@@ -208,7 +209,7 @@ pub spec fn is_on_pickup_shelf(state: State, branch: Branch, barcode: Barcode) -
 spec fn is_listed(state: State, branch: Branch, barcode: Barcode) -> Bool {
   state.books.row(barcode) is some(book)
     and book.branch == branch
-    and book.status is :reserved(_) | :send(_, _)
+    and book.status is :reserved(_) | :send(_, _) | :reshelve
 }
 
 // A book only leaves those lists when staff deal with it. An expiry or a PULL has no command.
@@ -422,12 +423,12 @@ spec fn has_editions(state: State, id: HoldId, editions: Editions) -> Bool {
   state.holds.row(id) is some(hold) and Set.of(hold.editions) == Set.of(editions)
 }
 
-// The branch has this copy, and patrons can get it: it's set aside, or it can go on a pull list.
+// The branch has this copy, on its open shelves or its pickup shelf.
 spec fn is_in_stock(book: Book, branch: Branch, title: Title, edition: Edition) -> Bool {
   book.branch == branch
     and book.title == title
     and book.edition == edition
-    and book.status is :shelved | :sought(_, _) | :reserved(_) | :send(_, _)
+    and book.status is :shelved | :reshelve | :sought(_, _) | :reserved(_) | :send(_, _)
 }
 
 // The book is marked missing, and nothing else about it changes.
@@ -511,7 +512,7 @@ pub spec fn is_acceptable(
     :found(barcode, slip) | :missing(barcode, slip) => state.books.row(barcode) is some(book)
       and book.branch == branch
       and book.slip == slip
-      and book.status is :shelved | :sought(_, _) | :missing
+      and book.status is :shelved | :reshelve | :sought(_, _) | :missing
     :close(_) => true
   }
 }
@@ -541,7 +542,7 @@ spec fn may_borrow(state: State, branch: Branch, barcode: Barcode, patron: Patro
     :lent => false
     :reserved(id) | :send(id, _) | :transit(some(id), _) =>
       state.holds.row(id)?.patron == some(patron)
-    :shelved | :sought(_, _) | :transit(none, _) | :missing => every other: HoldId {
+    :shelved | :reshelve | :sought(_, _) | :transit(none, _) | :missing => every other: HoldId {
       if is_waiting_for(state, other, book.title, book.edition) {
         any own: HoldId {
           own <= other

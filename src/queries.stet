@@ -52,6 +52,7 @@ pub fn destination(state: State, barcode: Barcode) -> Text {
 fn describe(state: State, status: BookStatus) -> Text {
   match status {
     :shelved => "shelved"
+    :reshelve => "reshelve"
     :sought(_, _) => "sought"
     :reserved(id) => "reserved {id} {state.known_hold(id).patron}"
     :send(id, _) => "send {label(state, id)}"
@@ -85,7 +86,7 @@ fn pickups(state: State, branch: Branch, after: Barcode?) -> List<Text> {
   rows.to_list().map(((barcode, book)) => "{barcode} {describe(state, book.status)}")
 }
 
-// Lists what has to leave that shelf for another branch, in order of barcode.
+// Lists what has to leave that shelf, in order of barcode.
 fn sends(state: State, branch: Branch, after: Barcode?) -> List<Text> {
   rows = state.books.all_with_key(it => it.to_send, branch).after(after).limit(max_page_size)
   rows.to_list().map(((barcode, book)) => "{barcode} {describe(state, book.status)}")

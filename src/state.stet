@@ -59,6 +59,7 @@ pub type BookStatus =
   | transit(hold: HoldId?, until: Moment)
   | lent
   | missing
+  | reshelve  // It's still on the pickup shelf, and isn't sought or promised until it's scanned.
 
 // One physical copy. It belongs to the branch that last had it.
 pub data Book {
@@ -73,7 +74,7 @@ pub fn Book.promised_to(self) -> HoldId? {
   match @status {
     :reserved(id) | :send(id, _) => id
     :transit(id, _) => id
-    :shelved | :sought(_, _) | :lent | :missing => none
+    :shelved | :sought(_, _) | :lent | :missing | :reshelve => none
   }
 }
 
@@ -82,8 +83,8 @@ pub data BookIndexes {
   pull_list: store.Index<Branch>,
   sought_for: store.Index<HoldId>,
   reserved: store.Index<Branch>,
-  to_send: store.Index<Branch>,
-  pickup_shelf: store.Index<Branch>,  // both of those
+  to_send: store.Index<Branch>,       // what staff should take off the pickup shelf and scan
+  pickup_shelf: store.Index<Branch>,  // what's promised there
   transit_ends: store.Due,
 }
 
@@ -105,6 +106,7 @@ pub BookIndexes is store.Indexes<Barcode, Book> {
         @transit_ends.add(until)
       }
       :transit(_, until) => @transit_ends.add(until)
+      :reshelve => @to_send.add(book.branch)
       :lent | :missing => {}
     }
   }
