@@ -31,6 +31,8 @@ None.
     those that it gave.
 17. Once my book is overdue on its way, nobody who asked after me gets a copy that I'd accept ahead
     of me, whatever kind of outage there was.
+18. A book that's been set aside on a pickup shelf stays in that branch's PICKUPS or SENDS until
+    staff scan it, lend it, remove it, report it lost or missing, or give it up with CLOSE.
 
 ## Other rules that a user would notice
 - A patron who misses a pickup keeps their place, uncollected, until they resume the hold, place it
@@ -41,7 +43,8 @@ None.
   one that it had already or that's in transit from there. It keeps that branch if it loses the book.
 - A book in transit that nobody wanted isn't promised again until it's scanned, even if a patron
   starts waiting for it meanwhile.
-- A book that's to be sent is marked missing after the transit time, even if it never left its shelf.
+- A FOUND or MISSING of a book that SENDS lists as `reshelve` or `missing` needs its present slip,
+  which SENDS doesn't show. RETURN and LOST need none.
 - REROUTE takes up to 1,000 holds, oldest first, and all of those or none. Equal names get
   `ERR args`, even if they aren't in BRANCHES.
 - Everything but PLACE needs a branch's token, so patrons make and change their holds through a

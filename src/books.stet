@@ -6,11 +6,11 @@ import ./holds
 import ./matching
 import ./names { Barcode, Branch, Edition, HoldId, Patron, Title }
 import ./outcomes {
-  does_no_harm, gives_up_lowest_first, is_done, is_lost, is_on_pickup_shelf, only_gives_up_pickups,
-  requeues_for_lost_books, unlists_books_with_cause,
+  does_no_harm, gives_up_lowest_first, is_done, is_expired, is_lost, is_on_pickup_shelf,
+  only_gives_up_pickups, requeues_for_lost_books, unlists_books_with_cause,
 }
 import ./refusal { Refusal }
-import ./state { Book, State, max_books }
+import ./state { Book, BookStatus, State, max_books }
 import ./timing { Deadlines }
 
 const max_given_up = 1_000  // in one CLOSE
@@ -31,7 +31,7 @@ pub fn add(edit state: State, branch: Branch, barcode: Barcode, title: Title, ed
     if book.branch != branch { fail Refusal.elsewhere }
     if book.status is :transit(_, _) { fail Refusal.transit }
     if book.status is :lent { fail Refusal.lent }
-    if book.status is :missing { fail Refusal.missing }
+    if book.status is :missing | :unsent { fail Refusal.missing }
     return
   }
 
@@ -137,12 +137,14 @@ pub fn lose(edit state: State, branch: Branch, barcode: Barcode) {
   claim if succeeds { is_lawful(old state, state) }
 
   _ = state.book_at(branch, barcode)
-  mark_missing(edit state, barcode)
+  mark_missing(edit state, barcode, :missing)
 }
 
-fn mark_missing(edit state: State, barcode: Barcode) {
+fn mark_missing(edit state: State, barcode: Barcode, status: BookStatus) {
+  require status is :missing | :unsent
+
   if state.known_book(barcode).promised_to() is some(id) { state.set_hold_status(id, :waiting) }
-  state.set_book_status(barcode, :missing)
+  state.set_book_status(barcode, status)
 }
 
 pub fn has_overdue_transit(state: State, now: Moment) -> Bool {
@@ -173,23 +175,24 @@ pub fn expire_overdue_transits(edit state: State, now: Moment) {
 spec fn only_gives_up_overdue(before: State, after: State, now: Moment) -> Bool {
   requeues_for_lost_books(before, after) and every barcode: Barcode {
     if after.books.row(barcode) != before.books.row(barcode) {
-      is_overdue(before, barcode, now) and is_lost(before, after, barcode)
+      is_overdue(before, barcode, now) and is_expired(before, after, barcode)
     }
   }
 }
 
-// Gives up on a book that hasn't arrived in time.
+// Gives up on a book that hasn't arrived in time. If it was never sent, SENDS goes on listing it.
 pub fn expire_transit(edit state: State, barcode: Barcode, now: Moment) {
   require state.books.get(barcode) is some(book)
     and book.status is :send(_, until) | :transit(_, until)
     and until <= now
   claim is_lawful(old state, state)
-  claim is_lost(old state, state, barcode)
+  claim is_expired(old state, state, barcode)
   claim state.books.differs_only_at((old state).books, barcode)
   claim if is_valid(old state) { requeues_for_lost_books(old state, state) }
   claim unlists_books_with_cause(old state, state, command: none)
 
-  mark_missing(edit state, barcode)
+  is_unsent = state.known_book(barcode).status is :send(_, _)
+  mark_missing(edit state, barcode, if is_unsent { :unsent } else { :missing })
 }
 
 // Loses the first books on a closed branch's pickup shelf, and returns them in order of barcode.

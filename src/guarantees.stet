@@ -209,7 +209,7 @@ pub spec fn passes_freed_books_on(before: State, after: State) -> Bool {
     if is_promised(before, id, barcode)
         and not is_promised(after, id, barcode)
         and after.books.row(barcode) is some(book)
-        and book.status is not :lent | :missing {
+        and book.status is not :lent | :missing | :unsent {
       is_not_wasted(before, after, barcode)
     }
   }

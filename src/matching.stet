@@ -65,7 +65,8 @@ fn promised_status(book: Book, id: HoldId, pickup: Branch, deadlines: Deadlines)
     :send(_, until) => :send(id, until)
     :reserved(_) => :send(id, deadlines.transit)
     // Any other book has just been scanned, so staff have it in hand.
-    :shelved | :sought(_, _) | :lent | :missing | :reshelve => :transit(id, deadlines.transit)
+    :shelved | :sought(_, _) | :lent | :missing | :reshelve | :unsent =>
+      :transit(id, deadlines.transit)
   }
 }
 

@@ -95,7 +95,7 @@ fn Model.whereabouts(self, code: Str) -> Text {
     return "{@item(code).absence else "send"} {id} {request.patron} {request.pickup else "?"}"
   }
 
-  if @item(code).is_on_pickup_shelf { return "reshelve" }
+  if @item(code).is_on_pickup_shelf { return @item(code).absence else "reshelve" }
   if @searches.any(tie => tie.code == code) { "sought" } else { @item(code).absence else "shelved" }
 }
 
@@ -365,6 +365,7 @@ fn pass_time(edit library: Library, edit model: Model, span: Duration) {
   for item in copy model.items {
     if model.journeys.get(item.code) is some(until) and until <= model.now {
       model.lose(item)
+      model.save(Item { ..model.item(item.code), is_on_pickup_shelf: item.is_on_pickup_shelf })
       model.wind_clocks()
       books.expire_transit(edit library.state, item.code, library.now)
     }

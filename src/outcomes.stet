@@ -189,7 +189,7 @@ pub spec fn requeues_for_lost_books(before: State, after: State) -> Bool {
   every id: HoldId {
     if before.holds.row(id) is some(was)
         and was.status is :ready(barcode, _) | :coming(barcode)
-        and is_lost(before, after, barcode) {
+        and (is_lost(before, after, barcode) or is_expired(before, after, barcode)) {
       after.holds.row(id)
         == some(Hold { ..was, status: :waiting, pickup: pickup_branch(before, id) })
     } else {
@@ -209,7 +209,7 @@ pub spec fn is_on_pickup_shelf(state: State, branch: Branch, barcode: Barcode) -
 spec fn is_listed(state: State, branch: Branch, barcode: Barcode) -> Bool {
   state.books.row(barcode) is some(book)
     and book.branch == branch
-    and book.status is :reserved(_) | :send(_, _) | :reshelve
+    and book.status is :reserved(_) | :send(_, _) | :reshelve | :unsent
 }
 
 // A book only leaves those lists when staff deal with it. An expiry or a PULL has no command.
@@ -437,6 +437,15 @@ pub spec fn is_lost(before: State, after: State, barcode: Barcode) -> Bool {
     and after.books.row(barcode) == some(Book { ..was, status: :missing })
 }
 
+// The same, except that a book that was still to be sent stays in SENDS.
+pub spec fn is_expired(before: State, after: State, barcode: Barcode) -> Bool {
+  if before.books.row(barcode) is some(was) and was.status is :send(_, _) {
+    after.books.row(barcode) == some(Book { ..was, status: :unsent })
+  } else {
+    is_lost(before, after, barcode)
+  }
+}
+
 // If a book is left on the pickup shelf, then some were given up, and they all come before it.
 pub spec fn gives_up_lowest_first(before: State, after: State, branch: Branch) -> Bool {
   every left: Barcode {
@@ -512,7 +521,7 @@ pub spec fn is_acceptable(
     :found(barcode, slip) | :missing(barcode, slip) => state.books.row(barcode) is some(book)
       and book.branch == branch
       and book.slip == slip
-      and book.status is :shelved | :reshelve | :sought(_, _) | :missing
+      and book.status is :shelved | :reshelve | :sought(_, _) | :missing | :unsent
     :close(_) => true
   }
 }
@@ -542,14 +551,19 @@ spec fn may_borrow(state: State, branch: Branch, barcode: Barcode, patron: Patro
     :lent => false
     :reserved(id) | :send(id, _) | :transit(some(id), _) =>
       state.holds.row(id)?.patron == some(patron)
-    :shelved | :reshelve | :sought(_, _) | :transit(none, _) | :missing => every other: HoldId {
-      if is_waiting_for(state, other, book.title, book.edition) {
-        any own: HoldId {
-          own <= other
-            and is_waiting_for(state, own, book.title, book.edition)
-            and state.holds.row(own)?.patron == some(patron)
+    :shelved
+      | :reshelve
+      | :sought(_, _)
+      | :transit(none, _)
+      | :missing
+      | :unsent => every other: HoldId {
+        if is_waiting_for(state, other, book.title, book.edition) {
+          any own: HoldId {
+            own <= other
+              and is_waiting_for(state, own, book.title, book.edition)
+              and state.holds.row(own)?.patron == some(patron)
+          }
         }
       }
-    }
   }
 }

@@ -59,7 +59,7 @@ fn describe(state: State, status: BookStatus) -> Text {
     :transit(some(id), _) => "transit {label(state, id)}"
     :transit(none, _) => "transit"
     :lent => "lent"
-    :missing => "missing"
+    :missing | :unsent => "missing"
   }
 }
 

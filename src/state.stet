@@ -53,13 +53,14 @@ pub type BookStatus =
   // It's on a pull list. After `until`, other branches are asked too.
   | sought(hold: HoldId, until: Moment)
   | reserved(HoldId)  // It's on the pickup shelf, at its patron's pickup branch.
-  // It's on a pickup shelf, but is wanted at another branch. It counts as missing after `until`.
+  // It's on a pickup shelf, but is wanted at another branch. It's `unsent` after `until`.
   | send(hold: HoldId, until: Moment)
-  // It's in a van until it's scanned, whether or not it's still wanted. `until` is as for `send`.
+  // It's in a van until it's scanned, whether or not it's still wanted. It's missing after `until`.
   | transit(hold: HoldId?, until: Moment)
   | lent
   | missing
   | reshelve  // It's still on the pickup shelf, and isn't sought or promised until it's scanned.
+  | unsent    // It's missing because it wasn't sent in time, so it may still be on that shelf.
 
 // One physical copy. It belongs to the branch that last had it.
 pub data Book {
@@ -74,7 +75,7 @@ pub fn Book.promised_to(self) -> HoldId? {
   match @status {
     :reserved(id) | :send(id, _) => id
     :transit(id, _) => id
-    :shelved | :sought(_, _) | :lent | :missing | :reshelve => none
+    :shelved | :sought(_, _) | :lent | :missing | :reshelve | :unsent => none
   }
 }
 
@@ -106,7 +107,7 @@ pub BookIndexes is store.Indexes<Barcode, Book> {
         @transit_ends.add(until)
       }
       :transit(_, until) => @transit_ends.add(until)
-      :reshelve => @to_send.add(book.branch)
+      :reshelve | :unsent => @to_send.add(book.branch)
       :lent | :missing => {}
     }
   }
