@@ -1252,3 +1252,22 @@ test "an old hold that still accepts its book keeps it, with the same deadline" 
     expect send("south", "EDITIONS 1") == "OK large paper"
   })
 }
+
+// The last release without `reshelve` saved these files. All three books were on north's pickup
+// shelf. Then n1's hold was canceled and n2 wasn't sent in time, and n3 has under a year left to
+// go.
+const before_reshelving = embed "../test/support/before-reshelving/"
+
+test "old data's shelved and missing books stay unlisted, and its book to send stays listed" {
+  paths = before_reshelving.map(((name, bytes)) => ("data/{name}", bytes))
+  files = paths.map(((path, bytes)) => (path[..], bytes))
+  scenarios.run(main, settings: usual_settings, files: files, () => {
+    sign_in_branches()
+    expect send("north", "BOOK n1") == "OK dune paper north shelved"
+    expect send("north", "BOOK n2") == "OK emma paper north missing"
+    expect send("north", "SENDS") == "OK 1\nn3 send 3 cat south"
+
+    skip(24h * 365)
+    expect send("north", "SENDS") == "OK 1\nn3 missing"
+  })
+}
