@@ -87,11 +87,11 @@ lines. A change is on disk before its OK. Every request but PLACE needs an AUTH 
 - A book on the pickup shelf that PICKUPS no longer lists should be scanned with RETURN.
 
 src/refusal.stet explains the words after `ERR`. There are three more: `long` for a line that's too
-long, `unsaved` if a change couldn't be saved, and `unsure` if it may have been. After `unsure` or no
-reply, send the request again. `ERR command`, `token`, `busy` and `long` close the connection, and so
-do five idle minutes. Clients that haven't signed in may keep half of the server's connections open.
-Beyond that, each gets one reply and then `ERR busy`. A flood of new connections can still fill the
-server for seconds at a time, so a terminal that gets `ERR busy` should try again.
+long, `unsaved` if a change couldn't be saved, and `unsure` if it may have been. `ERR command`,
+`token`, `busy` and `long` close the connection, and so do five idle minutes. Clients that haven't
+signed in may keep half of the server's connections open. Beyond that, each gets one reply and then
+`ERR busy`. A flood of new connections can still fill the server for seconds at a time, so a terminal
+that gets `ERR busy` should connect again.
 
 There's room for 2,000,000 books and 500,000 holds, with 1,000 holds for a patron, 32 editions in a
 hold and 1,000 books on a pull list. At that size, with short names, the server takes about 250 MB,
@@ -99,6 +99,20 @@ and a PULL takes up to about two seconds, during which other clients are still s
 call in at once take turns to add to their lists, so the last may wait that long for each. A REROUTE
 looks through the old branch's whole pickup shelf, which holds up other changes for up to about half
 a second if every hold is ready there.
+
+## Repeating a request
+
+After `ERR unsure` or no reply, the request may or may not have been carried out. The server can't
+recognize a repeat, so every request counts as new. **Only repeat a request while it's still true.**
+
+- Repeat a RETURN only while the book is still in hand. If it has been lent since, the repeat undoes
+  the loan, and the next patron is promised a book that isn't there.
+- Repeat a HOLD only while the patron still wants the title. If they've borrowed it or canceled
+  since, the repeat puts them in line again, until that new hold is canceled.
+
+**To free a patron who's been promised a book that isn't there,** send `LOST barcode` from the book's
+branch, which BOOK gives. They wait again at the same place, and RETURN takes the book in when it
+comes back. Anyone whose pickup of it has run out meanwhile is uncollected, and needs a RESUME.
 
 ## A book's journey
 

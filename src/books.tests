@@ -71,6 +71,21 @@ test "a patron who suspends or cancels passes their book on" {
     """)
 }
 
+test "a repeated RETURN or HOLD counts as new, and LOST frees the patron who's promised the book" {
+  play("""
+    north: ADD n1 dune paper -> OK
+    north: HOLD ann dune -> OK 1
+    north: HOLD bob dune -> OK 2
+    north: HOLD cat dune -> OK 3
+    north: RETURN n1 -> OK reserved 1 ann
+    north: LEND n1 ann -> OK
+    north: RETURN n1 -> OK reserved 2 bob
+    north: LOST n1 -> OK
+    north: PLACE 2 -> OK waiting 1
+    north: HOLD ann dune -> OK 4
+    """)
+}
+
 test "taking a book off the shelf doesn't jump the line" {
   play("""
     north: ADD b1 dune paper -> OK
