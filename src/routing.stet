@@ -56,6 +56,11 @@ pub fn reroute(edit state: State, from: Branch, to: Branch, deadlines: Deadlines
     route(edit state, id, to, deadlines)
   }
 
+  // The first hold shows that some have moved, which makes `reroutes_oldest_first` quick to prove.
+  prove if is_valid(old state) and from != to and ids.size > 0 {
+    pickup_branch(state, ids[0]) != pickup_branch(old state, ids[0])
+  }
+
   ids
 }
 
