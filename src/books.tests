@@ -261,6 +261,15 @@ test "a page of the books to send has 1,000" {
   library.play("north: SENDS b1999 -> OK 1, b2000 send 2002 q2000 south")
 }
 
+test "books to reshelve, and those that weren't sent in time, share that page" {
+  var library = with_sends(1_001)
+  library.play("north: CANCEL 1003 -> OK")
+  expire_transit(edit library.state, "b1000", library.now + helpers.periods.transit)
+  page = library.send("north", "SENDS")
+  expect page.starts_with("OK 1000\nb1000 missing\nb1001 reshelve\nb1002 send 1004 q1002 south\n")
+  expect page.ends_with("\nb1999 send 2001 q1999 south")
+}
+
 test "a CLOSE gives up the books to send in the same list and limit" {
   var library = with_sends(each(500, 1_001))
   lines = List.filled_by(1_000, at => "b{1_000 + at} {1_002 + at} q{1_000 + at}")
