@@ -16,8 +16,9 @@ book (168h by default), `--search-time` is how long a branch has to find one bef
 too (24h), and `--transit-time` is how long one may be on its way before it's marked missing (120h).
 Each may be from a second to a year. Nothing is encrypted, so use a private network or a TLS proxy.
 
-Data from before there were pickup branches opens as it is. Back it up first, since the earlier
-release refuses it once this one has saved a pickup branch.
+Data from earlier releases opens as it is. Back it up first, since they refuse it once this one has
+saved something that they don't know: a pickup branch, or a book that SENDS lists as `reshelve` or
+`missing`. Books that they called shelved or missing stay so, and aren't listed.
 
 Here the north branch's terminal is on the left, and the replies are on the right. TOKEN is its
 token.
@@ -62,10 +63,10 @@ lines. A change is on disk before its OK. Every request but PLACE needs an AUTH 
 | `RETURN barcode` | Takes in a book that staff have in hand | status |
 | `LEND barcode patron` | Checks a book out, which ends the hold that it fills | |
 | `PICKUPS [barcode]` | Lists up to 1,000 reserved books on this branch's pickup shelf, after that one | list of `barcode status` |
-| `SENDS [barcode]` | The same, for the books there that are to be sent | list of `barcode status` |
+| `SENDS [barcode]` | The same, for the other books there, which staff should scan | list of `barcode status` |
 | `ADD barcode title edition` | Records a copy on this branch's shelves | |
 | `LOST barcode`, `REMOVE barcode` | Marks a copy missing, or forgets it | |
-| `CLOSE branch` | Gives up the first 1,000 books on that branch's pickup shelf | list of `barcode hold patron` |
+| `CLOSE branch` | Gives up the first 1,000 promised books on that branch's pickup shelf | list of `barcode hold patron` |
 | `BOOK barcode` | Looks up a copy | `title edition branch status` |
 
 - A **standing** is `waiting N`, `suspended N`, `uncollected N`, `coming N branch` or
@@ -79,12 +80,13 @@ lines. A change is on disk before its OK. Every request but PLACE needs an AUTH 
   leaves out the edition of a book that's ready or coming, that book passes to the next patron, and
   the reply is `waiting N`. A shelved copy that now suits the hold waits for a PULL or a scan.
 - A **status** is `shelved`, `sought`, `reserved hold patron`, `send hold patron branch`,
-  `transit hold patron branch`, `transit`, `lent` or `missing`.
+  `transit hold patron branch`, `transit`, `reshelve`, `lent` or `missing`.
 - A **slip** is a number that changes whenever its book is scanned. A report counts however late it
   is, unless its slip is out of date. It then gets `ERR stale`, and BOOK says where the copy belongs.
 - A found book goes to whoever is first in line by then, as a returned one does. That calls off
   every search for their hold.
-- A book on the pickup shelf that PICKUPS no longer lists should be scanned with RETURN.
+- SENDS lists a book as `send …`, `reshelve` or `missing`. Scan each with RETURN, or report it LOST
+  if it isn't there.
 
 src/refusal.stet explains the words after `ERR`. There are three more: `long` for a line that's too
 long, `unsaved` if a change couldn't be saved, and `unsure` if it may have been. `ERR command`,
@@ -98,7 +100,8 @@ hold and 1,000 books on a pull list. At that size, with short names, the server 
 and a PULL takes up to about two seconds, during which other clients are still served. Branches that
 call in at once take turns to add to their lists, so the last may wait that long for each. A REROUTE
 looks through the old branch's whole pickup shelf, which holds up other changes for up to about half
-a second if every hold is ready there.
+a second if every hold is ready there. If every hold's transit ran out during an outage, changes wait
+about half a minute for the server to catch up.
 
 ## Repeating a request
 
@@ -125,16 +128,25 @@ book, and then takes that book's branch.
 | `reserved` | At the pickup branch | Keep it on the pickup shelf | ready, and the pickup time starts |
 | `send` | On a pickup shelf, but it's now wanted at another branch | Find it with SENDS, and scan it with RETURN | coming |
 | `transit` | In a van, after a scan at any other branch | Send it to the branch that's named, and scan it with RETURN when it arrives | coming |
+| `reshelve` | On a pickup shelf, but its promise ended with nobody waiting | Find it with SENDS, and scan it with RETURN | |
 
 If a coming hold is suspended, ends or stops accepting that edition, its book passes to the next
-patron at once. A `send` book that's wanted where it is becomes reserved, and one that nobody wants
-is shelved. A book in transit stays so until it's scanned. If nobody wants it, its status is just
-`transit`, and it's on no pull list. It belongs to the branch that last scanned it, where LEND, LOST
-and REMOVE still work.
+patron at once. A `send` book that's wanted where it is becomes reserved. A book in transit stays so
+until it's scanned. If nobody wants it, its status is just `transit`, and it's on no pull list. It
+belongs to the branch that last scanned it, where LEND, LOST and REMOVE still work.
+
+A reserved or `send` book that nobody wants any more becomes `reshelve`. It's on no pull list, and
+isn't promised again until it's scanned, though other copies may be sought. Every other request,
+including CLOSE, treats it as shelved.
 
 The transit time counts from when a book became `send` or `transit`, or from its last scan if that's
 later. When it's up, the book is marked missing, and its patron waits again at the same place. If it
-turns up, scan it with RETURN.
+turns up, scan it with RETURN. A `send` book then stays in SENDS, as `missing`, until it's scanned,
+lent or removed, or reported LOST or MISSING. No other missing book is listed.
+
+From the moment that a transit time is up, its patron counts as waiting whenever a copy is set aside
+or lent. So after an outage of any kind, changes wait while the server catches up. If it can't save
+that, they get `ERR unsaved`.
 
 ## Closing and opening a branch
 
@@ -169,6 +181,9 @@ Holds that were rerouted stay so, until a ROUTE brings them back.
 - A hold that has a book is never given another, and a hold that has ended never comes back.
 - A promised book has the title that was asked for, in an edition that's accepted.
 - A book is only promised to a waiting hold, and never while an older one is waiting for it.
+- Once a patron's transit time is up, no copy that they accept is promised to a later patron, even
+  if the server has yet to notice. Nor is one lent to a later patron, unless it was theirs already
+  and isn't overdue itself.
 - When a promise ends, its book is set aside for the next patron who's waiting for it, unless it's
   lent, lost or removed. That covers suspending, canceling, changing editions, expiry and borrowing
   another copy.
@@ -216,10 +231,14 @@ Holds that were rerouted stay so, until a ROUTE brings them back.
 - After an ACCEPT, every hold has the place and any pickup branch that it had, and a suspended or
   uncollected one stays so. Whoever still accepts their book keeps it, with the same deadline.
 - Except in a CLOSE, little can happen to a book that the command doesn't name. A promised one may
-  pass to another patron or to nobody, or be wanted at another branch. A sought one may leave its
-  pull list, if its hold has stopped waiting for it. Neither goes into transit or leaves it.
-- A CLOSE only changes books on the named branch's pickup shelf, by marking them missing. Their
-  patrons wait again at the same places, and no other hold changes. It takes the lowest 1,000
+  pass to another patron or to nobody, or be wanted at another branch. If it's on a pickup shelf and
+  passes to nobody, it becomes `reshelve`. A sought one may leave its pull list, if its hold has
+  stopped waiting for it. Neither goes into transit or leaves it.
+- A book that belongs in a branch's PICKUPS or SENDS goes on belonging in one of them, until a
+  RETURN, FOUND, LEND, REMOVE, LOST or MISSING names it, or a CLOSE gives it up. That holds for
+  expiries and PULL too. That the replies list those books is only tested.
+- A CLOSE only changes promised books on the named branch's pickup shelf, by marking them missing.
+  Their patrons wait again at the same places, and no other hold changes. It takes the lowest 1,000
   barcodes, or all if there are fewer. The list for its reply has exactly those books, in order, each
   with its hold and patron. Putting that list into words is only tested.
 
@@ -229,7 +248,8 @@ Holds that were rerouted stay so, until a ROUTE brings them back.
   changes is the one that gets its book, with the whole pickup time, or the whole transit time if it
   has to be sent. No book is lent, lost, moved or given a new slip, and no hold's editions change.
 - When the server expires a transit, the book is marked missing, and its patron waits again, at the
-  same place and pickup branch. No other book or hold changes.
+  same place and pickup branch. It belongs in SENDS exactly if it was still to be sent. No other book
+  or hold changes.
 - A PULL changes no hold. It only starts searches on its own branch's shelves, each with the search
   time, and not for a hold that another branch still has time to find a book for.
 - A place is one more than the number of older holds on the title.
@@ -243,14 +263,13 @@ Holds that were rerouted stay so, until a ROUTE brings them back.
 - They're about the functions that change or read the data, given a parsed request, a branch, the
   time, the periods and the names in BRANCHES. They say nothing of a call that panics, or of how long
   one takes.
-- They cover one change at a time, and not when or in what order pickups and transits are expired.
-  A patron whose book is overdue in transit doesn't count as waiting until that transit is expired,
-  so a later patron can be given a copy first (see REVIEWS.md).
+- They cover one change at a time, at the time that the store gives it. They don't say how soon a
+  pickup or a transit is expired, or that the server finishes catching up.
 - They trust the store to keep what's saved, and to undo a command that's refused.
 - They suppose that the data began empty and was only ever changed by these rules, even if it's from
   before there were pickup branches. Nothing checks that as it's loaded.
 - A new kind of change that isn't a command would only be held to the first list. That wouldn't stop
-  it ending a hold, undoing a suspension or changing a hold's editions.
+  it ending a hold, undoing a suspension, changing a hold's editions or dropping a book from SENDS.
 
 ## What's checked at run time
 
@@ -261,9 +280,9 @@ Holds that were rerouted stay so, until a ROUTE brings them back.
 
 - Which books are proposed for a pull list, and so that another branch is in fact asked when one is
   silent. That a list has at most 1,000 books, and that branches who call in at once all get theirs.
-- That an overdue pickup or transit is noticed, and that transits go first after a restart. That the
-  server passes on the right time, periods and branches.
-- That data from before there were pickup branches opens, with the same standings and deadlines.
+- That an overdue pickup or transit is noticed, and that a request isn't refused while the server
+  catches up. That the server passes on the right time, periods and branches.
+- That data from earlier releases opens, with the same standings, statuses and deadlines.
 - Counting a patron's holds, for the limit of 1,000.
 - Parsing, signing in, that each request reaches the right function as the right branch, and the
   words and numbers in replies and lists.
