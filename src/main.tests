@@ -515,10 +515,7 @@ test "the transit time starts again at a scan, and not for another patron or bra
 
 test "after an outage, a patron whose book didn't arrive is first for one that wasn't collected" {
   with_server(() => {
-    line_up_for_dune()
-    expect send("north", "HOLD cat dune") == "OK 3"
-    expect send("south", "RETURN s1") == "OK transit 1 ann north"
-    expect send("north", "RETURN n1") == "OK reserved 2 bob"
+    start_a_transit_and_a_pickup()
     kill()
     move_clock(168h * 10)
     simulate(only: [], () => {
@@ -526,7 +523,7 @@ test "after an outage, a patron whose book didn't arrive is first for one that w
       wait(5s)
     })
 
-    expect three_places() == ["OK ready 1", "OK uncollected 2", "OK waiting 3"]
+    expect three_places() == ann_is_served
   })
 }
 
@@ -675,13 +672,18 @@ test "requests and expiries that come at once all wait for a long catch-up" {
   })
 }
 
+// Lets a period run out, and sends a request just before its end, at it or just after.
+fn send_at_deadline(period: Duration, branch: Str, request: Str) -> Text {
+  move_clock(period - 5s)
+  wait(each(4s, 4.8s, 4.9s, 5s, 6s))
+  simulate(only: [], () => send(branch, request))
+}
+
 test "when a book arrives just as its time ends, it's reserved once for the same patron" {
   with_server(() => {
     line_up_for_dune()
     expect send("south", "RETURN s1") == "OK transit 1 ann north"
-    move_clock(120h - 5s)
-    wait(each(4s, 4.8s, 4.9s, 5s, 6s))
-    expect simulate(only: [], () => send("north", "RETURN s1")) == "OK reserved 1 ann"
+    expect send_at_deadline(120h, "north", "RETURN s1") == "OK reserved 1 ann"
 
     skip(1m)
     expect [place_of(1), place_of(2)] == ["OK ready 1", "OK waiting 2"]
@@ -853,9 +855,7 @@ test "when a branch closes just as a pickup's time ends, the patron who's listed
   with_server(() => {
     line_up_for_dune()
     expect send("north", "RETURN n1") == "OK reserved 1 ann"
-    move_clock(168h - 5s)
-    wait(each(4s, 4.8s, 4.9s, 5s, 6s))
-    reply = simulate(only: [], () => send("south", "CLOSE north"))
+    reply = send_at_deadline(168h, "south", "CLOSE north")
 
     skip(168h)
     outcome = [reply, place_of(1), place_of(2)]
@@ -1011,9 +1011,7 @@ test "when a patron drops an edition just as their pickup's time ends, the book 
   with_server(() => {
     line_up_for_dune()
     expect send("north", "RETURN n1") == "OK reserved 1 ann"
-    move_clock(168h - 5s)
-    wait(each(4s, 4.8s, 4.9s, 5s, 6s))
-    reply = simulate(only: [], () => send("south", "ACCEPT 1 large"))
+    reply = send_at_deadline(168h, "south", "ACCEPT 1 large")
 
     skip(1m)
     expect reply is "OK waiting 1" | "OK uncollected 1"
@@ -1025,9 +1023,7 @@ test "when a patron collects just as their time ends, the book goes to one patro
   with_server(() => {
     line_up_for_dune()
     expect send("north", "RETURN n1") == "OK reserved 1 ann"
-    move_clock(168h - 5s)
-    wait(each(4s, 4.8s, 4.9s, 5s, 6s))
-    reply = simulate(only: [], () => send("north", "LEND n1 ann"))
+    reply = send_at_deadline(168h, "north", "LEND n1 ann")
 
     skip(1s)
     outcome = [reply, place_of(1), place_of(2)]
@@ -1056,25 +1052,34 @@ test "a change that may have been saved isn't said to be unsaved" {
   })
 }
 
+// Checks a reply against what's seen afterwards. A request that's confirmed was done, one that's
+// unsaved wasn't, and one that's unsure or gets no reply may have been.
+fn expect_true_reply(reply: Str, confirmation: Str, seen: Str, if_done: Str, if_not_done: Str) {
+  match reply {
+    "ERR unsaved" => expect seen == if_not_done
+    "ERR unsure" | "" => expect seen == if_done or seen == if_not_done
+    else => {
+      expect reply == confirmation
+      expect seen == if_done
+    }
+  }
+}
+
+// Sends a request under faults, and repeats it once they're over.
+fn expect_done_once(branch: Str, request: Str, confirmation: Str, if_repeated: Str) {
+  first = simulate(() => send(branch, request))
+  expect send("again", "AUTH token-of-the-{branch}") == "OK {branch}"
+  second = send("again", request)
+  expect_true_reply(first, confirmation, second, if_done: if_repeated, if_not_done: confirmation)
+}
+
 // This runs many times, with a crash, a power loss or a disk fault at each write in turn.
 test "whatever fails, a confirmed report is kept, and a repeated one fills one hold" {
   set_time_limit(120s)
   with_server(() => {
     line_up_for_dune()
     expect send("north", "PULL") == "OK 1\nn1 1 dune paper"
-    first = simulate(() => send("north", "FOUND n1 1"))
-
-    expect send("again", "AUTH token-of-the-north") == "OK north"
-    second = send("again", "FOUND n1 1")
-    match first {
-      "OK reserved 1 ann" => expect second == "ERR stale"
-      "ERR unsaved" => expect second == "OK reserved 1 ann"
-      else => {
-        expect first is "" | "ERR unsure"
-        expect second is "ERR stale" | "OK reserved 1 ann"
-      }
-    }
-
+    expect_done_once("north", "FOUND n1 1", "OK reserved 1 ann", if_repeated: "ERR stale")
     expect send("again", "BOOK n1") == "OK dune paper north reserved 1 ann"
     expect place_of(2) == "OK waiting 2"
   })
@@ -1123,19 +1128,7 @@ test "whatever fails, a CLOSE gives up all of its books or none" {
   set_time_limit(120s)
   with_server(() => {
     fill_north_pickup_shelf()
-    first = simulate(() => send("south", "CLOSE north"))
-
-    expect send("again", "AUTH token-of-the-south") == "OK south"
-    second = send("again", "CLOSE north")
-    if first == north_given_up {
-      expect second == "OK 0"
-    } else if first == "ERR unsaved" {
-      expect second == north_given_up
-    } else {
-      expect first is "" | "ERR unsure"
-      expect second == "OK 0" or second == north_given_up
-    }
-
+    expect_done_once("south", "CLOSE north", north_given_up, if_repeated: "OK 0")
     expect three_places() == all_waiting
   })
 }
@@ -1144,19 +1137,7 @@ test "whatever fails, a REROUTE moves all of its holds or none" {
   set_time_limit(120s)
   with_server(() => {
     fill_north_pickup_shelf()
-    first = simulate(() => send("south", "REROUTE north south"))
-
-    expect send("again", "AUTH token-of-the-south") == "OK south"
-    second = send("again", "REROUTE north south")
-    if first == north_rerouted {
-      expect second == "OK 0"
-    } else if first == "ERR unsaved" {
-      expect second == north_rerouted
-    } else {
-      expect first is "" | "ERR unsure"
-      expect second == "OK 0" or second == north_rerouted
-    }
-
+    expect_done_once("south", "REROUTE north south", north_rerouted, if_repeated: "OK 0")
     expect three_places() == ["OK coming 1", "OK waiting 2", "OK coming 1"]
   })
 }
@@ -1169,39 +1150,35 @@ test "whatever fails, an ACCEPT both changes the editions and passes the book on
     first = simulate(() => send("south", "ACCEPT 1 large"))
 
     expect send("again", "AUTH token-of-the-north") == "OK north"
-    outcome = [send("again", "EDITIONS 1"), send("again", "PICKUPS")]
-    is_done = outcome == ["OK large", "OK 1\nn1 reserved 2 bob"]
-    is_untouched = outcome == ["OK", "OK 1\nn1 reserved 1 ann"]
-    match first {
-      "OK waiting 1" => expect is_done
-      "ERR unsaved" => expect is_untouched
-      else => {
-        expect first is "" | "ERR unsure"
-        expect is_done or is_untouched
-      }
-    }
+    expect_true_reply(
+      first,
+      confirmation: "OK waiting 1",
+      seen: "{send("again", "EDITIONS 1")}, {send("again", "PICKUPS")}",
+      if_done: "OK large, OK 1\nn1 reserved 2 bob",
+      if_not_done: "OK, OK 1\nn1 reserved 1 ann",
+    )
 
     expect send("again", "ACCEPT 1 large") == "OK waiting 1"
     expect place_of(2) == "OK ready 2"
   })
 }
 
-// The last release without pickup branches saved these files. Ann's hold is ready at north with n1,
-// Bob's and Cat's are waiting, and e1 and e2 are shelved at east.
-const old_start: [u8] = embed "../test/support/before-pickup-branches/state.0"
-const old_journal: [u8] = embed "../test/support/before-pickup-branches/state.1"
-const old_end: [u8] = embed "../test/support/before-pickup-branches/state.end"
-
-fn with_old_data(scene: fn()) {
-  files = [("data/state.0", old_start), ("data/state.1", old_journal), ("data/state.end", old_end)]
+// Starts the server on a data folder that has these files.
+fn with_old_data(folder: [(Str, [u8])], scene: fn()) {
+  paths = folder.map(((name, bytes)) => ("data/{name}", bytes))
+  files = paths.map(((path, bytes)) => (path[..], bytes))
   scenarios.run(main, settings: usual_settings, files: files, () => {
     sign_in_branches()
     scene()
   })
 }
 
+// The last release without pickup branches saved these files. Ann's hold is ready at north with n1,
+// Bob's and Cat's are waiting, and e1 and e2 are shelved at east.
+const before_pickup_branches = embed "../test/support/before-pickup-branches/"
+
 test "old data opens with the same standings, and only a ready hold has a pickup branch" {
-  with_old_data(() => {
+  with_old_data(before_pickup_branches, () => {
     expect send("patron", "PLACE 1") == "OK ready 1 north 2027-03-08T19:19:08.675Z"
     expect send("patron", "PLACE 2") == "OK waiting 2"
     expect send("patron", "PLACE 3") == "OK waiting 3"
@@ -1217,7 +1194,7 @@ test "old data opens with the same standings, and only a ready hold has a pickup
 }
 
 test "an old hold keeps its first book's branch, however it loses the book" {
-  with_old_data(() => {
+  with_old_data(before_pickup_branches, () => {
     match each("expiry", "SUSPEND 1", "LOST n1", "REMOVE n1", "CLOSE north", "ACCEPT 1 large") {
       "expiry" => skip(24h * 8)
       request => expect send("north", request).starts_with("OK")
@@ -1230,7 +1207,7 @@ test "an old hold keeps its first book's branch, however it loses the book" {
 }
 
 test "an old hold's book is sent back if it strays, and the next takes the book's branch" {
-  with_old_data(() => {
+  with_old_data(before_pickup_branches, () => {
     expect send("east", "RETURN n1") == "OK transit 1 ann north"
     expect send("east", "CANCEL 1") == "OK"
     expect send("east", "BOOK n1") == "OK dune paper east transit 2 bob east"
@@ -1239,7 +1216,7 @@ test "an old hold's book is sent back if it strays, and the next takes the book'
 }
 
 test "a REROUTE moves an old hold that's ready, and not those that have no pickup branch" {
-  with_old_data(() => {
+  with_old_data(before_pickup_branches, () => {
     expect send("south", "REROUTE north south") == "OK 1\n1 ann"
     expect send("north", "SENDS") == "OK 1\nn1 send 1 ann south"
     expect send("south", "ROUTE 2") == "OK"
@@ -1247,7 +1224,7 @@ test "a REROUTE moves an old hold that's ready, and not those that have no picku
 }
 
 test "an old hold that still accepts its book keeps it, with the same deadline" {
-  with_old_data(() => {
+  with_old_data(before_pickup_branches, () => {
     expect send("south", "ACCEPT 1 paper large") == "OK ready 1 north 2027-03-08T19:19:08.675Z"
     expect send("south", "EDITIONS 1") == "OK large paper"
   })
@@ -1259,10 +1236,7 @@ test "an old hold that still accepts its book keeps it, with the same deadline" 
 const before_reshelving = embed "../test/support/before-reshelving/"
 
 test "old data's shelved and missing books stay unlisted, and its book to send stays listed" {
-  paths = before_reshelving.map(((name, bytes)) => ("data/{name}", bytes))
-  files = paths.map(((path, bytes)) => (path[..], bytes))
-  scenarios.run(main, settings: usual_settings, files: files, () => {
-    sign_in_branches()
+  with_old_data(before_reshelving, () => {
     expect send("north", "BOOK n1") == "OK dune paper north shelved"
     expect send("north", "BOOK n2") == "OK emma paper north missing"
     expect send("north", "SENDS") == "OK 1\nn3 send 3 cat south"
