@@ -7,38 +7,16 @@ import server/scenarios {
   becomes_true, checkpoint, close, kill, move_clock, power_loss, set_disk_fault, start, wait,
   write_bytes,
 }
+import ./scenes/server {
+  place_of, restart_after_power_loss, send, send_at_once, sign_in, sign_in_branches, skip,
+  start_again, three_places, usual_flags, usual_settings, with_flags, with_server,
+}
+import ./scenes/setups {
+  all_waiting, ann_is_served, fill_north_pickup_shelf, line_up_for_dune, north_given_up,
+  north_rerouted, start_a_transit_and_a_pickup,
+}
 
 with scenarios
-
-const branches = "BRANCHES=north:token-of-the-north,south:token-of-the-south,east:token-of-the-east"
-const branch_names: List<Text> = ["north", "south", "east"]
-const usual_settings: List<Text> = [branches, "--listen", "127.0.0.1:8090", "--data", "data"]
-
-// Starts the server, with a connection for each branch.
-fn with_server(scene: fn()) { with_flags([], scene) }
-
-fn with_flags(flags: List<Text>, scene: fn()) {
-  scenarios.run(main, settings: usual_settings + flags, () => {
-    sign_in_branches()
-    scene()
-  })
-}
-
-fn sign_in_branches() {
-  for name in branch_names { expect send(name, "AUTH token-of-the-{name}") == "OK {name}" }
-}
-
-fn restart_after_power_loss() {
-  power_loss()
-  start([])
-  for name in branch_names { close(name) }
-  sign_in_branches()
-}
-
-// Sends a request on the named connection, which stays open. The reply is empty if none comes.
-fn send(connection: Str, request: Str) -> Text {
-  write_bytes(connection, "{request}\n", 10s).bytes().utf8_lossy().trim_end()
-}
 
 test "holds line up by title, and outlast a power failure" {
   with_server(() => {
@@ -263,27 +241,6 @@ test "the server doesn't start with a time of under a second or over a year" {
     each("999ms", "8761h"),
   ]
   scenarios.run(main, settings: usual_settings + flags, () => { expect since.exit_codes() == [2] })
-}
-
-// Ann and then Bob wait for a title, of which north and south each have a copy.
-fn line_up_for_dune(ann_at: Str = "north", bob_at: Str = "north") {
-  expect send("north", "ADD n1 dune paper") == "OK"
-  expect send("south", "ADD s1 dune paper") == "OK"
-  expect send(ann_at, "HOLD ann dune") == "OK 1"
-  expect send(bob_at, "HOLD bob dune") == "OK 2"
-}
-
-// Asks on a new connection, as a patron would. The reply ends after the place's number.
-fn place_of(id: Int) -> Text {
-  reply = send("patron", "PLACE {id}")
-  close("patron")
-  reply.words().list().first_items(3).join(" ")
-}
-
-// Moves the date on, and gives the server time to notice.
-fn skip(span: Duration) {
-  move_clock(span)
-  wait(5s)
 }
 
 test "an uncollected book passes to the next patron, and the first keeps their place" {
@@ -528,15 +485,6 @@ test "after an outage, a patron whose book didn't arrive is first for one that w
 }
 
 const short_times: List<Text> = ["--pickup-time", "4s", "--transit-time", "2s"]
-const ann_is_served: List<Text> = ["OK ready 1", "OK uncollected 2", "OK waiting 3"]
-
-// Ann's book is in transit, Bob's is ready, and Cat is waiting.
-fn start_a_transit_and_a_pickup() {
-  line_up_for_dune()
-  expect send("north", "HOLD cat dune") == "OK 3"
-  expect send("south", "RETURN s1") == "OK transit 1 ann north"
-  expect send("north", "RETURN n1") == "OK reserved 2 bob"
-}
 
 // To the server, a pause is a jump of the clock.
 test "after a pause, a patron whose book didn't arrive is first for one that wasn't collected" {
@@ -592,9 +540,7 @@ fn have_any_outage(span: Duration) {
     else => {
       kill()
       move_clock(span)
-      start([])
-      for name in branch_names { close(name) }
-      sign_in_branches()
+      start_again()
     }
   }
 }
@@ -662,10 +608,7 @@ test "requests and expiries that come at once all wait for a long catch-up" {
     expect send("east", "ADD e1 t{count - 2} paper") == "OK"
 
     move_clock(168h)
-    replies = tasks.map(
-      [("north", "LEND n2 zed"), ("east", "RETURN e1")],
-      ((branch, request)) => send(branch, request),
-    )
+    replies = send_at_once([("north", "LEND n2 zed"), ("east", "RETURN e1")])
     expect replies == ["ERR wanted", "OK reserved {count + 2} p{count - 2}"]
     wait(2s)
     expect three_places() == ann_is_served
@@ -748,21 +691,6 @@ test "a book that goes missing in a van isn't listed, and nor is one that's repo
   })
 }
 
-// North has set n1 aside for Ann and n2 for Cat, and Bob is behind Ann.
-fn fill_north_pickup_shelf() {
-  line_up_for_dune()
-  expect send("north", "ADD n2 emma paper") == "OK"
-  expect send("north", "HOLD cat emma") == "OK 3"
-  expect send("north", "RETURN n2") == "OK reserved 3 cat"
-  expect send("north", "RETURN n1") == "OK reserved 1 ann"
-}
-
-const north_given_up = "OK 2\nn1 1 ann\nn2 3 cat"
-const north_rerouted = "OK 3\n1 ann\n2 bob\n3 cat"
-const all_waiting: List<Text> = ["OK waiting 1", "OK waiting 2", "OK waiting 1"]
-
-fn three_places() -> List<Text> { List.filled_by(3, at => place_of(at + 1)) }
-
 test "a closed branch's patrons are still waiting after a crash, and after their old deadlines" {
   with_server(() => {
     fill_north_pickup_shelf()
@@ -783,7 +711,7 @@ test "a branch can be closed after it's taken out of BRANCHES" {
     fill_north_pickup_shelf()
     kill()
     start(["BRANCHES=south:token-of-the-south"])
-    expect send("again", "AUTH token-of-the-south") == "OK south"
+    sign_in("again", branch: "south")
     expect send("again", "CLOSE north") == north_given_up
     expect send("again", "PULL") == "OK 1\ns1 2 dune paper"
   })
@@ -882,9 +810,8 @@ test "branches that call in at once are each asked for a different hold" {
 fn with_branches(count: Size, scene: fn([Text])) {
   names = List.filled_by(count, number => "branch{number}")
   tokens = names.map(name => "{name}:token-of-the-{name}").join(",")
-  settings: List<Text> = ["BRANCHES={tokens}", "--listen", "127.0.0.1:8090", "--data", "data"]
-  scenarios.run(main, settings: settings, () => {
-    for name in names { expect send(name, "AUTH token-of-the-{name}") == "OK {name}" }
+  scenarios.run(main, settings: usual_flags + ["BRANCHES={tokens}"], () => {
+    for name in names { sign_in(name, branch: name) }
     scene(names)
   })
 }
@@ -943,10 +870,7 @@ test "a PULL that a command overtakes is planned again" {
   sim.set_max_delay(0ms)
   with_server(() => {
     line_up_for_dune()
-    replies = tasks.map(
-      [("south", "CANCEL 1"), ("north", "PULL")],
-      ((branch, request)) => send(branch, request),
-    )
+    replies = send_at_once([("south", "CANCEL 1"), ("north", "PULL")])
     expect replies == ["OK", "OK 1\nn1 1 dune paper"]
   })
 }
@@ -955,13 +879,8 @@ test "when a return races a report, each patron gets a different book" {
   with_server(() => {
     line_up_for_dune()
     expect send("north", "PULL") == "OK 1\nn1 1 dune paper"
-    replies = simulate(
-      only: [],
-      () => tasks.map(
-        [("north", "FOUND n1 1"), ("south", "RETURN s1")],
-        ((branch, request)) => send(branch, request),
-      ),
-    )
+    replies =
+      simulate(only: [], () => send_at_once([("north", "FOUND n1 1"), ("south", "RETURN s1")]))
     was_report_first = replies == ["OK reserved 1 ann", "OK transit 2 bob north"]
     was_return_first = replies == ["OK reserved 2 bob", "OK transit 1 ann north"]
     expect was_report_first or was_return_first
@@ -972,13 +891,8 @@ test "when a ROUTE races the book's arrival, the patron isn't left ready at the 
   with_server(() => {
     line_up_for_dune()
     expect send("south", "RETURN s1") == "OK transit 1 ann north"
-    replies = simulate(
-      only: [],
-      () => tasks.map(
-        [("north", "RETURN s1"), ("east", "ROUTE 1 east")],
-        ((branch, request)) => send(branch, request),
-      ),
-    )
+    replies =
+      simulate(only: [], () => send_at_once([("north", "RETURN s1"), ("east", "ROUTE 1 east")]))
 
     outcome = replies + [send("north", "SENDS")]
     was_scan_first =
@@ -993,13 +907,8 @@ test "when an ACCEPT races a report of the edition that it drops, the next patro
   with_server(() => {
     line_up_for_dune()
     expect send("north", "PULL") == "OK 1\nn1 1 dune paper"
-    replies = simulate(
-      only: [],
-      () => tasks.map(
-        [("north", "FOUND n1 1"), ("south", "ACCEPT 1 large")],
-        ((branch, request)) => send(branch, request),
-      ),
-    )
+    replies =
+      simulate(only: [], () => send_at_once([("north", "FOUND n1 1"), ("south", "ACCEPT 1 large")]))
 
     expect replies[0] is "OK reserved 1 ann" | "OK reserved 2 bob"
     expect replies[1] == "OK waiting 1"
@@ -1068,7 +977,7 @@ fn expect_true_reply(reply: Str, confirmation: Str, seen: Str, if_done: Str, if_
 // Sends a request under faults, and repeats it once they're over.
 fn expect_done_once(branch: Str, request: Str, confirmation: Str, if_repeated: Str) {
   first = simulate(() => send(branch, request))
-  expect send("again", "AUTH token-of-the-{branch}") == "OK {branch}"
+  sign_in("again", branch)
   second = send("again", request)
   expect_true_reply(first, confirmation, second, if_done: if_repeated, if_not_done: confirmation)
 }
@@ -1108,7 +1017,7 @@ test "whatever fails, a patron whose book doesn't arrive waits again" {
 
     wait(2m)
     expect [place_of(1), place_of(2)] == ["OK waiting 1", "OK waiting 2"]
-    expect send("again", "AUTH token-of-the-south") == "OK south"
+    sign_in("again", branch: "south")
     expect send("again", "BOOK s1") == "OK dune paper south missing"
   })
 }
@@ -1149,7 +1058,7 @@ test "whatever fails, an ACCEPT both changes the editions and passes the book on
     expect send("north", "RETURN n1") == "OK reserved 1 ann"
     first = simulate(() => send("south", "ACCEPT 1 large"))
 
-    expect send("again", "AUTH token-of-the-north") == "OK north"
+    sign_in("again", branch: "north")
     expect_true_reply(
       first,
       confirmation: "OK waiting 1",
