@@ -32,6 +32,29 @@ test "a line may have 4,096 bytes, and no more" {
   })
 }
 
+test "an ACCEPT that's refused changes nothing, and the longest is taken whole" {
+  editions = List.filled_by(33, number => number.zero_pad(64))
+  with_server(() => {
+    expect send("north", "HOLD ann dune paper") == "OK 1"
+    for request in ["ACCEPT 9 large", "EDITIONS 9"] {
+      expect send("north", request) == "ERR unknown"
+    }
+
+    for request in ["ACCEPT", "ACCEPT x", "EDITIONS", "EDITIONS 1 large"] {
+      expect send("north", request) == "ERR args"
+    }
+
+    expect send("north", "ACCEPT 1 {editions.join(" ")}") == "ERR args"
+    expect send("stranger", "ACCEPT 1 large") == "ERR auth"
+    expect send("stranger", "EDITIONS 1") == "ERR auth"
+    expect send("north", "EDITIONS 1") == "OK paper"
+
+    most = editions[..32].join(" ")
+    expect send("north", "ACCEPT 1 {most}") == "OK waiting 1"
+    expect send("north", "EDITIONS 1") == "OK {most}"
+  })
+}
+
 test "a connection is closed after five idle minutes" {
   with_server(() => {
     wait(5m - 5s)
