@@ -1,5 +1,6 @@
 // Runs requests against a State, with no server.
 import ./commands
+import ./holds
 import ./names { Branch }
 import ./protocol
 import ./queries
@@ -48,4 +49,32 @@ pub fn Library.play(edit self, transcript: Str) {
 pub fn play(transcript: Str) {
   var library = Library {}
   library.play(transcript)
+}
+
+// ## Situations that several modules' tests begin from
+
+const ann_then_bob = """
+  north: HOLD ann dune -> OK 1
+  north: HOLD bob dune -> OK 2
+  """
+
+// The transcript puts Ann first in line, at north. She has missed her pickup of n1, so it has
+// passed to whoever is next.
+pub fn after_a_missed_pickup(transcript: Str = ann_then_bob) -> Library {
+  var library = Library {}
+  library.play("north: ADD n1 dune paper -> OK")
+  library.play(transcript)
+  library.play("north: RETURN n1 -> OK reserved 1 ann")
+  library.now += periods.pickup
+  holds.expire_pickup(edit library.state, 1, library.now, periods)
+  library
+}
+
+// Ann has missed her pickup at north, so n1 is to be sent to south for Bob. Cat is next, at north.
+pub fn with_a_book_to_send() -> Library {
+  after_a_missed_pickup("""
+    north: HOLD ann dune -> OK 1
+    south: HOLD bob dune -> OK 2
+    north: HOLD cat dune -> OK 3
+    """)
 }

@@ -1,4 +1,4 @@
-import ./helpers { Library, periods, play }
+import ./helpers { Library, after_a_missed_pickup, play }
 import ./queries
 
 test "a patron has one hold on a title, and placing it again is harmless" {
@@ -7,20 +7,6 @@ test "a patron has one hold on a title, and placing it again is harmless" {
   expect place(edit state, "north", "ann", "dune", ["paper", "large"]) == 1
   expect place(edit state, "north", "ann", "dune", []) fails :exists
   expect place(edit state, "north", "bob", "dune", []) == 2
-}
-
-// Ann has missed her pickup, so her book is now set aside for Bob.
-fn after_a_missed_pickup() -> Library {
-  var library = Library {}
-  library.play("""
-    north: ADD n1 dune paper -> OK
-    north: HOLD ann dune -> OK 1
-    north: HOLD bob dune -> OK 2
-    north: RETURN n1 -> OK reserved 1 ann
-    """)
-  library.now += periods.pickup
-  expire_pickup(edit library.state, 1, library.now, periods)
-  library
 }
 
 test "a patron who missed a pickup and asks again waits at their old place" {
@@ -261,16 +247,11 @@ test "accepting more editions takes nobody's book, and a shelved copy waits for 
 }
 
 test "ACCEPT leaves a hold suspended or uncollected, and a repeated HOLD needs the new editions" {
-  var library = Library {}
-  library.play("""
-    north: ADD n1 dune paper -> OK
+  var library = after_a_missed_pickup("""
     north: HOLD ann dune paper -> OK 1
     north: HOLD bob dune paper -> OK 2
     north: SUSPEND 2 -> OK suspended 2
-    north: RETURN n1 -> OK reserved 1 ann
     """)
-  library.now += periods.pickup
-  expire_pickup(edit library.state, 1, library.now, periods)
   library.play("""
     north: ACCEPT 1 large -> OK uncollected 1
     north: ACCEPT 2 large -> OK suspended 2

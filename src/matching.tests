@@ -1,6 +1,5 @@
 import ./books
-import ./helpers { Library, periods, play }
-import ./holds
+import ./helpers { Library, periods, play, with_a_book_to_send }
 
 test "a book that's found away from its patron's branch travels, and is theirs alone" {
   play("""
@@ -46,21 +45,6 @@ test "a book in a van passes down the line, and isn't promised again once nobody
     north: LEND n1 bob -> ERR wanted
     south: RETURN n1 -> OK reserved 1 ann
     """)
-}
-
-// Ann has missed her pickup at north, so n1 is to be sent to south for Bob. Cat is next, at north.
-fn with_a_book_to_send() -> Library {
-  var library = Library {}
-  library.play("""
-    north: ADD n1 dune paper -> OK
-    north: HOLD ann dune -> OK 1
-    south: HOLD bob dune -> OK 2
-    north: HOLD cat dune -> OK 3
-    north: RETURN n1 -> OK reserved 1 ann
-    """)
-  library.now += periods.pickup
-  holds.expire_pickup(edit library.state, 1, library.now, periods)
-  library
 }
 
 test "a book that's wanted at another branch is to be sent, until it's wanted here again" {
