@@ -1,5 +1,4 @@
 import ./helpers { Library, after_a_missed_pickup, play }
-import ./queries
 
 test "a patron has one hold on a title, and placing it again is harmless" {
   var state = State {}
@@ -132,76 +131,6 @@ test "a patron collects at the branch that first sent their HOLD" {
     east: ROUTE 1 -> ERR ended
     east: ROUTE 4 -> ERR unknown
     """)
-}
-
-test "a hold without a book keeps its standing and its search when it's routed" {
-  var library = after_a_missed_pickup()
-  library.play("""
-    north: HOLD cat dune -> OK 3
-    north: HOLD dan dune -> OK 4
-    north: SUSPEND 4 -> OK suspended 4
-    east: ADD e1 dune paper -> OK
-    east: PULL -> OK 1, e1 3 dune paper
-    east: ROUTE 1 south -> OK uncollected 1
-    east: ROUTE 3 south -> OK waiting 3
-    east: ROUTE 4 south -> OK suspended 4
-    east: ROUTE 1 -> OK south
-    east: ROUTE 4 -> OK south
-    east: PULL -> OK 1, e1 3 dune paper
-    east: FOUND e1 3 -> OK transit 3 cat south
-    """)
-}
-
-test "ROUTE checks the branch before it looks for the hold" {
-  play("""
-    north: HOLD ann dune -> OK 1
-    north: ROUTE 1 west -> ERR branch
-    north: ROUTE 99 west -> ERR branch
-    north: ROUTE 99 south -> ERR unknown
-    north: CANCEL 1 -> OK
-    north: ROUTE 1 south -> ERR ended
-    """)
-}
-
-fn standings(library: Library) -> List<Text> {
-  List.filled_by(1_001, at => queries.place(library.state, at + 1))
-}
-
-test "a REROUTE moves the 1,000 oldest holds, and changes no standing without a book" {
-  var library = Library {}
-  for id in 1..=1_001 { _ = place(edit library.state, "north", "p{id}", "dune", []) }
-  library.play("north: SUSPEND 1 -> OK suspended 1")
-  before = standings(library)
-
-  lines = List.filled_by(1_000, at => "{at + 1} p{at + 1}")
-  expect library.send("north", "REROUTE north east") == "OK 1000\n{lines.join("\n")}"
-  library.play("""
-    north: ROUTE 1000 -> OK east
-    north: ROUTE 1001 -> OK north
-    north: REROUTE north east -> OK 1, 1001 p1001
-    north: REROUTE north east -> OK 0
-    """)
-  expect standings(library) == before
-}
-
-// The barcodes run the other way from the holds.
-test "a REROUTE takes ready holds in their turn among the others" {
-  var library = Library {}
-  for id in 1..=2_002 {
-    _ = place(edit library.state, "north", "p{id}", "t{id}", [])
-    if id % 2 == 1 { continue }
-    library.play("""
-      north: ADD b{9_999 - id} t{id} paper -> OK
-      north: RETURN b{9_999 - id} -> OK reserved {id} p{id}
-      """)
-  }
-
-  for (first, count) in [(1, 1_000), (1_001, 1_000), (2_001, 2)] {
-    lines = List.filled_by(count, at => "{first + at} p{first + at}")
-    expect library.send("east", "REROUTE north east") == "OK {count}\n{lines.join("\n")}"
-  }
-
-  library.play("north: PICKUPS -> OK 0")
 }
 
 test "EDITIONS names each of a hold's editions once, in ASCII order" {

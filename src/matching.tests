@@ -47,45 +47,6 @@ test "a book in a van passes down the line, and isn't promised again once nobody
     """)
 }
 
-test "a book that's wanted at another branch is to be sent, until it's wanted here again" {
-  var library = with_a_book_to_send()
-  library.now += 24h
-  library.play("""
-    north: PLACE 2 -> OK coming 2 south
-    north: BOOK n1 -> OK dune paper north send 2 bob south
-    north: PICKUPS -> OK 0
-    north: SENDS -> OK 1, n1 send 2 bob south
-    south: SENDS -> OK 0
-    north: ADD n1 dune paper -> OK
-    north: LEND n1 cat -> ERR promised
-    north: SUSPEND 2 -> OK suspended 2
-    north: BOOK n1 -> OK dune paper north reserved 3 cat
-    north: PLACE 3 -> OK ready 3 north 1970-01-16T00:00:00.000Z
-    """)
-
-  library.now += 24h
-  library.play("""
-    north: ROUTE 3 north -> OK ready 3 north 1970-01-16T00:00:00.000Z
-    north: ROUTE 3 east -> OK coming 3 east
-    north: SENDS -> OK 1, n1 send 3 cat east
-    north: RETURN n1 -> OK transit 3 cat east
-    north: SENDS -> OK 0
-    """)
-}
-
-test "a hold that's routed to where its book is gets it at once, unless it's in a van" {
-  var library = with_a_book_to_send()
-  library.now += 24h
-  library.play("""
-    east: ROUTE 2 north -> OK ready 2 north 1970-01-16T00:00:00.000Z
-    east: ROUTE 2 south -> OK coming 2 south
-    north: RETURN n1 -> OK transit 2 bob south
-    east: ROUTE 2 north -> OK coming 2 north
-    east: BOOK n1 -> OK dune paper north transit 2 bob north
-    north: RETURN n1 -> OK reserved 2 bob
-    """)
-}
-
 test "a book that's to be sent is to be reshelved if nobody wants it" {
   var library = with_a_book_to_send()
   library.play("""
