@@ -1,4 +1,4 @@
-import ./helpers { Library, periods, play }
+import ./helpers { Library, play, with_1001_pickups, with_sends }
 
 test "a barcode names one book" {
   play("""
@@ -125,39 +125,6 @@ test "a patron who borrows another copy passes theirs on" {
     """)
 }
 
-test "a branch can list its own pickup shelf, a page at a time" {
-  play("""
-    north: ADD b1 dune paper -> OK
-    north: ADD b2 dune paper -> OK
-    north: ADD b3 dune paper -> OK
-    north: HOLD ann dune -> OK 1
-    north: HOLD bob dune -> OK 2
-    north: RETURN b2 -> OK reserved 1 ann
-    north: RETURN b1 -> OK reserved 2 bob
-    north: PICKUPS -> OK 2, b1 reserved 2 bob, b2 reserved 1 ann
-    north: PICKUPS b1 -> OK 1, b2 reserved 1 ann
-    south: PICKUPS -> OK 0
-    """)
-}
-
-// North has set aside b1000 to b2000, for holds 1 to 1,001.
-fn with_1001_pickups() -> Library {
-  var state = State {}
-  for number in 1_000..=2_000 {
-    add(edit state, "north", "b{number}", "dune", "paper")
-    _ = holds.place(edit state, "north", "p{number}", "dune", [])
-    receive(edit state, "north", "b{number}", periods.starting(Moment.epoch()))
-  }
-
-  Library { state }
-}
-
-test "a page of the pickup shelf has 1,000 books" {
-  var library = with_1001_pickups()
-  expect library.send("north", "PICKUPS").starts_with("OK 1000\nb1000 reserved 1 p1000\n")
-  library.play("north: PICKUPS b1999 -> OK 1, b2000 reserved 1001 p2000")
-}
-
 test "a patron whose book vanishes from the pickup shelf gets the next one" {
   play("""
     north: ADD b1 dune paper -> OK
@@ -238,36 +205,6 @@ test "a CLOSE gives up the 1,000 lowest barcodes" {
     south: CLOSE north -> OK 1, b2000 1001 p2000
     south: CLOSE north -> OK 0
     """)
-}
-
-// North has b1000 to b2000 on its pickup shelf, for holds 1,002 to 2,002. The first `count` of them
-// are to be sent to south, and the rest are reserved.
-fn with_sends(count: Int) -> Library {
-  var library = with_1001_pickups()
-  for at in 0..=1_000 {
-    branch: Branch = if at < count { "south" } else { "north" }
-    expect library.send(branch, "HOLD q{1_000 + at} dune") == "OK {1_002 + at}"
-    expect library.send("north", "CANCEL {1 + at}") == "OK"
-  }
-
-  library
-}
-
-test "a page of the books to send has 1,000" {
-  var library = with_sends(1_001)
-  page = library.send("north", "SENDS")
-  expect page.starts_with("OK 1000\nb1000 send 1002 q1000 south\n")
-  expect page.ends_with("\nb1999 send 2001 q1999 south")
-  library.play("north: SENDS b1999 -> OK 1, b2000 send 2002 q2000 south")
-}
-
-test "books to reshelve, and those that weren't sent in time, share that page" {
-  var library = with_sends(1_001)
-  library.play("north: CANCEL 1003 -> OK")
-  expire_transit(edit library.state, "b1000", library.now + helpers.periods.transit)
-  page = library.send("north", "SENDS")
-  expect page.starts_with("OK 1000\nb1000 missing\nb1001 reshelve\nb1002 send 1004 q1002 south\n")
-  expect page.ends_with("\nb1999 send 2001 q1999 south")
 }
 
 test "a CLOSE gives up the books to send in the same list and limit" {

@@ -1,4 +1,5 @@
 // Runs requests against a State, with no server.
+import ./books
 import ./commands
 import ./holds
 import ./names { Branch }
@@ -77,4 +78,29 @@ pub fn with_a_book_to_send() -> Library {
     south: HOLD bob dune -> OK 2
     north: HOLD cat dune -> OK 3
     """)
+}
+
+// North has set aside b1000 to b2000, for holds 1 to 1,001.
+pub fn with_1001_pickups() -> Library {
+  var state = State {}
+  for number in 1_000..=2_000 {
+    books.add(edit state, "north", "b{number}", "dune", "paper")
+    _ = holds.place(edit state, "north", "p{number}", "dune", [])
+    books.receive(edit state, "north", "b{number}", periods.starting(Moment.epoch()))
+  }
+
+  Library { state }
+}
+
+// North has b1000 to b2000 on its pickup shelf, for holds 1,002 to 2,002. The first `count` of them
+// are to be sent to south, and the rest are reserved.
+pub fn with_sends(count: Int) -> Library {
+  var library = with_1001_pickups()
+  for at in 0..=1_000 {
+    branch: Branch = if at < count { "south" } else { "north" }
+    expect library.send(branch, "HOLD q{1_000 + at} dune") == "OK {1_002 + at}"
+    expect library.send("north", "CANCEL {1 + at}") == "OK"
+  }
+
+  library
 }

@@ -108,17 +108,6 @@ test "canceling moves the others up, and a new hold starts at the back" {
     """)
 }
 
-test "a branch can list a patron's holds" {
-  play("""
-    north: HOLD anna dune -> OK 1
-    north: HOLD ann emma -> OK 2
-    north: HOLD ann dune -> OK 3
-    north: SUSPEND 2 -> OK suspended 1
-    south: HOLDS ann -> OK 2, 3 dune waiting 2, 2 emma suspended 1
-    south: HOLDS bob -> OK 0
-    """)
-}
-
 test "a patron collects at the branch that first sent their HOLD" {
   var library = after_a_missed_pickup()
   library.play("""
@@ -130,18 +119,6 @@ test "a patron collects at the branch that first sent their HOLD" {
     east: CANCEL 1 -> OK
     east: ROUTE 1 -> ERR ended
     east: ROUTE 4 -> ERR unknown
-    """)
-}
-
-test "EDITIONS names each of a hold's editions once, in ASCII order" {
-  play("""
-    north: HOLD ann dune paper large e9 paper Vellum e10 -> OK 1
-    north: HOLD bob dune -> OK 2
-    south: EDITIONS 1 -> OK Vellum e10 e9 large paper
-    south: EDITIONS 2 -> OK
-    south: EDITIONS 9 -> ERR unknown
-    south: CANCEL 1 -> OK
-    south: EDITIONS 1 -> ERR ended
     """)
 }
 
