@@ -1,4 +1,4 @@
-import ./helpers { Library, play, with_1001_pickups, with_sends }
+import ./helpers { Library, after_a_missed_pickup, play, with_1001_pickups, with_sends }
 
 test "a barcode names one book" {
   play("""
@@ -95,6 +95,30 @@ test "taking a book off the shelf doesn't jump the line" {
     north: LEND b1 bob -> ERR wanted
     north: LEND b1 ann -> OK
     north: PLACE 1 -> ERR ended
+    """)
+}
+
+test "a patron who comes in late can still borrow a book that nobody else wanted" {
+  var library = after_a_missed_pickup("north: HOLD ann dune -> OK 1")
+  library.play("""
+    north: PLACE 1 -> OK uncollected 1
+    north: LEND n1 ann -> OK
+    north: PLACE 1 -> ERR ended
+    north: SENDS -> OK 0
+    """)
+}
+
+test "a patron whose hold is suspended can only borrow a copy that nobody is waiting for" {
+  play("""
+    north: ADD n1 dune paper -> OK
+    north: HOLD ann dune -> OK 1
+    north: HOLD bob dune -> OK 2
+    north: SUSPEND 1 -> OK suspended 1
+    north: LEND n1 ann -> ERR wanted
+    north: SUSPEND 2 -> OK suspended 2
+    north: LEND n1 ann -> OK
+    north: PLACE 1 -> ERR ended
+    north: PLACE 2 -> OK suspended 1
     """)
 }
 

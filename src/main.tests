@@ -1,6 +1,6 @@
 // The settings that the server starts with, and how it shares out the connections that they allow.
-import server/scenarios { checkpoint, close, kill, start, wait, write_bytes }
-import ./scenes/server { place_of, send, usual_settings, with_server }
+import server/scenarios { checkpoint, close, kill, send_sigterm, start, wait, write_bytes }
+import ./scenes/server { place_of, send, sign_in, usual_settings, with_server }
 
 with scenarios
 
@@ -22,6 +22,23 @@ test "the server doesn't start with a time of under a second or over a year" {
     each("999ms", "8761h"),
   ]
   scenarios.run(main, settings: usual_settings + flags, () => { expect since.exit_codes() == [2] })
+}
+
+test "with DATA_THERE=1, the server only starts if it finds its data" {
+  since = checkpoint()
+  scenarios.run(main, settings: usual_settings + ["DATA_THERE=1"], () => {
+    expect since.exit_codes() == [2]
+    expect not since.output().contains("listening")
+
+    start(["DATA_THERE="])
+    expect since.output().contains("listening")
+    sign_in("north", branch: "north")
+    expect send("north", "HOLD ann dune") == "OK 1"
+    send_sigterm()
+
+    start(["DATA_THERE=1"])
+    expect place_of(1) == "OK waiting 1"
+  })
 }
 
 // ## The limit on connections

@@ -1,3 +1,5 @@
+import ./helpers { play }
+
 test "a malformed request is refused" {
   for line in ["", "  ", "hold ann dune", "GET / HTTP/1.1"] { expect parse(line) fails :command }
 
@@ -42,6 +44,14 @@ test "ACCEPT has the same limits on editions as HOLD" {
   expect parse("ACCEPT 1 {editions.join(" ")}") fails :args
   expect parse("ACCEPT 1{" e".repeat(33)}") fails :args
   expect parse("ACCEPT 1 {"e".repeat(65)}") fails :args
+}
+
+test "a title with spaces is read as a title and editions" {
+  play("""
+    north: HOLD bob war and peace -> OK 1
+    north: HOLDS bob -> OK 1, 1 war waiting 1
+    north: EDITIONS 1 -> OK and peace
+    """)
 }
 
 test "no line makes the parser panic" (line: List<u8>) {

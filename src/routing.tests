@@ -70,6 +70,32 @@ test "a book that's wanted at another branch is to be sent, until it's wanted he
     """)
 }
 
+test "a ROUTE away and back renews a pickup, though a scan or a RESUME doesn't" {
+  var library = Library {}
+  library.play("""
+    north: ADD n1 dune paper -> OK
+    north: HOLD ann dune -> OK 1
+    north: RETURN n1 -> OK reserved 1 ann
+    north: PLACE 1 -> OK ready 1 north 1970-01-08T00:00:00.000Z
+    """)
+
+  library.now += 24h
+  library.play("""
+    north: RETURN n1 -> OK reserved 1 ann
+    north: RESUME 1 -> OK ready 1 north 1970-01-08T00:00:00.000Z
+    north: ROUTE 1 south -> OK coming 1 south
+    north: ROUTE 1 north -> OK ready 1 north 1970-01-09T00:00:00.000Z
+    """)
+}
+
+test "a REROUTE of a misspelled branch moves nothing" {
+  play("""
+    north: HOLD bob war and peace -> OK 1
+    north: REROUTE nroth south -> OK 0
+    north: ROUTE 1 -> OK north
+    """)
+}
+
 fn standings(library: Library) -> List<Text> {
   List.filled_by(1_001, at => queries.place(library.state, at + 1))
 }

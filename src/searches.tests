@@ -98,6 +98,19 @@ test "a report is stale once the book has been scanned" {
     """)
 }
 
+test "a book that's reported missing keeps its slip, which is checked before the branch" {
+  helpers.play("""
+    north: ADD n1 dune paper -> OK
+    north: HOLD ann dune -> OK 1
+    north: PULL -> OK 1, n1 1 dune paper
+    north: MISSING n1 1 -> OK
+    north: MISSING n1 1 -> OK
+    south: MISSING n1 1 -> ERR elsewhere
+    south: MISSING n1 2 -> ERR stale
+    north: FOUND n1 1 -> OK reserved 1 ann
+    """)
+}
+
 test "a full pull list has the oldest holds, whatever their titles" {
   var state = State {}
   for number in reverse 1_000..=2_000 {

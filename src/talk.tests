@@ -8,6 +8,16 @@ with scenarios
 
 // ## Lines
 
+test "extra blanks, a carriage return and leading zeros don't matter, but case does" {
+  with_server(() => {
+    expect send("north", "HOLD  ann\tdune\r") == "OK 1"
+    expect send("north", "HOLD Ann dune") == "OK 2"
+    expect send("north", "HOLD ann Dune") == "OK 3"
+    expect send("north", "PLACE 002") == "OK waiting 2"
+    expect send("north", "HOLDS ann") == "OK 2\n3 Dune waiting 1\n1 dune waiting 1"
+  })
+}
+
 test "a line that isn't a command closes the connection, and the lines after it aren't run" {
   with_server(() => {
     reply = write_bytes("north", "HELLO\nHOLD ann dune\n", 1s)

@@ -186,6 +186,18 @@ test "a book that never arrives is marked missing, and its patron gets the next 
   })
 }
 
+test "a patron whose book doesn't arrive takes no copy that's set aside for a later one" {
+  with_server(() => {
+    line_up_for_dune()
+    expect send("south", "RETURN s1") == "OK transit 1 ann north"
+    expect send("north", "RETURN n1") == "OK reserved 2 bob"
+    skip(120h)
+    expect send("north", "PLACE 1") == "OK waiting 1"
+    expect send("north", "RETURN n1") == "OK reserved 2 bob"
+    expect send("north", "LEND n1 ann") == "ERR promised"
+  })
+}
+
 test "the transit time starts again at a scan, and not for another patron or branch" {
   with_server(() => {
     line_up_for_dune(bob_at: "south")
