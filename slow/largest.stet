@@ -1,6 +1,5 @@
 // Fills the built server to its limits, restarts it, and times the commands that have the most to
 // look through. It takes a few minutes. Run it in an empty folder, with PROGRAM and PORT set.
-import exec
 import ../test/support/server { time_request }
 
 const max_books = 2_000_000
@@ -18,7 +17,7 @@ fn main() {
     max_holds,
     number => "HOLD p{number} {title(number)} {["paper", "large"][number % 2]}",
   )
-  _ = exec.stop(first_run, :kill, 10s)
+  server.kill(first_run)
 
   began = Clock.monotonic()
   second_run = server.start(pickup_time: "1h")
@@ -57,5 +56,5 @@ fn main() {
   time_request("north", "ACCEPT {last} large", "OK waiting")
   time_request("north", "EDITIONS {last}", "OK large")
 
-  if exec.stop(second_run, :term, 60s) is not :exited(0) { panic("the server didn't stop cleanly") }
+  server.stop(second_run, time_limit: 60s)
 }

@@ -1,19 +1,19 @@
 // Lets the most and longest holds run out while the built server is down, and times the requests
 // that follow. It takes a few minutes. Run it in an empty folder, with PROGRAM and PORT set.
-import exec
 import tasks
+import ../test/support/names { long, longest_editions }
 import ../test/support/server { Terminal, time_request }
 
 const max_holds = 500_000
 const transit_time = 2m
 
-fn long(prefix: Str, number: Int) -> Text { "{prefix}{number.zero_pad(63)}" }
-
 fn main() {
   first_run = server.start(pickup_time: "1h", transit_time: "{transit_time}")
-  editions = List.filled_by(32, number => long("e", number)).join(" ")
   server.send_all(max_holds, number => "ADD {long("b", number)} {long("t", number)} {long("e", 0)}")
-  server.send_all(max_holds, number => "HOLD {long("p", number)} {long("t", number)} {editions}")
+  server.send_all(
+    max_holds,
+    number => "HOLD {long("p", number)} {long("t", number)} {longest_editions}",
+  )
   server.send_all(max_holds, number => "RETURN {long("b", number)}")
   var south = Terminal("south")
   for _ in 0..max_holds / 1_000 {
@@ -21,7 +21,7 @@ fn main() {
     for _ in 0..1_000 { _ = south.read_line() }
   }
 
-  _ = exec.stop(first_run, :kill, 10s)
+  server.kill(first_run)
   _ = tasks.sleep(transit_time)
 
   second_run = server.start(pickup_time: "1h")
@@ -31,5 +31,5 @@ fn main() {
   time_request("north", "SENDS", "OK 1000")
   time_request("south", "CLOSE north", "OK 0")
 
-  if exec.stop(second_run, :term, 60s) is not :exited(0) { panic("the server didn't stop cleanly") }
+  server.stop(second_run, time_limit: 60s)
 }

@@ -1,11 +1,9 @@
 // Makes every hold ready at one branch, with the longest names, and times the commands that look
 // through its pickup shelf. Run it in an empty folder, with PROGRAM and PORT set.
-import exec
+import ../test/support/names { long }
 import ../test/support/server { time_request }
 
 const max_holds = 500_000
-
-fn long(prefix: Str, number: Int) -> Text { "{prefix}{number.zero_pad(63)}" }
 
 fn main() {
   running = server.start(pickup_time: "1h")
@@ -18,5 +16,5 @@ fn main() {
   time_request("north", "SENDS", "OK 1000")
   time_request("south", "CLOSE north", "OK 1000")
 
-  if exec.stop(running, :term, 60s) is not :exited(0) { panic("the server didn't stop cleanly") }
+  server.stop(running, time_limit: 60s)
 }

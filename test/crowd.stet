@@ -1,5 +1,4 @@
 // Checks that clients who haven't signed in can't keep anyone else out of the built server.
-import exec
 import ./support/server { Terminal }
 
 const max_files = 256  // The server can't have this many connections.
@@ -18,5 +17,5 @@ fn main() {
   north.check("HOLD ann dune", "OK 1")
 
   crowd.clear()
-  if exec.stop(running, :term, 10s) is not :exited(0) { panic("the server didn't stop cleanly") }
+  server.stop(running)
 }

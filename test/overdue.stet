@@ -1,6 +1,5 @@
 // Checks that the built server's first request after a restart passes nobody by, when 5,000
 // transits ran out while it was down.
-import exec
 import io
 import tasks
 import ./support/server { Terminal }
@@ -20,7 +19,7 @@ fn check_first_request(request: Str, expected: Str) {
   // The transit that matters is the last to run out.
   server.send_all(count - 1, at => "RETURN s{at + 1}", branch: "south")
   south.check("RETURN s{count}", "OK transit {count}")
-  _ = exec.stop(first_run, :kill, 10s)
+  server.kill(first_run)
   _ = tasks.sleep(transit_time)
 
   second_run = server.start(pickup_time: "1h")
@@ -28,7 +27,7 @@ fn check_first_request(request: Str, expected: Str) {
   after.check(request, expected)
   for id in 1..count { after.check("PLACE {id}", "OK waiting 1") }
 
-  if exec.stop(second_run, :term, 10s) is not :exited(0) { panic("the server didn't stop cleanly") }
+  server.stop(second_run)
   for name in io.list_names("data") { io.remove("data/{name}") }
 }
 

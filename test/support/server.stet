@@ -45,6 +45,15 @@ pub fn start(
   server
 }
 
+// Stops the server with SIGTERM, and checks that it exits cleanly in time.
+pub fn stop(take server: exec.Child, time_limit: Duration = 10s) {
+  if exec.stop(server, :term, time_limit) is not :exited(0) {
+    panic("the server didn't stop cleanly")
+  }
+}
+
+pub fn kill(take server: exec.Child) { _ = exec.stop(server, :kill, 10s) }
+
 pub type Terminal { socket: net.Conn, connection: listener.Connection }
 
 // Connects without signing in.
@@ -72,6 +81,12 @@ pub fn Terminal.check(edit self, request: Str, expected: Str) {
   @connection.send("{request}\n")
   reply = @read_line()
   if not "{reply} ".starts_with("{expected} ") { panic("{request} gave {reply}") }
+}
+
+// Checks the next line of a list.
+pub fn Terminal.check_line(edit self, expected: Str) {
+  line = @read_line()
+  if line != expected { panic("the list had {line}, and not {expected}") }
 }
 
 // Sends the requests from many of a branch's terminals at once, and checks that each is accepted.

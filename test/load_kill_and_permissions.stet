@@ -1,15 +1,12 @@
 // Checks the built server for what a simulation can't show: real sockets, many clients, the longest
 // request and replies, a real kill, a real clock and its files' permissions.
-import exec
 import file_details
 import io
 import tasks
+import ./support/names { long, longest_editions }
 import ./support/server { Terminal }
 
 const count = 20_000
-
-// Returns a name of the greatest length.
-fn long(name: Str) -> Text { name.pad_end(64, '.') }
 
 // No other user of the machine may see what patrons read.
 fn check_private(path: Path) {
@@ -19,15 +16,14 @@ fn check_private(path: Path) {
 
 fn main() {
   first_run = server.start(pickup_time: "1h")
-  server.send_all(count, number => "ADD {long("b{number}")} {long("dune")} {long("e31")}")
-  editions = List.filled_by(32, number => long("e{number}")).join(" ")
-  server.send_all(count, number => "HOLD {long("p{number}")} {long("dune")} {editions}")
+  server.send_all(count, number => "ADD {long("b", number)} {long("t", 0)} {long("e", 31)}")
+  server.send_all(count, number => "HOLD {long("p", number)} {long("t", 0)} {longest_editions}")
 
   var before = Terminal("north")
   before.check("PULL", "OK 1000")
   list = List.filled_by(1_000, _ => before.read_line())
   server.send_all(list.size, number => "FOUND {list[number].words().list()[..2].join(" ")}")
-  _ = exec.stop(first_run, :kill, 10s)
+  server.kill(first_run)
 
   // The thousand books went to the thousand oldest holds, and the kill undid none of that.
   second_run = server.start(pickup_time: "1s")
@@ -42,7 +38,7 @@ fn main() {
   _ = tasks.sleep(5s)
   after.check("PLACE {count + 1}", "OK uncollected 1")
 
-  if exec.stop(second_run, :term, 10s) is not :exited(0) { panic("the server didn't stop cleanly") }
+  server.stop(second_run)
 
   check_private("data")
   for name in io.list_names("data") { check_private("data/{name}") }
