@@ -1,25 +1,19 @@
 // What a branch does with a book at its desk.
 import ./guarantees {
-  holder, is_lawful, is_not_wasted, is_overdue, is_promised, is_set_aside, is_valid, is_waiting_for,
+  holder, is_lawful, is_not_wasted, is_overdue, is_promised, is_valid, is_waiting_for,
 }
 import ./holds
 import ./matching
 import ./names { Barcode, Branch, Edition, HoldId, Patron, Title }
 import ./outcomes {
-  does_no_harm, gives_up_lowest_first, is_done, is_expired, is_lost, is_on_pickup_shelf,
-  only_gives_up_pickups, requeues_for_lost_books, unlists_books_with_cause,
+  does_no_harm, is_done, is_expired, requeues_for_lost_books, unlists_books_with_cause,
 }
 import ./refusal { Refusal }
 import ./state { Book, BookStatus, State, max_books }
 import ./timing { Deadlines }
 
-const max_given_up = 1_000  // in one CLOSE
-
 // How many transits one change expires. When memory is short, the store only takes a small change.
 const max_expired = 20
-
-// A book that was set aside, and whom it was for.
-pub data Pickup { barcode: Barcode, hold: HoldId, patron: Patron }
 
 // Records a book on this branch's shelves. Adding one that it has in stock changes nothing. Any
 // other known book has to be returned, so that a repeated ADD can't undo a loan or a move.
@@ -193,59 +187,6 @@ pub fn expire_transit(edit state: State, barcode: Barcode, now: Moment) {
 
   is_unsent = state.known_book(barcode).status is :send(_, _)
   mark_missing(edit state, barcode, if is_unsent { :unsent } else { :missing })
-}
-
-// Loses the first books on a closed branch's pickup shelf, and returns them in order of barcode.
-pub fn give_up_pickups(edit state: State, branch: Branch) -> List<Pickup> {
-  claim succeeds
-  claim is_lawful(old state, state)
-  claim every deadlines: Deadlines { does_no_harm(old state, state, :close(branch), deadlines) }
-  claim gives_up_lowest_first(old state, state, branch)
-  claim if succeeds { lists_changed_books(old state, state, result) }
-
-  // It only leaves a book on the shelf if it has taken README.md's limit.
-  claim if succeeds {
-    result.size <= 1_000 and every barcode: Barcode {
-      if is_on_pickup_shelf(state, branch, barcode) { result.size == 1_000 }
-    }
-  }
-
-  barcodes = state.books.all_with_key(it => it.pickup_shelf, branch).limit(max_given_up).keys()
-  pickups = barcodes.map(barcode => pickup_of(state, barcode))
-  for done, barcode in barcodes {
-    invariant is_lawful(old state, state)
-    invariant if is_valid(old state) { only_gives_up_pickups(old state, state, branch) }
-    invariant every deadlines: Deadlines {
-      does_no_harm(old state, state, :close(branch), deadlines)
-    }
-
-    invariant every at in 0..done { is_lost(old state, state, barcodes[at]) }
-    invariant every other: Barcode {
-      if not barcodes[..done].has(other) { state.books.row(other) == (old state).books.row(other) }
-    }
-
-    lose(edit state, branch, barcode)
-  }
-
-  pickups
-}
-
-// The list has just the books that changed, in order of barcode, each with its own hold and patron.
-spec fn lists_changed_books(before: State, after: State, pickups: [Pickup]) -> Bool {
-  every barcode: Barcode {
-    (after.books.row(barcode) != before.books.row(barcode))
-      == any pickup in pickups { pickup.barcode == barcode }
-  }
-    and every pickup in pickups {
-      is_set_aside(before, pickup.hold, pickup.barcode)
-        and before.holds.row(pickup.hold)?.patron == some(pickup.patron)
-    }
-    and every at in 1..pickups.size { pickups[at - 1].barcode < pickups[at].barcode }
-}
-
-fn pickup_of(state: State, barcode: Barcode) -> Pickup {
-  hold = state.known_book(barcode).promised_to() else panic("the book isn't set aside")
-  Pickup { barcode, hold, patron: state.known_hold(hold).patron }
 }
 
 pub fn remove(edit state: State, branch: Branch, barcode: Barcode) {

@@ -1,6 +1,7 @@
 // Carries out a command, and words its reply. A command edits a draft of the State, which is
 // discarded if it's refused.
 import ./books
+import ./closing
 import ./guarantees { is_valid }
 import ./holds
 import ./names { Branch }
@@ -8,10 +9,10 @@ import ./outcomes { deadlines_from, does_no_harm, is_acceptable, is_done }
 import ./protocol { Command }
 import ./queries
 import ./refusal { Refusal }
+import ./routing
 import ./searches
 import ./state { State }
 import ./timing { Periods }
-import ./routing
 
 pub fn run(
   edit state: State,
@@ -89,6 +90,6 @@ pub fn run(
       searches.report_missing(edit state, branch, barcode, slip)
       "OK"
     }
-    :close(closed) => queries.given_up(books.give_up_pickups(edit state, closed))
+    :close(closed) => queries.given_up(closing.give_up_pickups(edit state, closed))
   }
 }

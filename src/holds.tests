@@ -57,15 +57,6 @@ test "a patron has at most 1,000 holds" {
     """)
 }
 
-test "closing a branch leaves a hold that's uncollected already as it is" {
-  var library = after_a_missed_pickup()
-  library.play("""
-    south: CLOSE north -> OK 1, n1 2 bob
-    south: PLACE 1 -> OK uncollected 1
-    south: PLACE 2 -> OK waiting 2
-    """)
-}
-
 test "a patron who has 1,000 holds can still ask again for one" {
   var library = after_a_missed_pickup()
   for number in 1..1_000 {

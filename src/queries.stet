@@ -1,5 +1,5 @@
 // Answers the requests that change nothing.
-import ./books { Pickup }
+import ./closing { Pickup }
 import ./holds
 import ./names { Barcode, Branch, HoldId, Patron }
 import ./protocol { Query }

@@ -1,4 +1,5 @@
 import ./helpers { periods, play, with_1001_pickups, with_sends }
+import ./books
 
 test "a branch can list a patron's holds" {
   play("""
