@@ -1,19 +1,12 @@
 // What a branch does with a book at its desk.
-import ./guarantees {
-  holder, is_lawful, is_not_wasted, is_overdue, is_promised, is_valid, is_waiting_for,
-}
+import ./guarantees { holder, is_lawful, is_not_wasted, is_promised, is_valid, is_waiting_for }
 import ./holds
 import ./matching
 import ./names { Barcode, Branch, Edition, HoldId, Patron, Title }
-import ./outcomes {
-  does_no_harm, is_done, is_expired, requeues_for_lost_books, unlists_books_with_cause,
-}
+import ./outcomes { does_no_harm, is_done }
 import ./refusal { Refusal }
 import ./state { Book, BookStatus, State, max_books }
 import ./timing { Deadlines }
-
-// How many transits one change expires. When memory is short, the store only takes a small change.
-const max_expired = 20
 
 // Records a book on this branch's shelves. Adding one that it has in stock changes nothing. Any
 // other known book has to be returned, so that a repeated ADD can't undo a loan or a move.
@@ -125,8 +118,7 @@ pub fn lend(
   prove if is_valid(old state) { state.books.row(barcode) == lent }
 }
 
-// Records that a book isn't where it should be. If it was promised, its patron waits again at
-// the same place.
+// Records that a book isn't where it should be.
 pub fn lose(edit state: State, branch: Branch, barcode: Barcode) {
   claim if succeeds { is_lawful(old state, state) }
 
@@ -134,59 +126,12 @@ pub fn lose(edit state: State, branch: Branch, barcode: Barcode) {
   mark_missing(edit state, barcode, :missing)
 }
 
-fn mark_missing(edit state: State, barcode: Barcode, status: BookStatus) {
+// If the book was promised, its patron waits again at the same place.
+pub fn mark_missing(edit state: State, barcode: Barcode, status: BookStatus) {
   require status is :missing | :unsent
 
   if state.known_book(barcode).promised_to() is some(id) { state.set_hold_status(id, :waiting) }
   state.set_book_status(barcode, status)
-}
-
-pub fn has_overdue_transit(state: State, now: Moment) -> Bool {
-  claim result == any barcode: Barcode { is_overdue(state, barcode, now) }
-
-  var overdue = state.books.all_by(it => it.transit_ends.index).through(now)
-  overdue.next() is not none
-}
-
-// Expires the transits that are most overdue. If there are many, it leaves some for another call.
-pub fn expire_overdue_transits(edit state: State, now: Moment) {
-  claim is_lawful(old state, state)
-  claim if is_valid(old state) { only_gives_up_overdue(old state, state, now) }
-  claim unlists_books_with_cause(old state, state, command: none)
-
-  overdue = state.books.all_by(it => it.transit_ends.index).through(now).limit(max_expired).keys()
-  for barcode in overdue {
-    invariant is_lawful(old state, state)
-    invariant if is_valid(old state) { only_gives_up_overdue(old state, state, now) }
-    invariant unlists_books_with_cause(old state, state, command: none)
-
-    // allow(slow-guard): it only looks up one book, to check that it's overdue.
-    expire_transit(edit state, barcode, now)
-  }
-}
-
-// The only books that change were overdue, and are now missing. Their patrons are waiting again.
-spec fn only_gives_up_overdue(before: State, after: State, now: Moment) -> Bool {
-  requeues_for_lost_books(before, after) and every barcode: Barcode {
-    if after.books.row(barcode) != before.books.row(barcode) {
-      is_overdue(before, barcode, now) and is_expired(before, after, barcode)
-    }
-  }
-}
-
-// Gives up on a book that hasn't arrived in time. If it was never sent, SENDS goes on listing it.
-pub fn expire_transit(edit state: State, barcode: Barcode, now: Moment) {
-  require state.books.get(barcode) is some(book)
-    and book.status is :send(_, until) | :transit(_, until)
-    and until <= now
-  claim is_lawful(old state, state)
-  claim is_expired(old state, state, barcode)
-  claim state.books.differs_only_at((old state).books, barcode)
-  claim if is_valid(old state) { requeues_for_lost_books(old state, state) }
-  claim unlists_books_with_cause(old state, state, command: none)
-
-  is_unsent = state.known_book(barcode).status is :send(_, _)
-  mark_missing(edit state, barcode, if is_unsent { :unsent } else { :missing })
 }
 
 pub fn remove(edit state: State, branch: Branch, barcode: Barcode) {

@@ -1,6 +1,7 @@
 // Runs requests against a State, with no server.
 import ./books
 import ./commands
+import ./expiry
 import ./holds
 import ./names { Branch }
 import ./protocol
@@ -67,7 +68,7 @@ pub fn after_a_missed_pickup(transcript: Str = ann_then_bob) -> Library {
   library.play(transcript)
   library.play("north: RETURN n1 -> OK reserved 1 ann")
   library.now += periods.pickup
-  holds.expire_pickup(edit library.state, 1, library.now, periods)
+  expiry.expire_pickup(edit library.state, 1, library.now, periods)
   library
 }
 

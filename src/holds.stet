@@ -1,16 +1,11 @@
 // What patrons do with their holds.
-import ./guarantees {
-  asks_for, holds_ahead, is_lawful, is_not_wasted, is_promised, is_valid, place_of,
-}
+import ./guarantees { asks_for, holds_ahead, is_lawful, is_valid, place_of }
 import ./matching
-import ./names { Barcode, Branch, Edition, Editions, HoldId, Patron, Title }
-import ./outcomes {
-  can_expect_a_book, deadlines_from, does_no_harm, is_in_line, keeps_branch,
-  leaves_other_books_alone, may_hold, times_journeys, unlists_books_with_cause,
-}
+import ./names { Branch, Edition, Editions, HoldId, Patron, Title }
+import ./outcomes { can_expect_a_book, does_no_harm, is_in_line, may_hold }
 import ./refusal { Refusal }
 import ./state { Hold, State, max_holds, max_holds_per_patron }
-import ./timing { Deadlines, Periods }
+import ./timing { Deadlines }
 
 // Adds a hold to the end of the title's line, to be collected at this branch. If the patron has the
 // same hold already, as after a lost reply, this returns that one, which keeps its pickup branch
@@ -83,45 +78,6 @@ pub fn change_editions(edit state: State, id: HoldId, editions: Editions, deadli
   if Set.of(hold.editions) == Set.of(editions) { return }
   state.holds.put(id, Hold { ..hold, editions })
   matching.release_unsuitable(edit state, id, deadlines)
-}
-
-// Ends a pickup that's overdue. The hold stops waiting, or the book would come straight back to it.
-pub fn expire_pickup(edit state: State, id: HoldId, now: Moment, periods: Periods) {
-  require state.holds.get(id) is some(hold) and hold.status is :ready(_, until) and until <= now
-  claim if succeeds { is_lawful(old state, state) }
-  claim every other: HoldId { state.holds.has(other) == (old state).holds.has(other) }
-  claim every other: HoldId {
-    state.holds.row(other)?.editions == (old state).holds.row(other)?.editions
-  }
-
-  claim state.holds.row(id)?.status == some(:uncollected)
-  claim if is_valid(old state) { leaves_other_books_alone(old state, state, named: none) }
-  claim if is_valid(old state) { unlists_books_with_cause(old state, state, command: none) }
-  claim every barcode: Barcode {
-    if is_promised(old state, id, barcode) {
-      not is_promised(state, id, barcode) and is_not_wasted(old state, state, barcode)
-    }
-  }
-
-  // No other hold changes, except one that's given this book, and if it's here, the whole time.
-  claim every other: HoldId {
-    if other != id and state.holds.row(other) != (old state).holds.row(other) {
-      (old state).holds.row(other)?.status == some(:waiting)
-        and match state.holds.row(other)?.status {
-          some(:ready(barcode, until)) =>
-            is_promised(old state, id, barcode) and until == now + periods.pickup
-          some(:coming(barcode)) => is_promised(old state, id, barcode)
-          else => false
-        }
-    }
-  }
-
-  claim if is_valid(old state) {
-    times_journeys(old state, state, scanned: none, deadlines_from(now, periods))
-      and every other: HoldId { keeps_branch(old state, state, other) }
-  }
-
-  matching.step_aside(edit state, id, :uncollected, periods.starting(now))
 }
 
 // Nothing is kept of a hold that has ended, so there's no record of who read what.

@@ -62,7 +62,7 @@ fn serve(address: net.Address, listening: listener.Options, settings: talk.Setti
     connection => talk.handle_connection(edit connection, settings),
     talk.send_goodbye,
     background: () => {
-      _ = tasks.all(expiry.expire_transits, () => expiry.expire_pickups(settings.periods))
+      _ = tasks.all(expiry.watch_transits, () => expiry.watch_pickups(settings.periods))
     },
   )
   if not has_listened { tasks.quit(1) }

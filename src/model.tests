@@ -1,9 +1,8 @@
 // Compares the queue with a slow, plain model, which is written from SPEC.md and README.md and
 // shares no code with it. The model keeps lists, and works out each status when it's asked.
 import random
-import ./books
+import ./expiry
 import ./helpers { Library, branches, periods }
-import ./holds
 
 data Request {
   id: Int,
@@ -35,7 +34,7 @@ data Model {
   items: List<Item> = [],
   searches: List<Tie> = [],
   promises: List<Tie> = [],
-  journeys: Map<Text, Moment> = Map(),  // when each book that's on its way will be given up on
+  journeys: Map<Text, Moment> = Map(),  // when each book that's on its way will be missing
   ids: Int = 0,
   scans: Int = 0,
   now: Moment = Moment.epoch(),
@@ -367,14 +366,14 @@ fn pass_time(edit library: Library, edit model: Model, span: Duration) {
       model.lose(item)
       model.save(Item { ..model.item(item.code), is_on_pickup_shelf: item.is_on_pickup_shelf })
       model.wind_clocks()
-      books.expire_transit(edit library.state, item.code, library.now)
+      expiry.expire_transit(edit library.state, item.code, library.now)
     }
   }
 
   for promise in model.promises.filter(tie => tie.is_up(model.now)) {
     model.pause(promise.id, "uncollected")
     model.wind_clocks()
-    holds.expire_pickup(edit library.state, promise.id, library.now, periods)
+    expiry.expire_pickup(edit library.state, promise.id, library.now, periods)
   }
 }
 

@@ -1,5 +1,5 @@
+import ./expiry
 import ./helpers { periods, play, with_1001_pickups, with_sends }
-import ./books
 
 test "a branch can list a patron's holds" {
   play("""
@@ -56,7 +56,7 @@ test "a page of the books to send has 1,000" {
 test "books to reshelve, and those that weren't sent in time, share that page" {
   var library = with_sends(1_001)
   library.play("north: CANCEL 1003 -> OK")
-  books.expire_transit(edit library.state, "b1000", library.now + periods.transit)
+  expiry.expire_transit(edit library.state, "b1000", library.now + periods.transit)
   page = library.send("north", "SENDS")
   expect page.starts_with("OK 1000\nb1000 missing\nb1001 reshelve\nb1002 send 1004 q1002 south\n")
   expect page.ends_with("\nb1999 send 2001 q1999 south")
