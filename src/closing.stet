@@ -3,7 +3,7 @@ import ./books
 import ./guarantees { is_lawful, is_set_aside, is_valid }
 import ./names { Barcode, Branch, HoldId, Patron }
 import ./outcomes {
-  does_no_harm, gives_up_lowest_first, is_lost, is_on_pickup_shelf, only_gives_up_pickups,
+  does_no_harm, gives_up_lowest_first, is_lost, is_promised_on_shelf, only_gives_up_pickups,
 }
 import ./state { State }
 import ./timing { Deadlines }
@@ -13,7 +13,7 @@ const max_given_up = 1_000  // in one CLOSE
 // A book that was set aside, and whom it was for.
 pub data Pickup { barcode: Barcode, hold: HoldId, patron: Patron }
 
-// Loses the first books on a closed branch's pickup shelf, and returns them in order of barcode.
+// Marks the first of those books missing, and returns them in order of barcode.
 pub fn give_up_pickups(edit state: State, branch: Branch) -> List<Pickup> {
   claim succeeds
   claim is_lawful(old state, state)
@@ -21,14 +21,14 @@ pub fn give_up_pickups(edit state: State, branch: Branch) -> List<Pickup> {
   claim gives_up_lowest_first(old state, state, branch)
   claim if succeeds { lists_changed_books(old state, state, result) }
 
-  // It only leaves a book on the shelf if it has taken README.md's limit.
+  // It only leaves a promised book on the shelf if it has taken README.md's limit.
   claim if succeeds {
     result.size <= 1_000 and every barcode: Barcode {
-      if is_on_pickup_shelf(state, branch, barcode) { result.size == 1_000 }
+      if is_promised_on_shelf(state, branch, barcode) { result.size == 1_000 }
     }
   }
 
-  barcodes = state.books.all_with_key(it => it.pickup_shelf, branch).limit(max_given_up).keys()
+  barcodes = state.books.all_with_key(it => it.promised_on_shelf, branch).limit(max_given_up).keys()
   pickups = barcodes.map(barcode => pickup_of(state, barcode))
   for done, barcode in barcodes {
     invariant is_lawful(old state, state)

@@ -8,8 +8,8 @@ import ./guarantees { is_lawful, is_not_wasted, is_overdue, is_promised, is_vali
 import ./matching
 import ./names { Barcode, HoldId }
 import ./outcomes {
-  deadlines_from, is_expired, keeps_branch, leaves_other_books_alone, requeues_for_lost_books,
-  times_journeys, unlists_books_with_cause,
+  deadlines_from, has_transit_expired, keeps_branch, leaves_other_books_alone,
+  requeues_for_lost_books, times_journeys, unlists_books_with_cause,
 }
 import ./state { State, database }
 import ./timing { Periods }
@@ -121,7 +121,7 @@ fn expire_overdue_transits(edit state: State, now: Moment) {
 spec fn only_expires_overdue(before: State, after: State, now: Moment) -> Bool {
   requeues_for_lost_books(before, after) and every barcode: Barcode {
     if after.books.row(barcode) != before.books.row(barcode) {
-      is_overdue(before, barcode, now) and is_expired(before, after, barcode)
+      is_overdue(before, barcode, now) and has_transit_expired(before, after, barcode)
     }
   }
 }
@@ -132,7 +132,7 @@ pub fn expire_transit(edit state: State, barcode: Barcode, now: Moment) {
     and book.status is :send(_, until) | :transit(_, until)
     and until <= now
   claim is_lawful(old state, state)
-  claim is_expired(old state, state, barcode)
+  claim has_transit_expired(old state, state, barcode)
   claim state.books.differs_only_at((old state).books, barcode)
   claim if is_valid(old state) { requeues_for_lost_books(old state, state) }
   claim unlists_books_with_cause(old state, state, command: none)

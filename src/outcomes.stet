@@ -92,7 +92,7 @@ spec fn ends_promises_with_cause(before: State, after: State, command: Command) 
         :lend(_, patron) => before.holds.row(id)?.patron == patron
         :lost(named) | :remove(named) =>
           named == barcode and after.holds.row(id)?.status == some(:waiting)
-        :close(closed) => is_on_pickup_shelf(before, closed, barcode)
+        :close(closed) => is_promised_on_shelf(before, closed, barcode)
           and after.holds.row(id)?.status == some(:waiting)
         else => false
       }
@@ -116,7 +116,7 @@ spec fn changes_status_with_cause(before: State, after: State, command: Command)
         (:ready(book, _) | :coming(book), :waiting) => command == :lost(book)
           or command == :remove(book)
           or declines(before, command, id, book)
-          or (command is :close(closed) and is_on_pickup_shelf(before, closed, book))
+          or (command is :close(closed) and is_promised_on_shelf(before, closed, book))
         // A pickup's time only stops or starts again if its book or its pickup branch has moved.
         (:ready(book, _), :coming(_)) => pickup_branch(after, id) != pickup_branch(before, id)
           or (command == :take_back(book)
@@ -172,13 +172,13 @@ pub spec fn leaves_other_books_alone(before: State, after: State, named: Barcode
   }
 }
 
-// The only books that change were on this branch's pickup shelf, and are now missing. Their patrons
-// are waiting again, and no other hold changes.
+// The only books that change were promised on this branch's pickup shelf, and are now missing.
+// Their patrons are waiting again, and no other hold changes.
 pub spec fn only_gives_up_pickups(before: State, after: State, branch: Branch) -> Bool {
   identical(after, State { ..before, holds: after.holds, books: after.books })
     and every barcode: Barcode {
       if after.books.row(barcode) != before.books.row(barcode) {
-        is_on_pickup_shelf(before, branch, barcode) and is_lost(before, after, barcode)
+        is_promised_on_shelf(before, branch, barcode) and is_lost(before, after, barcode)
       }
     }
     and requeues_for_lost_books(before, after)
@@ -189,7 +189,7 @@ pub spec fn requeues_for_lost_books(before: State, after: State) -> Bool {
   every id: HoldId {
     if before.holds.row(id) is some(was)
         and was.status is :ready(barcode, _) | :coming(barcode)
-        and (is_lost(before, after, barcode) or is_expired(before, after, barcode)) {
+        and (is_lost(before, after, barcode) or has_transit_expired(before, after, barcode)) {
       after.holds.row(id)
         == some(Hold { ..was, status: :waiting, pickup: pickup_branch(before, id) })
     } else {
@@ -198,8 +198,8 @@ pub spec fn requeues_for_lost_books(before: State, after: State) -> Bool {
   }
 }
 
-// This only counts the books that are promised.
-pub spec fn is_on_pickup_shelf(state: State, branch: Branch, barcode: Barcode) -> Bool {
+// The book is on this branch's pickup shelf, and is promised to someone.
+pub spec fn is_promised_on_shelf(state: State, branch: Branch, barcode: Barcode) -> Bool {
   state.books.row(barcode) is some(book)
     and book.branch == branch
     and book.status is :reserved(_) | :send(_, _)
@@ -219,7 +219,7 @@ pub spec fn unlists_books_with_cause(before: State, after: State, command: Comma
       command is some(cause) and match cause {
         :take_back(named) | :lost(named) | :remove(named) => named == barcode
         :found(named, _) | :missing(named, _) | :lend(named, _) => named == barcode
-        :close(closed) => is_on_pickup_shelf(before, closed, barcode)
+        :close(closed) => is_promised_on_shelf(before, closed, barcode)
         else => false
       }
     }
@@ -437,8 +437,8 @@ pub spec fn is_lost(before: State, after: State, barcode: Barcode) -> Bool {
     and after.books.row(barcode) == some(Book { ..was, status: :missing })
 }
 
-// The same, except that a book that was still to be sent stays in SENDS.
-pub spec fn is_expired(before: State, after: State, barcode: Barcode) -> Bool {
+// The book is lost, except that one that was still to be sent stays in SENDS.
+pub spec fn has_transit_expired(before: State, after: State, barcode: Barcode) -> Bool {
   if before.books.row(barcode) is some(was) and was.status is :send(_, _) {
     after.books.row(barcode) == some(Book { ..was, status: :unsent })
   } else {
@@ -449,7 +449,7 @@ pub spec fn is_expired(before: State, after: State, barcode: Barcode) -> Bool {
 // If a book is left on the pickup shelf, then some were given up, and they all come before it.
 pub spec fn gives_up_lowest_first(before: State, after: State, branch: Branch) -> Bool {
   every left: Barcode {
-    if is_on_pickup_shelf(after, branch, left) {
+    if is_promised_on_shelf(after, branch, left) {
       any gone: Barcode { after.books.row(gone) != before.books.row(gone) }
         and every gone: Barcode {
           if after.books.row(gone) != before.books.row(gone) { gone < left }

@@ -88,7 +88,7 @@ fn pickups(state: State, branch: Branch, after: Barcode?) -> List<Text> {
 
 // Lists what has to leave that shelf, in order of barcode.
 fn sends(state: State, branch: Branch, after: Barcode?) -> List<Text> {
-  rows = state.books.all_with_key(it => it.to_send, branch).after(after).limit(max_page_size)
+  rows = state.books.all_with_key(it => it.to_scan, branch).after(after).limit(max_page_size)
   rows.to_list().map(((barcode, book)) => "{barcode} {describe(state, book.status)}")
 }
 

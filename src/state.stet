@@ -83,9 +83,9 @@ pub data BookIndexes {
   shelf: store.Index<(Branch, Title)>,
   pull_list: store.Index<Branch>,
   sought_for: store.Index<HoldId>,
-  reserved: store.Index<Branch>,
-  to_send: store.Index<Branch>,       // what staff should take off the pickup shelf and scan
-  pickup_shelf: store.Index<Branch>,  // what's promised there
+  reserved: store.Index<Branch>,           // for PICKUPS: what's ready on the pickup shelf
+  to_scan: store.Index<Branch>,            // for SENDS: what staff should take off that shelf
+  promised_on_shelf: store.Index<Branch>,  // for CLOSE: what's reserved there or to be sent
   transit_ends: store.Due,
 }
 
@@ -99,15 +99,15 @@ pub BookIndexes is store.Indexes<Barcode, Book> {
       }
       :reserved(_) => {
         @reserved.add(book.branch)
-        @pickup_shelf.add(book.branch)
+        @promised_on_shelf.add(book.branch)
       }
       :send(_, until) => {
-        @to_send.add(book.branch)
-        @pickup_shelf.add(book.branch)
+        @to_scan.add(book.branch)
+        @promised_on_shelf.add(book.branch)
         @transit_ends.add(until)
       }
       :transit(_, until) => @transit_ends.add(until)
-      :reshelve | :unsent => @to_send.add(book.branch)
+      :reshelve | :unsent => @to_scan.add(book.branch)
       :lent | :missing => {}
     }
   }
