@@ -1,5 +1,5 @@
-// What a command has to do and to leave alone, as terms for the claims on `commands.run`. Nothing
-// here runs, or calls the code that it judges.
+// What each kind of change has to do and to leave alone, as terms for the claims on the commands,
+// PULL and the expiries. Nothing here runs, or calls the code that it judges.
 import ./guarantees {
   asks_for, holder, holds_ahead, is_lawful, is_not_wasted, is_promised, is_set_aside, is_valid,
   is_waiting_for, pickup_branch, place_of,
@@ -9,11 +9,7 @@ import ./protocol { Command }
 import ./state { Book, Hold, State }
 import ./timing { Deadlines, Periods }
 
-pub spec fn deadlines_from(now: Moment, periods: Periods) -> Deadlines {
-  Deadlines { pickup: now + periods.pickup, transit: now + periods.transit }
-}
-
-// ## What it leaves alone
+// ## What a command leaves alone
 
 pub spec fn does_no_harm(
   before: State,
@@ -70,15 +66,6 @@ spec fn changes_editions_with_cause(before: State, after: State, command: Comman
       command == :accept(id, hold.editions)
     }
   }
-}
-
-// This is an ACCEPT for the hold, whose editions leave out the book's.
-spec fn declines(state: State, command: Command, id: HoldId, barcode: Barcode) -> Bool {
-  command is :accept(named, editions)
-    and named == id
-    and state.books.row(barcode) is some(book)
-    and editions.size > 0
-    and not editions.has(book.edition)
 }
 
 // No return or report takes a promised book away, and nor does anything that another patron does.
@@ -143,6 +130,43 @@ spec fn changes_branches_with_cause(before: State, after: State, command: Comman
   }
 }
 
+// The only books that change were promised on this branch's pickup shelf, and are now missing.
+// Their patrons are waiting again, and no other hold changes.
+pub spec fn only_gives_up_pickups(before: State, after: State, branch: Branch) -> Bool {
+  identical(after, State { ..before, holds: after.holds, books: after.books })
+    and every barcode: Barcode {
+      if after.books.row(barcode) != before.books.row(barcode) {
+        is_promised_on_shelf(before, branch, barcode) and is_lost(before, after, barcode)
+      }
+    }
+    and requeues_for_lost_books(before, after)
+}
+
+// Whenever a pickup's time starts, the patron gets all of it.
+pub spec fn starts_pickups_until(before: State, after: State, deadlines: Deadlines) -> Bool {
+  every id: HoldId {
+    if after.holds.row(id) is some(hold)
+        and hold.status is :ready(_, until)
+        and not (before.holds.row(id) is some(was)
+          and hold == Hold { ..was, editions: hold.editions }) {
+      until == deadlines.pickup
+    }
+  }
+}
+
+// A patron whose book has just reached their branch gets the whole time to go there.
+spec fn restarts_moved_pickups(before: State, after: State, deadlines: Deadlines) -> Bool {
+  every id: HoldId, barcode: Barcode {
+    if is_promised(after, id, barcode)
+        and after.books.row(barcode)?.branch == pickup_branch(after, id)
+        and after.books.row(barcode)?.branch != before.books.row(barcode)?.branch {
+      after.holds.row(id)?.status == some(:ready(barcode, deadlines.pickup))
+    }
+  }
+}
+
+// ## Rules that a command shares with an expiry or a PULL
+
 // The pickup branch is as it was, unless an old hold that had none has taken its new book's.
 pub spec fn keeps_branch(before: State, after: State, id: HoldId) -> Bool {
   if pickup_branch(before, id) is none
@@ -172,18 +196,6 @@ pub spec fn leaves_other_books_alone(before: State, after: State, named: Barcode
   }
 }
 
-// The only books that change were promised on this branch's pickup shelf, and are now missing.
-// Their patrons are waiting again, and no other hold changes.
-pub spec fn only_gives_up_pickups(before: State, after: State, branch: Branch) -> Bool {
-  identical(after, State { ..before, holds: after.holds, books: after.books })
-    and every barcode: Barcode {
-      if after.books.row(barcode) != before.books.row(barcode) {
-        is_promised_on_shelf(before, branch, barcode) and is_lost(before, after, barcode)
-      }
-    }
-    and requeues_for_lost_books(before, after)
-}
-
 // Whoever's book is now missing waits again, at the same pickup branch. No other hold changes.
 pub spec fn requeues_for_lost_books(before: State, after: State) -> Bool {
   every id: HoldId {
@@ -198,21 +210,7 @@ pub spec fn requeues_for_lost_books(before: State, after: State) -> Bool {
   }
 }
 
-// The book is on this branch's pickup shelf, and is promised to someone.
-pub spec fn is_promised_on_shelf(state: State, branch: Branch, barcode: Barcode) -> Bool {
-  state.books.row(barcode) is some(book)
-    and book.branch == branch
-    and book.status is :reserved(_) | :send(_, _)
-}
-
-// The book is in this branch's PICKUPS or SENDS.
-spec fn is_listed(state: State, branch: Branch, barcode: Barcode) -> Bool {
-  state.books.row(barcode) is some(book)
-    and book.branch == branch
-    and book.status is :reserved(_) | :send(_, _) | :reshelve | :unsent
-}
-
-// A book only leaves those lists when staff deal with it. An expiry or a PULL has no command.
+// A book only leaves PICKUPS and SENDS when staff deal with it. An expiry or a PULL has no command.
 pub spec fn unlists_books_with_cause(before: State, after: State, command: Command?) -> Bool {
   every branch: Branch, barcode: Barcode {
     if is_listed(before, branch, barcode) and not is_listed(after, branch, barcode) {
@@ -224,19 +222,6 @@ pub spec fn unlists_books_with_cause(before: State, after: State, command: Comma
       }
     }
   }
-}
-
-spec fn named_book(command: Command) -> Barcode? {
-  match command {
-    :hold(_, _, _) | :suspend(_) | :resume(_) | :cancel(_) | :accept(_, _) => none
-    :route(_, _) | :reroute(_, _) | :close(_) => none
-    :add(barcode, _, _) | :lend(barcode, _) | :found(barcode, _) | :missing(barcode, _) => barcode
-    :take_back(barcode) | :lost(barcode) | :remove(barcode) => barcode
-  }
-}
-
-spec fn scanned_book(command: Command) -> Barcode? {
-  if command is :take_back(barcode) | :found(barcode, _) { barcode } else { none }
 }
 
 // A book gets the whole transit time when it sets out or is scanned, and nothing else moves that.
@@ -258,94 +243,7 @@ pub spec fn times_journeys(
   }
 }
 
-// Whenever a pickup's time starts, the patron gets all of it.
-pub spec fn starts_pickups_until(before: State, after: State, deadlines: Deadlines) -> Bool {
-  every id: HoldId {
-    if after.holds.row(id) is some(hold)
-        and hold.status is :ready(_, until)
-        and not (before.holds.row(id) is some(was)
-          and hold == Hold { ..was, editions: hold.editions }) {
-      until == deadlines.pickup
-    }
-  }
-}
-
-// A patron whose book has just reached their branch gets the whole time to go there.
-spec fn restarts_moved_pickups(before: State, after: State, deadlines: Deadlines) -> Bool {
-  every id: HoldId, barcode: Barcode {
-    if is_promised(after, id, barcode)
-        and after.books.row(barcode)?.branch == pickup_branch(after, id)
-        and after.books.row(barcode)?.branch != before.books.row(barcode)?.branch {
-      after.holds.row(id)?.status == some(:ready(barcode, deadlines.pickup))
-    }
-  }
-}
-
-// A change of branch takes nobody's hold or book, and leaves nobody uncollected.
-pub proof fn a_change_of_branch_costs_nothing(
-  before: State,
-  after: State,
-  command: Command,
-  deadlines: Deadlines,
-  id: HoldId,
-) {
-  require is_valid(before), is_valid(after), does_no_harm(before, after, command, deadlines)
-  require command is :route(_, _) | :reroute(_, _), before.holds.has(id)
-  claim after.holds.has(id)
-  claim every barcode: Barcode {
-    is_promised(after, id, barcode) == is_promised(before, id, barcode)
-  }
-
-  claim if before.holds.row(id)?.status is some(:waiting | :suspended | :uncollected) {
-    after.holds.row(id)?.status == before.holds.row(id)?.status
-  }
-
-  prove every barcode: Barcode {
-    if before.books.row(barcode) is some(book) and holder(book) is some(owner) {
-      is_promised(before, owner, barcode) and is_promised(after, owner, barcode)
-    }
-  }
-}
-
-// A change of editions moves nobody in line, wakes no hold that's suspended or uncollected, and
-// takes no book from a patron who still accepts it, nor changes their time to collect it.
-pub proof fn a_change_of_editions_costs_nothing(
-  before: State,
-  after: State,
-  branch: Branch,
-  command: Command,
-  deadlines: Deadlines,
-  id: HoldId,
-  title: Title,
-) {
-  require is_valid(before), is_lawful(before, after)
-  require is_done(before, after, branch, command), does_no_harm(before, after, command, deadlines)
-  require command is :accept(_, _), before.holds.has(id)
-  claim after.holds.has(id) and keeps_branch(before, after, id)
-  claim place_of(after, title, id) == place_of(before, title, id)
-  claim if before.holds.row(id)?.status is some(:suspended | :uncollected) {
-    after.holds.row(id)?.status == before.holds.row(id)?.status
-  }
-
-  claim if can_expect_a_book(before, id) { can_expect_a_book(after, id) }
-  claim every barcode: Barcode {
-    if is_promised(before, id, barcode)
-        and before.books.row(barcode) is some(book)
-        and after.holds.row(id) is some(hold)
-        and asks_for(hold, book.title, book.edition) {
-      some(hold.status) == before.holds.row(id)?.status
-    }
-  }
-
-  // The same holds are ahead as before, so there are as many.
-  was = holds_ahead(before, title, id)
-  now = holds_ahead(after, title, id)
-  prove every other: HoldId { now.has(other) == was.has(other) }
-  pigeonhole(now.keys(), other => other, was.keys())
-  pigeonhole(was.keys(), other => other, now.keys())
-}
-
-// ## What it does
+// ## What a command does
 
 // What's true after a command has succeeded.
 pub spec fn is_done(before: State, after: State, branch: Branch, command: Command) -> Bool {
@@ -431,21 +329,6 @@ spec fn is_in_stock(book: Book, branch: Branch, title: Title, edition: Edition) 
     and book.status is :shelved | :reshelve | :sought(_, _) | :reserved(_) | :send(_, _)
 }
 
-// The book is marked missing, and nothing else about it changes.
-pub spec fn is_lost(before: State, after: State, barcode: Barcode) -> Bool {
-  before.books.row(barcode) is some(was)
-    and after.books.row(barcode) == some(Book { ..was, status: :missing })
-}
-
-// The book is lost, except that one that was still to be sent stays in SENDS.
-pub spec fn has_transit_expired(before: State, after: State, barcode: Barcode) -> Bool {
-  if before.books.row(barcode) is some(was) and was.status is :send(_, _) {
-    after.books.row(barcode) == some(Book { ..was, status: :unsent })
-  } else {
-    is_lost(before, after, barcode)
-  }
-}
-
 // If a book is left on the pickup shelf, then some were given up, and they all come before it.
 pub spec fn gives_up_lowest_first(before: State, after: State, branch: Branch) -> Bool {
   every left: Barcode {
@@ -497,7 +380,7 @@ spec fn is_borrowed(state: State, barcode: Barcode, patron: Patron) -> Bool {
   }
 }
 
-// ## When it's accepted
+// ## When a command is accepted
 
 // The limits are README.md's, and not the code's constants.
 pub spec fn is_acceptable(
@@ -541,10 +424,6 @@ pub spec fn may_hold(state: State, patron: Patron, title: Title, editions: Editi
   }
 }
 
-spec fn is_hold_on(state: State, id: HoldId, patron: Patron, title: Title) -> Bool {
-  state.holds.row(id) is some(hold) and hold.patron == patron and hold.title == title
-}
-
 // The book is set aside for this patron, or else nobody is waiting for it ahead of them.
 spec fn may_borrow(state: State, branch: Branch, barcode: Barcode, patron: Patron) -> Bool {
   state.books.row(barcode) is some(book) and book.branch == branch and match book.status {
@@ -566,4 +445,131 @@ spec fn may_borrow(state: State, branch: Branch, barcode: Barcode, patron: Patro
         }
       }
   }
+}
+
+// ## Small terms
+
+pub spec fn deadlines_from(now: Moment, periods: Periods) -> Deadlines {
+  Deadlines { pickup: now + periods.pickup, transit: now + periods.transit }
+}
+
+spec fn named_book(command: Command) -> Barcode? {
+  match command {
+    :hold(_, _, _) | :suspend(_) | :resume(_) | :cancel(_) | :accept(_, _) => none
+    :route(_, _) | :reroute(_, _) | :close(_) => none
+    :add(barcode, _, _) | :lend(barcode, _) | :found(barcode, _) | :missing(barcode, _) => barcode
+    :take_back(barcode) | :lost(barcode) | :remove(barcode) => barcode
+  }
+}
+
+spec fn scanned_book(command: Command) -> Barcode? {
+  if command is :take_back(barcode) | :found(barcode, _) { barcode } else { none }
+}
+
+// This is an ACCEPT for the hold, whose editions leave out the book's.
+spec fn declines(state: State, command: Command, id: HoldId, barcode: Barcode) -> Bool {
+  command is :accept(named, editions)
+    and named == id
+    and state.books.row(barcode) is some(book)
+    and editions.size > 0
+    and not editions.has(book.edition)
+}
+
+spec fn is_hold_on(state: State, id: HoldId, patron: Patron, title: Title) -> Bool {
+  state.holds.row(id) is some(hold) and hold.patron == patron and hold.title == title
+}
+
+// The book is on this branch's pickup shelf, and is promised to someone.
+pub spec fn is_promised_on_shelf(state: State, branch: Branch, barcode: Barcode) -> Bool {
+  state.books.row(barcode) is some(book)
+    and book.branch == branch
+    and book.status is :reserved(_) | :send(_, _)
+}
+
+// The book is in this branch's PICKUPS or SENDS.
+spec fn is_listed(state: State, branch: Branch, barcode: Barcode) -> Bool {
+  state.books.row(barcode) is some(book)
+    and book.branch == branch
+    and book.status is :reserved(_) | :send(_, _) | :reshelve | :unsent
+}
+
+// The book is marked missing, and nothing else about it changes.
+pub spec fn is_lost(before: State, after: State, barcode: Barcode) -> Bool {
+  before.books.row(barcode) is some(was)
+    and after.books.row(barcode) == some(Book { ..was, status: :missing })
+}
+
+// The book is lost, except that one that was still to be sent stays in SENDS.
+pub spec fn has_transit_expired(before: State, after: State, barcode: Barcode) -> Bool {
+  if before.books.row(barcode) is some(was) and was.status is :send(_, _) {
+    after.books.row(barcode) == some(Book { ..was, status: :unsent })
+  } else {
+    is_lost(before, after, barcode)
+  }
+}
+
+// ## What follows from the rules
+
+// A change of branch takes nobody's hold or book, and leaves nobody uncollected.
+pub proof fn a_change_of_branch_costs_nothing(
+  before: State,
+  after: State,
+  command: Command,
+  deadlines: Deadlines,
+  id: HoldId,
+) {
+  require is_valid(before), is_valid(after), does_no_harm(before, after, command, deadlines)
+  require command is :route(_, _) | :reroute(_, _), before.holds.has(id)
+  claim after.holds.has(id)
+  claim every barcode: Barcode {
+    is_promised(after, id, barcode) == is_promised(before, id, barcode)
+  }
+
+  claim if before.holds.row(id)?.status is some(:waiting | :suspended | :uncollected) {
+    after.holds.row(id)?.status == before.holds.row(id)?.status
+  }
+
+  prove every barcode: Barcode {
+    if before.books.row(barcode) is some(book) and holder(book) is some(owner) {
+      is_promised(before, owner, barcode) and is_promised(after, owner, barcode)
+    }
+  }
+}
+
+// A change of editions moves nobody in line, wakes no hold that's suspended or uncollected, and
+// takes no book from a patron who still accepts it, nor changes their time to collect it.
+pub proof fn a_change_of_editions_costs_nothing(
+  before: State,
+  after: State,
+  branch: Branch,
+  command: Command,
+  deadlines: Deadlines,
+  id: HoldId,
+  title: Title,
+) {
+  require is_valid(before), is_lawful(before, after)
+  require is_done(before, after, branch, command), does_no_harm(before, after, command, deadlines)
+  require command is :accept(_, _), before.holds.has(id)
+  claim after.holds.has(id) and keeps_branch(before, after, id)
+  claim place_of(after, title, id) == place_of(before, title, id)
+  claim if before.holds.row(id)?.status is some(:suspended | :uncollected) {
+    after.holds.row(id)?.status == before.holds.row(id)?.status
+  }
+
+  claim if can_expect_a_book(before, id) { can_expect_a_book(after, id) }
+  claim every barcode: Barcode {
+    if is_promised(before, id, barcode)
+        and before.books.row(barcode) is some(book)
+        and after.holds.row(id) is some(hold)
+        and asks_for(hold, book.title, book.edition) {
+      some(hold.status) == before.holds.row(id)?.status
+    }
+  }
+
+  // The same holds are ahead as before, so there are as many.
+  was = holds_ahead(before, title, id)
+  now = holds_ahead(after, title, id)
+  prove every other: HoldId { now.has(other) == was.has(other) }
+  pigeonhole(now.keys(), other => other, was.keys())
+  pigeonhole(was.keys(), other => other, now.keys())
 }
