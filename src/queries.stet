@@ -1,17 +1,18 @@
 // Answers the requests that change nothing.
+import server/store
 import ./closing { Pickup }
 import ./holds
 import ./names { Barcode, Branch, HoldId, Patron }
 import ./protocol { Query }
-import ./state { BookStatus, Hold, State }
+import ./state { BookIndexes, BookStatus, Hold, State }
 
 const max_page_size = 1_000
 
 pub fn run(state: State, branch: Branch, query: Query) -> Text {
   match query {
     :holds(patron) => listing(patron_holds(state, patron))
-    :pickups(after) => listing(pickups(state, branch, after))
-    :sends(after) => listing(sends(state, branch, after))
+    :pickups(after) => listing(book_page(state, it => it.reserved, branch, after))
+    :sends(after) => listing(book_page(state, it => it.to_scan, branch, after))
     :route(id) => if state.pickup_branch(state.hold(id)) is some(name) { "OK {name}" } else { "OK" }
     :editions(id) => editions(state.hold(id))
     :book(barcode) => {
@@ -80,15 +81,14 @@ pub fn pull_list(state: State, branch: Branch) -> Text {
   listing(rows.map(((barcode, book)) => "{barcode} {book.slip} {book.title} {book.edition}"))
 }
 
-// Lists what's ready on a branch's pickup shelf, in order of barcode.
-fn pickups(state: State, branch: Branch, after: Barcode?) -> List<Text> {
-  rows = state.books.all_with_key(it => it.reserved, branch).after(after).limit(max_page_size)
-  rows.to_list().map(((barcode, book)) => "{barcode} {describe(state, book.status)}")
-}
-
-// Lists what has to leave that shelf, in order of barcode.
-fn sends(state: State, branch: Branch, after: Barcode?) -> List<Text> {
-  rows = state.books.all_with_key(it => it.to_scan, branch).after(after).limit(max_page_size)
+// Lists a page of the books that an index has for this branch, in order of barcode.
+fn book_page(
+  state: State,
+  index: pure fn(BookIndexes) -> store.Index<Branch>,
+  branch: Branch,
+  after: Barcode?,
+) -> List<Text> {
+  rows = state.books.all_with_key(index, branch).after(after).limit(max_page_size)
   rows.to_list().map(((barcode, book)) => "{barcode} {describe(state, book.status)}")
 }
 
