@@ -49,12 +49,16 @@ pub fn receive(edit state: State, branch: Branch, barcode: Barcode, deadlines: D
     return state.books.put(barcode, Book { ..book, slip })
   }
 
-  state.books.put(barcode, Book { ..book, branch, slip, status: :shelved })
-  id = book.promised_to() else return matching.pass_on(edit state, barcode, deadlines)
-
-  // The promise stands. An old hold's pickup branch is where the book was before this scan.
-  pickup = state.known_hold(id).pickup else book.branch
-  matching.set_aside(edit state, id, barcode, pickup, deadlines)
+  scanned = Book { ..book, branch, slip, status: :shelved }
+  if book.promised_to() is some(id) {
+    // The promise stands. Its branch is read before the book moves, or an old hold's would follow.
+    pickup = state.pickup_branch_for(state.known_hold(id), barcode)
+    state.books.put(barcode, scanned)
+    matching.set_aside(edit state, id, barcode, pickup, deadlines)
+  } else {
+    state.books.put(barcode, scanned)
+    matching.pass_on(edit state, barcode, deadlines)
+  }
 }
 
 // Lends a book to the patron that it's set aside for, or to one who took it off the shelf and

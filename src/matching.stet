@@ -33,7 +33,8 @@ pub fn pass_on(edit state: State, barcode: Barcode, deadlines: Deadlines) {
   }
 
   call_off_searches(edit state, id)
-  set_aside(edit state, id, barcode, state.known_hold(id).pickup else book.branch, deadlines)
+  pickup = state.pickup_branch_for(state.known_hold(id), barcode)
+  set_aside(edit state, id, barcode, pickup, deadlines)
 }
 
 // Records that this hold is to collect this book at `pickup`. If the book is there, the pickup time

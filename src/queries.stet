@@ -32,11 +32,13 @@ fn standing(state: State, id: HoldId, hold: Hold) -> Text {
     :suspended => "suspended {number}"
     :uncollected => "uncollected {number}"
     :ready(barcode, until) => "ready {number} {state.known_book(barcode).branch} {until}"
-    :coming(_) => "coming {number} {bound_for(hold)}"
+    :coming(_) => "coming {number} {bound_for(state, hold)}"
   }
 }
 
-fn bound_for(hold: Hold) -> Branch { hold.pickup else panic("a coming hold has no pickup branch") }
+fn bound_for(state: State, hold: Hold) -> Branch {
+  state.pickup_branch(hold) else panic("a coming hold has no pickup branch")
+}
 
 // A hold keeps its editions as they were typed, so they may be out of order or repeated.
 fn editions(hold: Hold) -> Text {
@@ -67,7 +69,7 @@ fn describe(state: State, status: BookStatus) -> Text {
 // Says whom a book is for, and where it has to go.
 fn label(state: State, id: HoldId) -> Text {
   hold = state.known_hold(id)
-  "{id} {hold.patron} {bound_for(hold)}"
+  "{id} {hold.patron} {bound_for(state, hold)}"
 }
 
 fn patron_holds(state: State, patron: Patron) -> List<Text> {

@@ -22,7 +22,8 @@ pub data Hold {
   title: Title,
   editions: Editions,
   status: HoldStatus = :waiting,
-  pickup: Branch? = none,  // Old data has none, so read it through `State.pickup_branch`.
+  // Old data has none, so read it through `State.pickup_branch` or `State.pickup_branch_for`.
+  pickup: Branch? = none,
 }
 
 pub fn Hold.accepts(self, edition: Edition) -> Bool {
@@ -142,13 +143,15 @@ pub fn State.known_hold(self, id: HoldId) -> Hold {
   @holds.get(id) else panic("a hold has vanished")
 }
 
-// A hold that was saved before there were pickup branches takes that of its first book.
-pub fn State.pickup_branch(self, hold: Hold) -> Branch? {
-  if hold.pickup is none and hold.status is :ready(barcode, _) {
-    return @known_book(barcode).branch
-  }
+// Where a hold would collect this book. One that was saved before there were pickup branches takes
+// that of its first book.
+pub fn State.pickup_branch_for(self, hold: Hold, barcode: Barcode) -> Branch {
+  hold.pickup else @known_book(barcode).branch
+}
 
-  hold.pickup
+// This is only none for an old hold that has yet to get a book.
+pub fn State.pickup_branch(self, hold: Hold) -> Branch? {
+  if hold.status is :ready(barcode, _) { @pickup_branch_for(hold, barcode) } else { hold.pickup }
 }
 
 // This saves the pickup branch too, so that an old hold doesn't lose it along with its book.
