@@ -49,15 +49,15 @@ pub fn receive(edit state: State, branch: Branch, barcode: Barcode, deadlines: D
     return state.books.put(barcode, Book { ..book, slip })
   }
 
-  scanned = Book { ..book, branch, slip, status: :shelved }
+  scanned = Book { ..book, branch, slip }
   if book.promised_to() is some(id) {
     // The promise stands. Its branch is read before the book moves, or an old hold's would follow.
     pickup = state.pickup_branch_for(state.known_hold(id), barcode)
     state.books.put(barcode, scanned)
-    matching.set_aside(edit state, id, barcode, pickup, deadlines)
+    matching.set_aside(edit state, id, barcode, pickup, deadlines, is_in_hand: true)
   } else {
     state.books.put(barcode, scanned)
-    matching.pass_on(edit state, barcode, deadlines)
+    matching.pass_on(edit state, barcode, deadlines, is_in_hand: true)
   }
 }
 

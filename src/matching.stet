@@ -18,23 +18,22 @@ pub fn first_in_line(state: State, title: Title, edition: Edition) -> HoldId? {
   none
 }
 
-// Sets a book aside for the first patron in line. If nobody is waiting for it, it stays on the
-// pickup shelf or in its van, unless staff have it in hand to shelve.
-pub fn pass_on(edit state: State, barcode: Barcode, deadlines: Deadlines) {
+// Sets a book aside for the first patron in line. It's in hand if staff have just scanned it, and
+// is otherwise where its last promise left it, on a pickup shelf or in a van.
+pub fn pass_on(edit state: State, barcode: Barcode, deadlines: Deadlines, is_in_hand: Bool) {
   book = state.known_book(barcode)
-  id = first_in_line(state, book.title, book.edition) else {
-    unwanted: BookStatus = match book.status {
-      :transit(_, until) => :transit(none, until)
-      :reserved(_) | :send(_, _) => :reshelve
-      else => :shelved
-    }
-
-    return state.set_book_status(barcode, unwanted)
-  }
+  id = first_in_line(state, book.title, book.edition)
+    else return state.set_book_status(barcode, unwanted_status(book, is_in_hand))
 
   call_off_searches(edit state, id)
   pickup = state.pickup_branch_for(state.known_hold(id), barcode)
-  set_aside(edit state, id, barcode, pickup, deadlines)
+  set_aside(edit state, id, barcode, pickup, deadlines, is_in_hand)
+}
+
+// A book that nobody is waiting for stays where it is, unless staff have it in hand to shelve.
+fn unwanted_status(book: Book, is_in_hand: Bool) -> BookStatus {
+  if is_in_hand { return :shelved }
+  if book.status is :transit(_, until) { :transit(none, until) } else { :reshelve }
 }
 
 // Records that this hold is to collect this book at `pickup`. If the book is there, the pickup time
@@ -45,8 +44,9 @@ pub fn set_aside(
   barcode: Barcode,
   pickup: Branch,
   deadlines: Deadlines,
+  is_in_hand: Bool,
 ) {
-  book_status = promised_status(state.known_book(barcode), id, pickup, deadlines)
+  book_status = promised_status(state.known_book(barcode), id, pickup, deadlines, is_in_hand)
   status: HoldStatus = if book_status is :reserved(_) {
     :ready(barcode, deadlines.pickup)
   } else {
@@ -57,17 +57,24 @@ pub fn set_aside(
   state.set_book_status(barcode, book_status)
 }
 
-// A book that's on its way already keeps its deadline, whoever it's for now and wherever it's
-// going.
-fn promised_status(book: Book, id: HoldId, pickup: Branch, deadlines: Deadlines) -> BookStatus {
+// Unless it's in hand, a book that's on its way already keeps its deadline, whoever it's for now
+// and wherever it's going.
+fn promised_status(
+  book: Book,
+  id: HoldId,
+  pickup: Branch,
+  deadlines: Deadlines,
+  is_in_hand: Bool,
+) -> BookStatus {
+  if is_in_hand {
+    return if book.branch == pickup { :reserved(id) } else { :transit(id, deadlines.transit) }
+  }
+
   match book.status {
     :transit(_, until) => :transit(id, until)
     _ if book.branch == pickup => :reserved(id)
     :send(_, until) => :send(id, until)
-    :reserved(_) => :send(id, deadlines.transit)
-    // Any other book has just been scanned, so staff have it in hand.
-    :shelved | :sought(_, _) | :lent | :missing | :reshelve | :unsent =>
-      :transit(id, deadlines.transit)
+    else => :send(id, deadlines.transit)
   }
 }
 
@@ -80,7 +87,7 @@ pub fn step_aside(edit state: State, id: HoldId, status: HoldStatus, deadlines: 
   call_off_searches(edit state, id)
   state.set_hold_status(id, status)
   if hold.status is :ready(barcode, _) | :coming(barcode) {
-    pass_on(edit state, barcode, deadlines)
+    pass_on(edit state, barcode, deadlines, is_in_hand: false)
   }
 }
 
@@ -92,7 +99,7 @@ pub fn release_unsuitable(edit state: State, id: HoldId, deadlines: Deadlines) {
   if hold.status is :ready(barcode, _) | :coming(barcode)
       and not hold.accepts(state.known_book(barcode).edition) {
     state.set_hold_status(id, :waiting)
-    pass_on(edit state, barcode, deadlines)
+    pass_on(edit state, barcode, deadlines, is_in_hand: false)
   }
 }
 

@@ -18,7 +18,7 @@ pub fn route(edit state: State, id: HoldId, pickup: Branch, deadlines: Deadlines
   hold = state.hold(id)
   if state.pickup_branch(hold) == pickup { return }
   if hold.status is :ready(barcode, _) | :coming(barcode) {
-    matching.set_aside(edit state, id, barcode, pickup, deadlines)
+    matching.set_aside(edit state, id, barcode, pickup, deadlines, is_in_hand: false)
   } else {
     state.holds.put(id, Hold { ..hold, pickup })
   }
