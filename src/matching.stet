@@ -25,9 +25,9 @@ pub fn pass_on(edit state: State, barcode: Barcode, deadlines: Deadlines, is_in_
   id = first_in_line(state, book.title, book.edition)
     else return state.set_book_status(barcode, unwanted_status(book, is_in_hand))
 
-  call_off_searches(edit state, id)
   pickup = state.pickup_branch_for(state.known_hold(id), barcode)
   set_aside(edit state, id, barcode, pickup, deadlines, is_in_hand)
+  call_off_searches(edit state, id)
 }
 
 // A book that nobody is waiting for stays where it is, unless staff have it in hand to shelve.
@@ -84,8 +84,8 @@ pub fn step_aside(edit state: State, id: HoldId, status: HoldStatus, deadlines: 
   claim is_lawful(old state, state)
 
   hold = state.known_hold(id)
-  call_off_searches(edit state, id)
   state.set_hold_status(id, status)
+  call_off_searches(edit state, id)
   if hold.status is :ready(barcode, _) | :coming(barcode) {
     pass_on(edit state, barcode, deadlines, is_in_hand: false)
   }
@@ -95,7 +95,7 @@ pub fn step_aside(edit state: State, id: HoldId, status: HoldStatus, deadlines: 
 // the next patron, and the hold waits again.
 pub fn release_unsuitable(edit state: State, id: HoldId, deadlines: Deadlines) {
   hold = state.known_hold(id)
-  call_off_unsuitable_searches(edit state, id, hold)
+  call_off_searches(edit state, id)
   if hold.status is :ready(barcode, _) | :coming(barcode)
       and not hold.accepts(state.known_book(barcode).edition) {
     state.set_hold_status(id, :waiting)
@@ -103,28 +103,20 @@ pub fn release_unsuitable(edit state: State, id: HoldId, deadlines: Deadlines) {
   }
 }
 
+// Once a hold has changed, this calls off the searches for books that it's no longer waiting for.
 fn call_off_searches(edit state: State, id: HoldId) {
-  claim has_only_shelved_searches(old state, state, id)
-  claim every barcode: Barcode { not is_sought(state, id, barcode) }
-
-  barcodes = state.books.all_with_key(it => it.sought_for, id).keys()
-  for done, barcode in barcodes {
-    invariant every at in 0..done { not is_sought(state, id, barcodes[at]) }
-
-    state.set_book_status(barcode, :shelved)
-  }
-}
-
-fn call_off_unsuitable_searches(edit state: State, id: HoldId, hold: Hold) {
   claim has_only_shelved_searches(old state, state, id)
   claim every barcode: Barcode {
     if is_sought(old state, id, barcode) and (old state).books.row(barcode) is some(book) {
-      is_sought(state, id, barcode) == hold.accepts(book.edition)
+      is_sought(state, id, barcode)
+        == (state.holds.row(id) is some(hold)
+          and hold.status is :waiting
+          and hold.accepts(book.edition))
     }
   }
 
   sought = state.books.all_with_key(it => it.sought_for, id).keys()
-  barcodes = sought.filter(barcode => not hold.accepts(state.known_book(barcode).edition))
+  barcodes = sought.filter(barcode => not is_still_wanted(state, id, barcode))
   for done, barcode in barcodes {
     invariant every other: Barcode {
       is_sought(state, id, other)
@@ -133,6 +125,11 @@ fn call_off_unsuitable_searches(edit state: State, id: HoldId, hold: Hold) {
 
     state.set_book_status(barcode, :shelved)
   }
+}
+
+fn is_still_wanted(state: State, id: HoldId, barcode: Barcode) -> Bool {
+  hold = state.known_hold(id)
+  hold.status is :waiting and hold.accepts(state.known_book(barcode).edition)
 }
 
 spec fn has_only_shelved_searches(before: State, after: State, id: HoldId) -> Bool {
