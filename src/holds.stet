@@ -78,6 +78,9 @@ pub fn change_editions(edit state: State, id: HoldId, editions: Editions, deadli
   if Set.of(hold.editions) == Set.of(editions) { return }
   state.holds.put(id, Hold { ..hold, editions })
   matching.release_unsuitable(edit state, id, deadlines)
+
+  // This makes `is_lawful` quick to prove.
+  prove if is_valid(old state) { is_valid(state) }
 }
 
 // Nothing is kept of a hold that has ended, so there's no record of who read what.
