@@ -1,4 +1,4 @@
-import ./helpers { Library, after_a_missed_pickup, play }
+import ./helpers { after_a_missed_pickup, play }
 
 test "a barcode names one book" {
   play("""
