@@ -34,7 +34,7 @@ None.
 ### Requests
 - Any run of spaces or tabs separates words, a carriage return before the newline is ignored, and a
   number may have leading zeros.
-- A REROUTE with equal names gets `ERR args`, even if they aren't in BRANCHES.
+- A REROUTE with equal names that aren't in BRANCHES gets `ERR args`, and not `ERR branch`.
 
 ### Holds
 - Any branch may see or change any patron's holds.
@@ -44,10 +44,9 @@ None.
 - The limit of 32 editions in a HOLD or an ACCEPT counts an edition each time that it's named.
 - A place counts every older hold on the title, even one that's suspended, ready or for another
   edition. So a patron may be served sooner than it suggests.
-- Holds are numbered in order. So a stranger can list them all with PLACE, and see the pickup branch
-  of every hold that has a book, and the deadline of every pickup.
-- A book that has passed on isn't taken back when its last patron resumes their hold, places it again
-  or accepts that edition again.
+- Holds are numbered in order, so a stranger can list them all with PLACE.
+- Suspending or ending a ready hold passes its book on. A book that has passed on isn't taken back
+  when its last patron resumes their hold, places it again or accepts that edition again.
 - A patron who borrows any copy ends their hold if it accepts that edition, even if it's suspended or
   uncollected, or has another copy ready or coming.
 - An uncollected hold never ends by itself, and patrons aren't sent notices.
@@ -58,9 +57,9 @@ None.
 - A hold's pickup branch has no say in who is asked to search, or who gets a copy.
 - A hold from before there were pickup branches takes its first book's branch even if it had that book
   already, or it's in transit from there. It keeps that branch if it loses the book.
-- Scanning a ready book where it is, or resuming its hold, moves no deadline. If it's scanned at
-  another branch, or the hold is routed to one, it stays promised, and the pickup time starts afresh
-  when it's next reserved.
+- No request moves a pickup's deadline while its hold stays ready. If the book is scanned at another
+  branch, or the hold is routed to one, it stays promised, and the pickup time starts afresh when
+  it's next reserved.
 - A patron can collect their book until the server has passed it on, which is normally within two
   seconds of the deadline.
 - A pickup's time and a transit's time run while the server is down. A restart with other periods

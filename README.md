@@ -1,42 +1,99 @@
 # Library hold queue
 
-A TCP server that keeps a library's patrons in line for titles. Branch terminals call in for lists
-of books to pull, and report each as found or missing. A copy that's found or returned is set aside
-for the oldest waiting hold that accepts its edition, travels to that patron's branch, and passes to
-the next if it isn't collected.
+This is a TCP server that keeps a library's patrons in line for titles whose copies are scattered
+across its branches. A patron's request for a title is called a **hold**. Each branch's terminal asks
+the server for a list of books to pull from its shelves, and reports each one as found or missing. A
+copy that's found or returned is set aside for the oldest waiting hold that accepts its edition. It
+travels to that patron's branch, and passes to the next patron if it isn't collected.
 
-## Running it
+## Trying it
+
+Build the server, and start it with two branches. BRANCHES gives each one's name, and the token that
+it signs in with.
 
     stet build
-    export BRANCHES="north:$(openssl rand -hex 16),south:$(openssl rand -hex 16)"
-    tmp/main --listen 127.0.0.1:7000 --data data
+    export BRANCHES=north:token-of-the-north,south:token-of-the-south
+    tmp/main --listen 127.0.0.1:7000 --data tmp/example
 
-BRANCHES has each branch's name and token. `--pickup-time` is how long a patron has to collect a
-book (168h by default), `--search-time` is how long a branch has to find one before another is asked
-too (24h), and `--transit-time` is how long one may be on its way before it's marked missing (120h).
-Each may be from a second to a year. Nothing is encrypted, so use a private network or a TLS proxy.
+Leave that running, and connect from a second window. Any program that sends lines of text over TCP
+will do, such as curl.
+
+    curl -N telnet://127.0.0.1:7000
+
+You're now the north branch's terminal. Type each line on the left, and you'll get the reply on the
+right.
+
+    AUTH token-of-the-north   OK north
+    ADD n1 dune paper         OK
+    ADD n2 dune large         OK
+    HOLD ann dune             OK 1
+    HOLD bob dune large       OK 2
+    PULL                      OK 2
+                              n1 1 dune paper
+                              n2 2 dune large
+    MISSING n1 1              OK
+    FOUND n2 2                OK reserved 1 ann
+    FOUND n2 2                ERR stale
+    PLACE 2                   OK waiting 2
+    LEND n2 ann               OK
+    RETURN n2                 OK reserved 2 bob
+
+North has two copies of Dune, with the barcodes n1 and n2. Ann asks for any edition, and then Bob
+asks for large print. PULL lists both copies, each with a slip number for its report. Staff can only
+find n2, so it goes to Ann, who asked first, and a second report of it is refused. Bob gets it when
+she brings it back.
+
+Press Ctrl-C in each window to stop. The holds are saved in tmp/example, so remove that folder before
+you try the example again.
+
+## Running it for a library
+
+Give each branch a random token, such as one from `openssl rand -hex 16`, and give `--data` a folder
+that will be kept. Nothing is encrypted, so use a private network or a TLS proxy. Ctrl-C or SIGTERM
+stops the server cleanly.
+
+Three more flags set how long things may take, and each may be from a second to a year.
+
+- `--pickup-time` is how long a patron has to collect a book (168h by default).
+- `--search-time` is how long a branch has to find one before another is asked too (24h).
+- `--transit-time` is how long one may be on its way before it's marked missing (120h).
+
+### Cautions
+
+- Set `DATA_THERE=1` after the first start, or a mistyped `--data` starts an empty library. With that
+  setting, a server that finds no data exits with code 2.
+- Copy the data folder after a clean stop. If a crashed server's journal is cut short, as by a bad
+  copy, it opens without its last holds.
+- A token can't have a space, and BRANCHES needs commas between its branches. After either mistake
+  the server starts, but a branch can't sign in.
+- With the longest names, a full server took 2.4 GB. When memory is short, changes get `ERR unsaved`,
+  and at worst so does CANCEL, until the limit in STET_MEMORY is raised.
+- A title with spaces is read as a title and editions. So `HOLD bob war and peace` asks for `war`, in
+  the editions `and` and `peace`.
+- A CLOSE or REROUTE of a misspelled branch says `OK 0`, as if the job were done.
+- A deadline that was set by a wrong clock stays when the clock is put right.
+- A ROUTE away and back renews a pickup, though the book never moves.
+
+### Limits
+
+There's room for 2,000,000 books and 500,000 holds, with 1,000 holds for a patron, 32 editions in a
+hold and 1,000 books on a pull list. At that size, with short names, the server takes about 250 MB,
+and a PULL takes up to about two seconds, during which other clients are still served. Branches that
+call in at once take turns to add to their lists, so the last may wait that long for each. A REROUTE
+looks through the old branch's whole pickup shelf, which holds up other changes for up to about half
+a second if every hold is ready there. If every hold's transit ran out during an outage, changes wait
+about half a minute for the server to catch up.
+
+A connection is closed after five idle minutes. Clients that haven't signed in may keep half of the
+server's connections open. Beyond that, each gets one reply and then `ERR busy`. A flood of new
+connections can still fill the server for seconds at a time, so a terminal that gets `ERR busy`
+should connect again.
+
+### Upgrading
 
 Data from earlier releases opens as it is. Back it up first, since they refuse it once this one has
 saved something that they don't know: a pickup branch, or a book that SENDS lists as `reshelve` or
 `missing`. Books that they called shelved or missing stay so, and aren't listed.
-
-Here the north branch's terminal is on the left, and the replies are on the right. TOKEN is its
-token.
-
-    AUTH TOKEN            OK north
-    ADD n1 dune paper     OK
-    ADD n2 dune large     OK
-    HOLD ann dune         OK 1
-    HOLD bob dune large   OK 2
-    PULL                  OK 2
-                          n1 1 dune paper
-                          n2 2 dune large
-    MISSING n1 1          OK
-    FOUND n2 2            OK reserved 1 ann
-    FOUND n2 2            ERR stale
-    PLACE 2               OK waiting 2
-    LEND n2 ann           OK
-    RETURN n2             OK reserved 2 bob
 
 ## The protocol
 
@@ -69,6 +126,7 @@ lines. A change is on disk before its OK. Every request but PLACE needs an AUTH 
 | `CLOSE branch` | Gives up the first 1,000 promised books on that branch's pickup shelf | list of `barcode hold patron` |
 | `BOOK barcode` | Looks up a copy | `title edition branch status` |
 
+- A patron has at most one hold on a title.
 - A **standing** is `waiting N`, `suspended N`, `uncollected N`, `coming N branch` or
   `ready N branch deadline`, where N is the place in the title's line, and the branch is the pickup
   branch. An uncollected hold missed its pickup, and books pass it by until it's resumed or placed
@@ -85,23 +143,38 @@ lines. A change is on disk before its OK. Every request but PLACE needs an AUTH 
   is, unless its slip is out of date. It then gets `ERR stale`, and BOOK says where the copy belongs.
 - A found book goes to whoever is first in line by then, as a returned one does. That calls off
   every search for their hold.
+- If a promised book is lost or removed, its patron waits again at the same place.
 - SENDS lists a book as `send …`, `reshelve` or `missing`. Scan each with RETURN, or report it LOST
   if it isn't there.
 
-src/refusal.stet explains the words after `ERR`. There are three more: `long` for a line that's too
-long, `unsaved` if a change couldn't be saved, and `unsure` if it may have been. `ERR command`,
-`token`, `busy` and `long` close the connection, and so do five idle minutes. Clients that haven't
-signed in may keep half of the server's connections open. Beyond that, each gets one reply and then
-`ERR busy`. A flood of new connections can still fill the server for seconds at a time, so a terminal
-that gets `ERR busy` should connect again.
+### The words after `ERR`
 
-There's room for 2,000,000 books and 500,000 holds, with 1,000 holds for a patron, 32 editions in a
-hold and 1,000 books on a pull list. At that size, with short names, the server takes about 250 MB,
-and a PULL takes up to about two seconds, during which other clients are still served. Branches that
-call in at once take turns to add to their lists, so the last may wait that long for each. A REROUTE
-looks through the old branch's whole pickup shelf, which holds up other changes for up to about half
-a second if every hold is ready there. If every hold's transit ran out during an outage, changes wait
-about half a minute for the server to catch up.
+The first four also close the connection.
+
+| Word | What it means |
+|-|-|
+| `command` | There's no such request. |
+| `token` | No branch has that token. |
+| `busy` | There are too many connections or wrong tokens, or the server is stopping. |
+| `long` | The line has more than 4,096 bytes. |
+| `args` | An argument is malformed, there are too many or too few, or a REROUTE names one branch twice. |
+| `auth` | Only a branch that has signed in may do that. |
+| `branch` | The new pickup branch isn't in BRANCHES. |
+| `unknown` | There's no such hold or book. |
+| `ended` | The hold was canceled, or its patron has borrowed a copy. |
+| `exists` | The patron's hold on that title has other editions, or another book has that barcode. |
+| `suspended` | The patron has that hold already, and has to resume it. |
+| `elsewhere` | The book belongs to another branch. |
+| `transit` | The book is in transit. |
+| `lent` | The book is on loan. |
+| `missing` | The book is marked missing. |
+| `promised` | The book is set aside for another patron. |
+| `wanted` | Another patron is first in line for the book. |
+| `stale` | The book has been scanned since that slip was printed. |
+| `many` | The patron has 1,000 holds already. |
+| `full` | There's no room for another hold or book. |
+| `unsaved` | The change couldn't be saved, so it wasn't made. |
+| `unsure` | The change may or may not have been saved. |
 
 ## Repeating a request
 
@@ -174,123 +247,60 @@ Holds that were rerouted stay so, until a ROUTE brings them back.
 
 ## What's proved
 
-**Of every change to the saved data,** including any that's added later (src/guarantees.stet):
+`stet prove` shows that these hold for every library, whatever requests it gets and in any order.
+The exact statements are in src/guarantees.stet, src/outcomes.stet and src/privacy.stet, and in the
+claims beside the code.
 
-- A copy is promised to one patron at a time, whether it's ready or coming.
-- A hold that has a book is ready exactly when that book is at its pickup branch and not in transit.
-- A hold that has a book is never given another, and a hold that has ended never comes back.
-- A promised book has the title that was asked for, in an edition that's accepted.
-- A book is only promised to a waiting hold, and never while an older one is waiting for it.
-- Once a patron's transit time is up, no copy that they accept is promised to a later patron, even
-  if the server has yet to notice. Nor is one lent to a later patron, unless it was theirs already
-  and isn't overdue itself.
-- When a promise ends, its book is set aside for the next patron who's waiting for it, unless it's
-  lent, lost or removed. That covers suspending, canceling, changing editions, expiry and borrowing
-  another copy.
-- A book is only sought for a hold that's still waiting and accepts it, and no branch is asked for
-  two books for one hold.
-- Holds keep their order, and a new one joins at the back, so a place never gets worse.
-- A book never gets an old slip back.
+- **A copy is promised to one patron at a time,** and nobody else can borrow it. It has the title
+  that they asked for, in an edition that they accept. No RETURN, FOUND, MISSING or change of pickup
+  branch takes it away.
+- **A hold is never filled twice,** however late a book is reported found. A hold that has a book
+  isn't given another, and one that has ended never comes back.
+- **Nobody loses their place.** A new hold joins at the back, and a place never gets worse. A hold
+  only ends when it's canceled, or its patron borrows a book that it accepts. A waiting hold goes on
+  waiting until it gets a book, is suspended or ends. If a promised book is marked missing or
+  removed, its patron waits again, and if their pickup expires, they stay in line as uncollected.
+- **Nobody is passed over.** A patron isn't given a copy that wasn't theirs already while someone who
+  asked earlier is waiting for it, or would accept it and has a book that's overdue on its way. A
+  copy that's returned, found, uncollected or no longer wanted is set aside if anyone is waiting for
+  it.
+- **A book is only called ready when it's at the pickup branch,** and the patron then gets the whole
+  pickup time. A book gets the whole transit time when it sets out or is scanned on its way.
+- **A hold stays as it was asked for.** Only RESUME undoes a suspension, only ACCEPT changes its
+  editions, and once it has a pickup branch, only ROUTE and REROUTE change that.
+- **Staff only look for books that someone is waiting for.** No branch is asked for two copies for
+  one hold at once, and another isn't asked while the first is looking and still has time.
+- **A book on a pickup shelf isn't forgotten.** It keeps a status that belongs in PICKUPS or SENDS
+  until staff scan it, lend it, remove it, report it lost or missing, or give it up with CLOSE.
+- **A request that changes something is accepted exactly when the rules allow it,** and then makes
+  the change that it asks for. PULL is the exception, since its choice of books is only tested.
+- **CLOSE and REROUTE take just what they should.** CLOSE gives up the first 1,000 promised books on
+  that branch's pickup shelf, and REROUTE moves that branch's 1,000 oldest holds.
+- **PLACE gives away no patron, title, edition or barcode.** A stranger can still count the holds,
+  and see each one's standing.
 
-**Of each command,** which is any request that changes something, but PULL (src/outcomes.stet):
+The proofs are about one change or one answer at a time, once a request has been read. They don't say
+that a change finishes, or how soon. They trust the store to keep what's saved and to undo a request
+that's refused. They also suppose that the data began empty and was only ever changed by these rules,
+which nothing checks as it's loaded.
 
-- It's accepted exactly when the rules allow it, which `is_acceptable` lists. So a FOUND or a MISSING
-  counts however late it is, unless its book has been scanned since, is set aside, in transit or on
-  loan, or is at another branch.
-- It does what it says. A new HOLD is waiting at the back of the line, SUSPEND suspends, RESUME
-  makes a suspended or uncollected hold wait again, and CANCEL ends it. After an ADD, the branch has
-  that copy, and it isn't in transit, on loan or missing. A book that's returned or found is set
-  aside if anyone is waiting for it: reserved if they collect there, and otherwise in transit. A
-  loan ends the hold that it fills.
-- After any HOLD that's accepted, its patron is waiting for that title or has a copy set aside. A
-  repeat changes nothing, except that an uncollected hold waits again. Only RESUME makes a suspended
-  hold wait again.
-- Only its own patron can borrow a promised book. Nobody can borrow any other book ahead of those
-  who are waiting for it.
-- Only a HOLD puts anyone in line, and only its own patron, for what they asked for.
-- A hold only leaves the line when it's canceled, or its patron borrows a book that it accepts. Until
-  then a waiting hold goes on waiting, unless it's given a book or is itself suspended. So a
-  suspension or a missing book costs nobody their place.
-- A command only takes a promised book away if it suspends or ends that hold, drops the book's
-  edition from it, or is a LOST, REMOVE or CLOSE of that book. Unless the hold is suspended or
-  ended, its patron waits again. No RETURN, FOUND or MISSING takes one away. Any branch may change
-  any hold, so nothing shows that the patron asked for it.
-- A patron gets the whole pickup time from when their hold becomes ready, and no command extends it
-  while it stays so. A ready hold only goes back to coming if its book is scanned at another branch,
-  or it's routed to one.
-- A book gets the whole transit time when it sets out or is scanned, and nothing else moves that
-  time.
-- A new hold is collected at the branch that sent it, and only ROUTE and REROUTE change that. An old
-  hold that has no pickup branch takes its book's.
-- ROUTE and REROUTE take away no hold and no promised book, and a hold that's waiting, suspended or
-  uncollected stays so. A ROUTE to the present branch changes nothing.
-- A REROUTE moves the old branch's oldest 1,000 holds, or all if there are fewer, and no others. The
-  list for its reply has exactly their numbers, in order. Adding the patrons' names is only tested.
-- A hold's editions only change by an ACCEPT that names it, and are then exactly those that it gave.
-  Naming the present editions changes nothing. EDITIONS' reply is only tested.
-- After an ACCEPT, every hold has the place and any pickup branch that it had, and a suspended or
-  uncollected one stays so. Whoever still accepts their book keeps it, with the same deadline.
-- Except in a CLOSE, little can happen to a book that the command doesn't name. A promised one may
-  pass to another patron or to nobody, or be wanted at another branch. If it's on a pickup shelf and
-  passes to nobody, it becomes `reshelve`. A sought one may leave its pull list, if its hold has
-  stopped waiting for it. Neither goes into transit or leaves it.
-- A book that belongs in a branch's PICKUPS or SENDS goes on belonging in one of them, until a
-  RETURN, FOUND, LEND, REMOVE, LOST or MISSING names it, or a CLOSE gives it up. That holds for
-  expiries and PULL too. That the replies list those books is only tested.
-- A CLOSE only changes promised books on the named branch's pickup shelf, by marking them missing.
-  Their patrons wait again at the same places, and no other hold changes. It takes the lowest 1,000
-  barcodes, or all if there are fewer. The list for its reply has exactly those books, in order, each
-  with its hold and patron. Putting that list into words is only tested.
-
-**Of the rest:**
-
-- When the server expires a pickup, its hold stays in line, uncollected. The only other hold that
-  changes is the one that gets its book, with the whole pickup time, or the whole transit time if it
-  has to be sent. No book is lent, lost, moved or given a new slip, and no hold's editions change.
-- When the server expires a transit, the book is marked missing, and its patron waits again, at the
-  same place and pickup branch. It belongs in SENDS exactly if it was still to be sent. No other book
-  or hold changes.
-- A PULL changes no hold. It only starts searches on its own branch's shelves, each with the search
-  time, and not for a hold that another branch still has time to find a book for.
-- A place is one more than the number of older holds on the title.
-- PLACE's reply or refusal depends only on whether that number has been used or has ended, the
-  hold's status and place, and if it has a book, its pickup branch and any deadline. So it gives
-  away no patron, title, edition or barcode (src/privacy.stet). A stranger can still count the
-  holds, and watch places move.
-
-**Where the proofs stop:**
-
-- They're about the functions that change or read the data, given a parsed request, a branch, the
-  time, the periods and the names in BRANCHES. They say nothing of a call that panics, or of how long
-  one takes.
-- They cover one change at a time, at the time that the store gives it. They don't say how soon a
-  pickup or a transit is expired, or that the server finishes catching up.
-- They trust the store to keep what's saved, and to undo a command that's refused.
-- They suppose that the data began empty and was only ever changed by these rules, even if it's from
-  before there were pickup branches. Nothing checks that as it's loaded.
-- A new kind of change that isn't a command would only be held to the first list. That wouldn't stop
-  it ending a hold, undoing a suspension, changing a hold's editions or dropping a book from SENDS.
-
-## What's checked at run time
-
-- A pickup or a transit is only expired if it's overdue.
-- The store refuses a second hold by one patron on one title.
+Two more rules are checked each time, as the server runs. A pickup or a transit is only expired if
+it's overdue, and the store refuses a second hold by one patron on one title.
 
 ## What's only tested
 
-- Which books are proposed for a pull list, and so that another branch is in fact asked when one is
-  silent. That a list has at most 1,000 books, and that branches who call in at once all get theirs.
-- That an overdue pickup or transit is noticed, and that a request isn't refused while the server
-  catches up. That the server passes on the right time, periods and branches.
-- That data from earlier releases opens, with the same standings, statuses and deadlines.
-- Counting a patron's holds, for the limit of 1,000.
-- Parsing, signing in, that each request reaches the right function as the right branch, and the
-  words and numbers in replies and lists.
-- That a stranger gets nothing but PLACE, that strangers can't keep every connection, that no token
-  is logged, and that the files are private.
-- That clients who act at once get consistent answers, and that what was confirmed survives a crash,
-  a power failure or a full disk. That those leave a CLOSE, a REROUTE or an ACCEPT wholly done or
-  not done at all.
+- The right books go on a pull list, up to 1,000, and another branch is in fact asked when one is
+  silent. Branches that call in at once all get their lists.
+- The server notices an overdue pickup or transit, and doesn't refuse requests while it catches up.
+  It uses the right time, periods and branches.
+- Data from earlier releases opens, with the same standings, statuses and deadlines.
+- A patron's holds are counted rightly, for the limit of 1,000.
+- Each request is read rightly, and carried out as the branch that signed in. Replies have the right
+  words and numbers, and lists such as PICKUPS and SENDS have the right lines.
+- A stranger gets nothing but PLACE, and strangers can't keep every connection. No token is logged,
+  and the files are private.
+- Clients who act at once get consistent answers. What was confirmed survives a crash, a power
+  failure or a full disk, and those leave a CLOSE, a REROUTE or an ACCEPT wholly done or not done.
 
-The tests compare the queue with a plain model, run the whole server under simulated faults, and run
-the built server with a hundred clients. The scripts in slow/ fill it to its limits.
+`stet test --scripts` compares the queue with a plain model, runs the whole server under simulated
+faults, and runs the built server with a hundred clients. The scripts in slow/ fill it to its limits.

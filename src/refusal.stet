@@ -1,4 +1,4 @@
-// Why a request was refused. The client gets "ERR" and the case's name.
+// Why a request was refused. The client gets "ERR" and the case's name, which README.md explains.
 pub type Refusal =
   | command    // There's no such command.
   | args       // An argument is malformed, or there are too many or too few.
