@@ -55,8 +55,8 @@ None.
 
 ### Pickups and transits
 - A hold's pickup branch has no say in who is asked to search, or who gets a copy.
-- A hold from before there were pickup branches takes its first book's branch even if it had that book
-  already, or it's in transit from there. It keeps that branch if it loses the book.
+- A hold from before there were pickup branches takes its first book's branch even if it had that
+  book already, or it's in transit from there. It keeps that branch if it loses the book.
 - No request moves a pickup's deadline while its hold stays ready. If the book is scanned at another
   branch, or the hold is routed to one, it stays promised, and the pickup time starts afresh when
   it's next reserved.

@@ -261,17 +261,18 @@ claims beside the code.
   waiting until it gets a book, is suspended or ends. If a promised book is marked missing or
   removed, its patron waits again, and if their pickup expires, they stay in line as uncollected.
 - **Nobody is passed over.** A patron isn't given a copy that wasn't theirs already while someone who
-  asked earlier is waiting for it, or would accept it and has a book that's overdue on its way. A
-  copy that's returned, found, uncollected or no longer wanted is set aside if anyone is waiting for
-  it.
+  asked earlier is waiting for it, or would accept it and has a book that's overdue on its way. When
+  a copy is returned, found, left uncollected or let go by its patron, it's set aside if anyone is
+  waiting for it at that moment.
 - **A book is only called ready when it's at the pickup branch,** and the patron then gets the whole
   pickup time. A book gets the whole transit time when it sets out or is scanned on its way.
 - **A hold stays as it was asked for.** Only RESUME undoes a suspension, only ACCEPT changes its
   editions, and once it has a pickup branch, only ROUTE and REROUTE change that.
 - **Staff only look for books that someone is waiting for.** No branch is asked for two copies for
   one hold at once, and another isn't asked while the first is looking and still has time.
-- **A book on a pickup shelf isn't forgotten.** It keeps a status that belongs in PICKUPS or SENDS
-  until staff scan it, lend it, remove it, report it lost or missing, or give it up with CLOSE.
+- **A book on a pickup shelf isn't forgotten.** Once it belongs in PICKUPS or SENDS, it goes on
+  belonging in one of them until staff scan it, lend it, remove it, report it lost or missing, or
+  give it up with CLOSE.
 - **A request that changes something is accepted exactly when the rules allow it,** and then makes
   the change that it asks for. PULL is the exception, since its choice of books is only tested.
 - **CLOSE and REROUTE take just what they should.** CLOSE gives up the first 1,000 promised books on
